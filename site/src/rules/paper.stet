@@ -50,3 +50,8 @@ pub fn Face.after_laps(self, half_twists: HalfTwists, laps: Int) -> Face {
 pub fn Face.sees_line(self, line: Line) -> Line {
   if self == :front { line } else { row_count - line }
 }
+
+// How many laps it takes to walk along the surface and come back to the same spot.
+pub fn laps_round(half_twists: HalfTwists) -> Int {
+  if turns_over(half_twists) { 2 } else { 1 }
+}
