@@ -47,3 +47,8 @@ pub proof fn taped_lanes_match(band: Band, lane: Lane) {
 
   prove is_edge(band, next.top) and is_edge(band, next.bottom)
 }
+
+// Where the lane appears to someone who's looking at this face.
+pub fn Lane.seen_on(self, face: paper.Face) -> Lane {
+  if face == :front { self } else { @mirrored() }
+}

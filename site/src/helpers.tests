@@ -1,0 +1,54 @@
+// Steps and questions that the page tests share.
+import test_tabs { BrowserTab, TestColor, css, open_blank_tab, wait }
+
+pub const navy = "#1d2b53"
+pub const cream = "#fdf6e3"
+
+pub fn open_page() -> BrowserTab {
+  tab = open_blank_tab()
+  tab.resize(1280, 800)
+  tab.set_reduced_motion(true)
+  tab.visit("/")
+  settle()
+  tab
+}
+
+// Gives the canvases time to be painted.
+pub fn settle() { wait(100ms) }
+
+// The strip's pixel for a spot that's `ahead` of its middle and `down` from the paper's top edge.
+// The canvas is 560 units of paper high, and the paper begins 40 units down it.
+pub fn strip_pixel(tab: BrowserTab, ahead: Int, down: Int) -> (F64, F64) {
+  box = tab.bounding_box(css("#strip"))
+  scale = box.height / 560.0
+  (box.width / 2.0 + F64(ahead) * scale, F64(down + 40) * scale)
+}
+
+pub fn point_on_strip(tab: BrowserTab, ahead: Int, down: Int) {
+  (x, y) = strip_pixel(tab, ahead, down)
+  tab.point_at(css("#strip"), x, y)
+}
+
+// Presses at the first spot and moves through the rest, without letting go.
+pub fn begin_stroke(tab: BrowserTab, spots: [(Int, Int)]) {
+  for i, (ahead, down) in spots {
+    point_on_strip(tab, ahead, down)
+    if i == 0 { tab.pointer_down() }
+  }
+
+  settle()
+}
+
+pub fn draw(tab: BrowserTab, spots: [(Int, Int)]) {
+  begin_stroke(tab, spots)
+  tab.pointer_up()
+  settle()
+}
+
+pub fn hex(color: TestColor) -> Text { "#{color.r.hex(2)}{color.g.hex(2)}{color.b.hex(2)}" }
+
+pub fn strip_color(tab: BrowserTab, ahead: Int, down: Int) -> Text {
+  settle()
+  (x, y) = strip_pixel(tab, ahead, down)
+  hex(tab.color_at(css("#strip"), x, y))
+}

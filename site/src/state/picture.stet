@@ -1,0 +1,48 @@
+// Keeps the sheet up to date with the work, and with the stroke that's being drawn.
+import browser
+import ../paint/canvas
+import ../paint/sheet
+import ../rules/work { Work }
+import ./desk
+import ./hand
+
+// The finished strokes on a clear background, and the work that they were painted from.
+pub var ink_only = sheet.blank()
+var inked = Work {}
+
+pub var whole = sheet.blank()
+
+// This goes up whenever the sheet changes, so that the canvases which show it know to follow.
+pub var edition = 0
+
+task repaint {
+  restart on desk.work, hand.draft
+
+  if @inked != desk.work { bring_ink_up_to_date() }
+  brush = sheet.begin(@whole)
+  sheet.paint_paper(brush, desk.work.band)
+  brush.draw_image(
+    @ink_only,
+    0,
+    0,
+    F64(@whole.width) / sheet.scale,
+    F64(@whole.height) / sheet.scale,
+  )
+  if hand.draft is some(stroke) { sheet.paint_stroke(brush, stroke, desk.half_twists) }
+  @edition += 1
+}
+
+// The usual change is one more stroke, and then the others needn't be painted again.
+fn bring_ink_up_to_date() {
+  strokes = desk.work.strokes
+  done = @inked.strokes.size
+  can_keep = @inked.band.half_twists == desk.half_twists
+    and 0 < done <= strokes.size
+    and strokes[..done] == @inked.strokes
+  brush = if can_keep { canvas.brush_of(@ink_only) } else { sheet.begin(@ink_only) }
+  for stroke in strokes[if can_keep { done } else { 0 }..] {
+    sheet.paint_stroke(brush, stroke, desk.half_twists)
+  }
+
+  @inked = desk.work
+}
