@@ -25,3 +25,29 @@
   touch-action: none;
   cursor: crosshair;
 }
+#strip.tool-move { cursor: grab }
+
+.toolbar, .scroller {
+  display: flex;
+  flex-wrap: wrap;
+  align-items: center;
+  gap: 8px 18px;
+  padding-inline: var(--gutter);
+}
+
+.swatches { display: flex; padding: 2px; border-radius: 20px; background: #fdf6e3 }
+.swatch { display: grid; place-items: center; width: 32px; height: 32px; border-radius: 50% }
+.swatch span { width: 22px; height: 22px; border-radius: 50% }
+.swatch[aria-pressed="true"] { box-shadow: inset 0 0 0 2px var(--mat) }
+.swatch.nib-fine span { width: 5px; height: 5px }
+.swatch.nib-medium span { width: 10px; height: 10px }
+.swatch.nib-broad span { width: 18px; height: 18px }
+
+.copies, .copies label { display: flex; align-items: center; gap: 8px; white-space: nowrap }
+.copies { gap: 14px }
+
+.scroller { justify-content: center }
+.overview { position: relative; flex: 0 1 640px }
+.overview canvas { display: block; width: 100%; aspect-ratio: 16; border-radius: 3px }
+.overview input { position: absolute; inset: 0; width: 100%; height: 100%; margin: 0; opacity: 0; cursor: ew-resize }
+.overview:has(:focus-visible) { outline: 2px solid var(--ring); outline-offset: 3px; border-radius: 3px }

@@ -1,4 +1,5 @@
-import ./views/strip { Strip }
+import ./views/strip { Scroller, Strip }
+import ./views/toolbar { Toolbar }
 import ./views/twists { TwistPicker }
 
 view Page() {
@@ -9,7 +10,9 @@ view Page() {
     <main>
       <TwistPicker/>
       <section class="bench" aria-label="Drawing">
+        <Toolbar/>
         <Strip/>
+        <Scroller/>
       </section>
     </main>
   </div>

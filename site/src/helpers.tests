@@ -4,10 +4,11 @@ import test_tabs { BrowserTab, TestColor, css, open_blank_tab, wait }
 pub const navy = "#1d2b53"
 pub const cream = "#fdf6e3"
 
-pub fn open_page() -> BrowserTab {
+pub fn open_page(has_touch: Bool = false) -> BrowserTab {
   tab = open_blank_tab()
   tab.resize(1280, 800)
   tab.set_reduced_motion(true)
+  if has_touch { tab.add_touch_screen() }
   tab.visit("/")
   settle()
   tab
@@ -51,4 +52,9 @@ pub fn strip_color(tab: BrowserTab, ahead: Int, down: Int) -> Text {
   settle()
   (x, y) = strip_pixel(tab, ahead, down)
   hex(tab.color_at(css("#strip"), x, y))
+}
+
+// Scrolls so that the middle of the strip is this far along the front, or past 3840, the back.
+pub fn scroll_to(tab: BrowserTab, position: Int) {
+  tab.type("Position along the paper", "{position}")
 }

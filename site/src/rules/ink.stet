@@ -57,6 +57,30 @@ pub Pen is Json
 
 pub type Points = List<Point> where it.size >= 1
 
+pub data Bounds { left: Int, right: Int, top: Int, bottom: Int }
+
+pub fn bounds_of(points: Points) -> Bounds {
+  claim every point in points {
+    result.left <= point.x <= result.right and result.top <= point.y <= result.bottom
+  }
+
+  claim points.any(point => point.x == result.left) and points.any(point => point.x == result.right)
+  claim points.any(point => point.y == result.top) and points.any(point => point.y == result.bottom)
+
+  first = points[0]
+  var bounds = Bounds { left: first.x, right: first.x, top: first.y, bottom: first.y }
+  for point in points {
+    bounds = Bounds {
+      left: min(bounds.left, point.x),
+      right: max(bounds.right, point.x),
+      top: min(bounds.top, point.y),
+      bottom: max(bounds.bottom, point.y),
+    }
+  }
+
+  bounds
+}
+
 // `face` is the one that's showing where `x` is in its first lap. A stroke doesn't record the
 // band's twists, so the same drawing can be tried on any band.
 pub data Stroke { face: Face, pen: Pen, points: Points }
@@ -117,9 +141,7 @@ pub fn laps_under(face: Face, half_twists: HalfTwists, left: Int, right: Int) ->
 pub data Placement { face: Face, shift: Int, is_flipped: Bool }
 
 pub fn Stroke.placements(self, half_twists: HalfTwists) -> List<Placement> {
-  var left: Int = @points[0].x, right: Int = @points[0].x
-  for point in @points { (left, right) = (min(left, point.x), max(right, point.x)) }
-
+  Bounds { left, right, .. } = bounds_of(@points)
   radius = @pen.nib.radius
   repeats(@pen, half_twists).flat_map(repeat => {
     laps_under(@face, half_twists, left - radius + repeat.shift, right + radius + repeat.shift)
@@ -139,4 +161,9 @@ pub fn Stroke.extend(edit self, point: Point) {
   goes_straight_on =
     before.y == last.y == point.y and (before.x < last.x < point.x or before.x > last.x > point.x)
   if goes_straight_on { @points[@points.size - 1] = point } else { @points.push(point) }
+}
+
+pub fn Stroke.marks_the_paper(self) -> Bool {
+  bounds = bounds_of(@points)
+  bounds.bottom + @pen.nib.radius > 0 and bounds.top - @pen.nib.radius < paper.width
 }

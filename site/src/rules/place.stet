@@ -14,6 +14,15 @@ pub fn Place.moved(self, half_twists: HalfTwists, distance: F64) -> Place {
   }
 }
 
+// How far along the place is when the front and the back are laid end to end.
+pub fn Place.position(self) -> F64 {
+  if @face == :front { @along } else { lap + @along }
+}
+
+pub fn Place.at(position: F64) -> Place {
+  Place { face: if position < lap { :front } else { :back }, along: position.floor_mod(lap) }
+}
+
 // The strip's canvas, in CSS pixels. It shows the paper's whole width, with a border above and
 // below.
 pub data Frame { width: F64, height: F64 }

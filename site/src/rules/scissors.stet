@@ -1,5 +1,5 @@
 // Straightens a hand-drawn stroke into a cut.
-import ./ink { Point }
+import ./ink { Bounds, Point, bounds_of }
 import ./paper { Line, row_count, row_height }
 
 // Anything shorter than this could be a slip of the hand.
@@ -15,30 +15,6 @@ pub spec fn is_lengthwise(points: [Point]) -> Bool {
       }
     }
   }
-}
-
-data Bounds { left: Int, right: Int, top: Int, bottom: Int }
-
-fn bounds_of(points: ink.Points) -> Bounds {
-  claim every point in points {
-    result.left <= point.x <= result.right and result.top <= point.y <= result.bottom
-  }
-
-  claim points.any(point => point.x == result.left) and points.any(point => point.x == result.right)
-  claim points.any(point => point.y == result.top) and points.any(point => point.y == result.bottom)
-
-  first = points[0]
-  var bounds = Bounds { left: first.x, right: first.x, top: first.y, bottom: first.y }
-  for point in points {
-    bounds = Bounds {
-      left: min(bounds.left, point.x),
-      right: max(bounds.right, point.x),
-      top: min(bounds.top, point.y),
-      bottom: max(bounds.bottom, point.y),
-    }
-  }
-
-  bounds
 }
 
 // The line nearest to a height on the paper, counted from the top as the person sees it.

@@ -3,32 +3,124 @@ import ../rules/ink { Pen, Point, Stroke }
 import ../rules/paper
 import ../rules/place { Frame }
 import ./desk
+import ./frames
 import ./scroll
 
+// A pen that comes within this many pixels of either end pulls more paper in, and faster the nearer
+// it gets. The speed is in units of paper a second.
+const pulling_zone = 40.0
+const pulling_speed = 700.0
+
+pub type Tool = pen | move
+
+pub var tool = Tool.pen
 pub var pen = Pen {}
+
+// The pointer that's down, and its pixel in the frame. Adding `origin` to `scroll.travelled` gives
+// the `x` that the middle of the strip has in the draft.
+data Grip { pointer: Int, frame: Frame, x: F64, y: F64, origin: F64, has_moved: Bool = false }
+
+var grip: Grip? = none
 
 // The stroke that's being drawn, which isn't part of the work until the pointer is lifted.
 pub var draft: Stroke? = none
 
-fn point_under(event: PointerEvent) -> Point {
-  frame = Frame { width: event.width, height: event.height }
-  Point {
-    x: (scroll.place.along + frame.ahead(event.x)).round()
-      .to_int_clamped(-ink.farthest, ink.farthest),
-    y: frame.across(event.y).round().to_int_clamped(-ink.margin, paper.width + ink.margin),
-  }
+pub fn choose(chosen: Tool) {
+  cancel()
+  @tool = chosen
+}
+
+// Changing the pen picks it up too.
+pub fn set_pen(changed: Pen) {
+  choose(:pen)
+  @pen = changed
 }
 
 pub fn press(event: PointerEvent) {
-  @draft = Stroke { face: scroll.place.face, pen: @pen, points: [point_under(event)] }
+  if event.button != 0 or @grip is not none { return }
+  frame = Frame { width: event.width, height: event.height }
+  start(Grip { pointer: event.id, frame, x: event.x, y: event.y, origin: 0.0 })
+}
+
+fn start(held: Grip) {
+  fresh = Grip { ..held, origin: scroll.place.along - scroll.travelled }
+  @grip = fresh
+  if @tool == :pen {
+    @draft = Stroke { face: scroll.place.face, pen: @pen, points: [point_under(fresh)] }
+  }
 }
 
 pub fn move(event: PointerEvent) {
-  point = point_under(event)
-  if edit @draft is some(stroke) { stroke.extend(point) }
+  held = @grip else return
+  if event.id != held.pointer { return }
+  @grip = Grip { ..held, x: event.x, y: event.y, has_moved: true }
+  if @tool == :move { scroll.move((held.x - event.x) / held.frame.scale()) } else { follow() }
 }
 
-pub fn lift() {
-  if @draft is some(stroke) { desk.add_stroke(stroke) }
+pub fn lift(event: PointerEvent) {
+  if @grip?.pointer != event.id { return }
+  follow()
+  finish()
+}
+
+pub fn lose(event: PointerEvent) {
+  if @grip?.pointer == event.id { cancel() }
+}
+
+// Drops whatever the pointer was in the middle of.
+pub fn cancel() {
+  @grip = none
   @draft = none
+}
+
+fn finish() {
+  if @draft is some(stroke) and stroke.marks_the_paper() { desk.add_stroke(stroke) }
+  cancel()
+}
+
+fn point_under(held: Grip) -> Point {
+  x = held.origin + scroll.travelled + held.frame.ahead(held.x)
+  y = held.frame.across(held.y)
+  Point {
+    x: x.round().to_int_clamped(-ink.farthest, ink.farthest),
+    y: y.round().to_int_clamped(-ink.margin, paper.width + ink.margin),
+  }
+}
+
+// Takes the draft on to the spot that's now under the pointer.
+fn follow() {
+  held = @grip else return
+  point = point_under(held)
+  if edit @draft is some(stroke) { stroke.extend(point) }
+  if @tool == :pen and point.x.abs() > ink.farthest - paper.length {
+    finish()
+    start(held)
+  }
+}
+
+// The paper can move under a pointer that's still, so this looks again at each frame.
+task keep_up {
+  run while @draft is not none
+
+  var last: F64? = none
+  loop {
+    seconds = await frames.next(edit last)
+    if @grip is some(held) and held.has_moved { pull_paper(held, seconds) }
+    follow()
+  }
+}
+
+fn pull_paper(held: Grip, seconds: F64) {
+  past_right = max(held.x - (held.frame.width - pulling_zone), 0.0)
+  past_left = max(pulling_zone - held.x, 0.0)
+  pull = ((past_right - past_left) / pulling_zone).clamp(-1.0, 1.0)
+  if pull != 0.0 { scroll.move(pull * pulling_speed * seconds) }
+}
+
+// A button that's let go in another window may never be reported.
+task let_go_on_leaving {
+  loop {
+    await Window.wait_for(["blur"])
+    finish()
+  }
 }

@@ -1,7 +1,35 @@
 // How far the flat strip has been scrolled.
 import ../rules/place { Place }
 import ./desk
+import ./frames
+
+// Units of paper a second.
+const rolling_speed = 520.0
 
 pub var place = Place {}
 
-pub fn move(distance: F64) { @place = @place.moved(desk.half_twists, distance) }
+// The sum of all the moves so far. Unlike `place`, it doesn't start again at the tape.
+pub var travelled = 0.0
+
+pub var is_rolling = false
+
+pub fn move(distance: F64) {
+  @place = @place.moved(desk.half_twists, distance)
+  @travelled += distance
+}
+
+pub fn jump_to(spot: Place) { @place = spot }
+
+pub fn turn_over() { @place.face = @place.face.other() }
+
+pub fn toggle_rolling() { @is_rolling = not @is_rolling }
+
+task roll {
+  run while @is_rolling
+
+  var last: F64? = none
+  loop {
+    seconds = await frames.next(edit last)
+    move(rolling_speed * seconds)
+  }
+}
