@@ -1,0 +1,75 @@
+// The shape of the paper in space. x points right, y down, and z toward the viewer.
+import math { tau }
+import vectors { Vec3, vec3 }
+import ../rules/band { Band }
+import ../rules/lanes { Lane }
+import ../rules/paper
+import ../rules/pieces { Piece }
+import ../rules/place { lap }
+
+pub type Vector = Vec3<F64>
+
+const band_radius = lap / tau
+
+// How the band is being held. The paper slides through a shape that stays put, as it would through
+// someone's fingers, so the spot that's `front` along the strip is always nearest and upright.
+pub data Hold {
+  // This is only a whole number once the band has finished twisting.
+  half_twists: F64,
+  front: F64 = 0.0,
+  // At 0 the paper's front faces the viewer, and at pi its back does.
+  roll: F64 = 0.0,
+  // How far the lanes have been pulled apart, from 0 to 1.
+  spread: F64 = 0.0,
+}
+
+// One lane, bent round `sweep` radians of a ring from the angle `start`. Its middle is `offset` from
+// the ring, and it turns about the ring as it goes.
+pub data Ribbon {
+  lane: Lane,
+  radius: F64,
+  start: F64,
+  sweep: F64,
+  half_twists: F64,
+  roll: F64,
+  offset: F64,
+}
+
+fn middle_of(lane: Lane) -> F64 { F64((lane.top + lane.bottom) * paper.row_height) / 2.0 }
+
+// `along` is measured from the tape, and `down` from the top edge of the strip's front.
+pub fn Ribbon.point(self, along: F64, down: F64) -> Vector {
+  angle = @start + @sweep * along / lap
+
+  // Real paper keeps its twist away from the hand that holds it.
+  gathered = angle - angle.sin() * 0.7 / max(@half_twists, 1.0)
+  tilt = @roll + @half_twists / 2.0 * gathered
+  from_ring = @offset + down - middle_of(@lane)
+  from_axis = @radius + from_ring * tilt.sin()
+  vec3(from_axis * angle.sin(), from_ring * tilt.cos(), from_axis * angle.cos())
+}
+
+// The furthest that any of the ribbon is from its ring.
+pub fn Ribbon.reach(self) -> F64 { @offset.abs() + F64(@lane.rows() * paper.row_height) / 2.0 }
+
+// Pulling apart only widens the gaps between lanes. No paper passes through any other, so the knots
+// and links are the ones that scissors would leave.
+pub fn held(lane: Lane, hold: Hold) -> Ribbon {
+  Ribbon {
+    lane,
+    radius: band_radius * (1.0 + 0.15 * hold.spread),
+    start: -tau * hold.front / lap,
+    sweep: tau,
+    half_twists: hold.half_twists,
+    roll: hold.roll,
+    offset: (middle_of(lane) - F64(paper.width) / 2.0) * (1.0 + 1.2 * hold.spread),
+  }
+}
+
+fn own_lanes(piece: Piece) -> List<Lane> {
+  if piece.laps() == 1 { [piece.lane] } else { [piece.lane, piece.lane.mirrored()] }
+}
+
+pub fn whole_band(band: Band, hold: Hold) -> List<Ribbon> {
+  pieces.pieces(band).flat_map(own_lanes).map(lane => held(lane, hold))
+}
