@@ -3,7 +3,12 @@
 @palette { color: #f2b84b; gray: neutral }
 
 /* The page is a cutting mat, so it's dark whatever the device prefers. */
-:root, .page {
+:root { color-scheme: dark; background: #12302f }
+
+.page {
+  min-height: 100dvh;
+  color: var(--foreground);
+  background: var(--mat);
   --mat: #12302f;
   --background: var(--mat);
   --foreground: #f4f0e4;
@@ -17,6 +22,28 @@
   --font-heading: "Iowan Old Style", "Palatino Linotype", Palatino, Georgia, serif;
   --gutter: clamp(12px, 2.5vw, 32px);
 }
+
+/* The band and its model. */
+
+.stage {
+  display: grid;
+  grid-template-columns: 340px minmax(0, 1fr);
+  gap: 24px;
+  padding: 16px var(--gutter) 12px;
+}
+
+.panel { display: flex; flex-direction: column; gap: 14px }
+.panel h1 { font-size: 1.75rem; font-weight: 600; line-height: 1.1 }
+.panel h2 { margin-bottom: 6px; font: 500 0.85rem var(--font-sans); color: var(--muted-foreground) }
+.twists .segmented { display: flex; width: 100% }
+.twists button { flex: 1; font-size: 1.05rem }
+.page .segmented [aria-pressed="true"] { color: #1d2422; background: #f2b84b }
+
+.model { position: relative; height: clamp(280px, 73vh - 140px, 680px) }
+#model { display: block; width: 100%; height: 100%; cursor: grab; touch-action: pan-y; border-radius: 12px }
+.model-controls { position: absolute; inset: auto 0 0 auto; display: grid; gap: 4px; justify-items: end }
+
+/* The flat strip and its tools. */
 
 #strip {
   display: block;

@@ -1,14 +1,18 @@
+import ./views/model { Model }
 import ./views/strip { Scroller, Strip }
 import ./views/toolbar { Toolbar }
 import ./views/twists { TwistPicker }
 
 view Page() {
   <div class="page dark">
-    <header>
-      <h1>"Drawing on a Twisted Loop"</h1>
-    </header>
     <main>
-      <TwistPicker/>
+      <section class="stage" aria-label="The band">
+        <div class="panel">
+          <h1>"Drawing on a Twisted Loop"</h1>
+          <TwistPicker/>
+        </div>
+        <Model/>
+      </section>
       <section class="bench" aria-label="Drawing">
         <Toolbar/>
         <Strip/>

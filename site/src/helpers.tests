@@ -4,10 +4,12 @@ import test_tabs { BrowserTab, TestColor, css, open_blank_tab, wait }
 pub const navy = "#1d2b53"
 pub const cream = "#fdf6e3"
 
-pub fn open_page(has_touch: Bool = false) -> BrowserTab {
+// A calm page has no animations.
+pub fn open_page(has_touch: Bool = false, is_calm: Bool = true) -> BrowserTab {
   tab = open_blank_tab()
   tab.resize(1280, 800)
-  tab.set_reduced_motion(true)
+  tab.set_reduced_motion(is_calm)
+  tab.set_frame_rate(10)
   if has_touch { tab.add_touch_screen() }
   tab.visit("/")
   settle()
@@ -15,7 +17,7 @@ pub fn open_page(has_touch: Bool = false) -> BrowserTab {
 }
 
 // Gives the canvases time to be painted.
-pub fn settle() { wait(100ms) }
+pub fn settle() { wait(200ms) }
 
 // The strip's pixel for a spot that's `ahead` of its middle and `down` from the paper's top edge.
 // The canvas is 560 units of paper high, and the paper begins 40 units down it.
@@ -57,4 +59,16 @@ pub fn strip_color(tab: BrowserTab, ahead: Int, down: Int) -> Text {
 // Scrolls so that the middle of the strip is this far along the front, or past 3840, the back.
 pub fn scroll_to(tab: BrowserTab, position: Int) {
   tab.type("Position along the paper", "{position}")
+}
+
+// The colors in a line down the middle of the model.
+pub fn model_colors(tab: BrowserTab) -> List<TestColor> {
+  settle()
+  box = tab.bounding_box(css("#model"))
+  List.filled_by(40, i => tab.color_at(css("#model"), box.width / 2.0, box.height * F64(i) / 40.0))
+}
+
+// How many of the colors are red ink, in any light.
+pub fn ink_in(colors: [TestColor]) -> Int {
+  colors.count(color => color.a == 255 and color.r > 2 * color.g)
 }

@@ -6,7 +6,7 @@ import ./ribbons { Ribbon, Vector }
 const distance = 5.0
 
 // `yaw` turns the model about its upright axis, and a positive `pitch` looks down on it.
-pub data Angle { yaw: F64 = 0.0, pitch: F64 = 0.5 }
+pub data Angle { yaw: F64 = 0.0, pitch: F64 = 0.55 }
 
 pub type Camera {
   right: Vector,
@@ -21,7 +21,9 @@ pub type Camera {
 // A camera that fits the ribbons into a canvas, at the same size however they're turned by `yaw`.
 pub fn Camera.new(shown: [Ribbon], angle: Angle, width: F64, height: F64) -> Camera {
   var radius = 0.0, reach = 0.0
-  for ribbon in shown { (radius, reach) = (max(radius, ribbon.radius), max(reach, ribbon.reach())) }
+  for ribbon in shown {
+    (radius, reach) = (max(radius, ribbon.radius), max(reach, ribbon.reach()))
+  }
 
   right = vec3(angle.yaw.cos(), 0.0, angle.yaw.sin())
   forward = vec3(-angle.yaw.sin(), 0.0, angle.yaw.cos())
@@ -29,7 +31,8 @@ pub fn Camera.new(shown: [Ribbon], angle: Angle, width: F64, height: F64) -> Cam
   (sine, cosine) = (angle.pitch.sin(), angle.pitch.cos())
   eye = distance * (radius + reach)
 
-  // The near side of the ring looks larger than the far side, which moves the middle of the picture.
+  // The near side of the ring looks larger than the far side, which moves the middle of the
+  // picture.
   half_height = radius * sine.abs() + reach
   near = half_height * eye / (eye - radius * cosine)
   far = half_height * eye / (eye + radius * cosine)
@@ -52,5 +55,5 @@ pub fn Camera.see(self, point: Vector) -> Vector {
   vec3(@center_x + point.dot(@right) * size, @center_y + point.dot(@down) * size, nearness)
 }
 
-// The direction of a lamp that's above the viewer's left shoulder.
-pub fn Camera.lamp(self) -> Vector { (@toward - @right * 0.35 - @down * 0.55).normalize_or_zero() }
+// The direction of a lamp that's just to the viewer's left.
+pub fn Camera.lamp(self) -> Vector { (@toward - @right * 0.35 + @down * 0.15).normalize_or_zero() }

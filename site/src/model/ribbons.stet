@@ -23,8 +23,8 @@ pub data Hold {
   spread: F64 = 0.0,
 }
 
-// One lane, bent round `sweep` radians of a ring from the angle `start`. Its middle is `offset` from
-// the ring, and it turns about the ring as it goes.
+// One lane, bent round `sweep` radians of a ring from the angle `start`. Its middle is `offset`
+// from the ring, and it turns about the ring as it goes.
 pub data Ribbon {
   lane: Lane,
   radius: F64,

@@ -67,6 +67,13 @@ pub fn paint_paper(brush: Brush, band: Band) {
   }
 }
 
+pub fn paint_tape(brush: Brush) {
+  brush.fill_style = "rgb(190 140 40 / 0.22)"
+  for x in [0, paper.length] { brush.fill_rect(x - 44, 0, 88, 2 * paper.width) }
+  brush.fill_style = "rgb(90 70 30 / 0.45)"
+  for x in [0, paper.length] { brush.fill_rect(x - 2, 0, 4, 2 * paper.width) }
+}
+
 // Paints the stroke and all its copies.
 pub fn paint_stroke(brush: Brush, stroke: Stroke, half_twists: HalfTwists) {
   path = path_of(stroke)

@@ -7,7 +7,6 @@ import ../rules/place { Frame, Place }
 import ./canvas { Brush }
 import ./sheet
 
-const length = F64(paper.length)
 const width = F64(paper.width)
 
 // Makes the brush measure in units of paper, with `place` in the middle of the frame.
@@ -21,8 +20,8 @@ pub fn laps_in_view(band: Band, frame: Frame, place: Place) -> List<Lap> {
   reach = frame.ahead(frame.width).ceil().to_int_clamped(0, ink.farthest)
   middle = place.along.to_int_clamped(0, paper.length)
 
-  // The tape shows a little before the lap that it belongs to.
-  ink.laps_under(place.face, band.half_twists, middle - reach - 100, middle + reach + 100)
+  // A lap's labels show a little before the lap does.
+  ink.laps_under(place.face, band.half_twists, middle - reach - 150, middle + reach + 150)
 }
 
 pub fn paint_lap(brush: Brush, lap: Lap, whole: HTMLCanvasElement, ink_only: HTMLCanvasElement) {
@@ -42,19 +41,13 @@ fn paint_show_through(brush: Brush, lap: Lap, ink_only: HTMLCanvasElement) {
   brush.restore()
 }
 
-// Paints the tape at the start of a lap, and names the faces on either side of it.
-pub fn paint_tape(brush: Brush, band: Band, lap: Lap) {
+// Names the faces on either side of the tape at the start of a lap.
+pub fn paint_labels(brush: Brush, band: Band, lap: Lap) {
   x = F64(-lap.shift)
-  brush.fill_style = "rgb(214 170 70 / 0.3)"
-  brush.fill_rect(x - 44.0, -8, 88, width + 16.0)
-  brush.stroke_style = "rgb(90 70 30 / 0.5)"
-  brush.line_width = 3
-  canvas.line(brush, x, 0.0, x, width)
-
   brush.font = "600 27px system-ui, sans-serif"
   brush.fill_style = "#a9c7c1"
   brush.text_align = :left
-  brush.fill_text("{lap.face.name} →", x + 56.0, -12)
+  brush.fill_text("{lap.face.name} →", x + 14.0, -12)
   brush.text_align = :right
-  brush.fill_text("← {lap.face.after_laps(band.half_twists, -1).name}", x - 56.0, -12)
+  brush.fill_text("← {lap.face.after_laps(band.half_twists, -1).name}", x - 14.0, -12)
 }

@@ -23,6 +23,9 @@ pub fn Place.at(position: F64) -> Place {
   Place { face: if position < lap { :front } else { :back }, along: position.floor_mod(lap) }
 }
 
+// Where a pen or scissors touch the paper, measured from the strip's middle and from its top edge.
+pub data Tip { ahead: F64, down: F64 }
+
 // The strip's canvas, in CSS pixels. It shows the paper's whole width, with a border above and
 // below.
 pub data Frame { width: F64, height: F64 }

@@ -1,7 +1,7 @@
 // What the pointer is doing on the flat strip.
 import ../rules/ink { Pen, Point, Stroke }
 import ../rules/paper
-import ../rules/place { Frame }
+import ../rules/place { Frame, Tip }
 import ./desk
 import ./frames
 import ./scroll
@@ -24,6 +24,12 @@ var grip: Grip? = none
 
 // The stroke that's being drawn, which isn't part of the work until the pointer is lifted.
 pub var draft: Stroke? = none
+
+pub live tip: Tip? = if @draft is none {
+  none
+} else {
+  @grip.map(held => Tip { ahead: held.frame.ahead(held.x), down: held.frame.across(held.y) })
+}
 
 pub fn choose(chosen: Tool) {
   cancel()

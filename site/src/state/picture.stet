@@ -21,6 +21,7 @@ task repaint {
   if @inked != desk.work { bring_ink_up_to_date() }
   brush = sheet.begin(@whole)
   sheet.paint_paper(brush, desk.work.band)
+  sheet.paint_tape(brush)
   brush.draw_image(
     @ink_only,
     0,

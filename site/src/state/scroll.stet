@@ -11,6 +11,7 @@ pub var place = Place {}
 // The sum of all the moves so far. Unlike `place`, it doesn't start again at the tape.
 pub var travelled = 0.0
 
+pub var turn_overs = 0
 pub var is_rolling = false
 
 pub fn move(distance: F64) {
@@ -20,7 +21,10 @@ pub fn move(distance: F64) {
 
 pub fn jump_to(spot: Place) { @place = spot }
 
-pub fn turn_over() { @place.face = @place.face.other() }
+pub fn turn_over() {
+  @place.face = @place.face.other()
+  @turn_overs += 1
+}
 
 pub fn toggle_rolling() { @is_rolling = not @is_rolling }
 

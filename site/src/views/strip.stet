@@ -42,7 +42,7 @@ fn paint_strip() {
   strip.look_at(brush, @frame, scroll.place)
   laps = strip.laps_in_view(band, @frame, scroll.place)
   for lap in laps { strip.paint_lap(brush, lap, picture.whole, picture.ink_only) }
-  for lap in laps { strip.paint_tape(brush, band, lap) }
+  for lap in laps { strip.paint_labels(brush, band, lap) }
 }
 
 // An upright wheel is left to scroll the page, unless Shift is held.

@@ -65,7 +65,6 @@ test "copies cover both faces of a Möbius band, and every other one can be flip
 test "a pen held still on rolling paper draws right round a Möbius band" {
   set_time_limit(120s)
   tab = open_page()
-  tab.set_frame_rate(10)
   tab.click("Roll")
   begin_stroke(tab, [(0, 100)])
 

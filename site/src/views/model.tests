@@ -1,0 +1,44 @@
+import test_tabs { css, wait }
+import ../helpers { draw, ink_in, model_colors, open_page }
+
+with test_tabs
+
+test "the model shows ink on the face that it was drawn on" {
+  tab = open_page()
+  tab.click("0 half twists")
+  tab.click("Broad")
+  tab.click("Red")
+  expect ink_in(model_colors(tab)) == 0
+
+  // The near wall of a plain ring shows its outside, and above that, the far wall shows its inside.
+  draw(tab, [(-400, 240), (400, 240), (0, 240)])
+  colors = model_colors(tab)
+  expect ink_in(colors[..colors.size / 2]) == 0 and ink_in(colors[colors.size / 2..]) > 0
+  tab.click("Turn over")
+  expect ink_in(model_colors(tab)) == 0
+}
+
+test "the model can be turned by dragging or by the keys" {
+  tab = open_page()
+  at_first = model_colors(tab)
+  tab.point_at(css("#model"), 300.0, 100.0)
+  tab.pointer_down()
+  tab.point_at(css("#model"), 420.0, 140.0)
+  tab.pointer_up()
+  dragged = model_colors(tab)
+  expect dragged != at_first
+  tab.press_in(css("#model"), "down")
+  expect model_colors(tab) != dragged
+}
+
+test "the model turns by itself until it's told to hold still" {
+  tab = open_page(is_calm: false)
+  at_first = model_colors(tab)
+  wait(1s)
+  expect model_colors(tab) != at_first
+  tab.click("Hold still")
+  wait(3s)
+  stopped = model_colors(tab)
+  wait(1s)
+  expect model_colors(tab) == stopped
+}
