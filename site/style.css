@@ -39,9 +39,11 @@
 .twists button { flex: 1; font-size: 1.05rem }
 .page .segmented [aria-pressed="true"] { color: #1d2422; background: #f2b84b }
 
-.model { position: relative; height: clamp(280px, 73vh - 140px, 680px) }
+.model { position: relative; height: clamp(280px, 73vh - 156px, 680px) }
 #model { display: block; width: 100%; height: 100%; cursor: grab; touch-action: pan-y; border-radius: 12px }
 .model-controls { position: absolute; inset: auto 0 0 auto; display: grid; gap: 4px; justify-items: end }
+
+.model-controls label { width: 130px; gap: 0; padding-inline: 10px; font-size: 0.82rem }
 
 /* The flat strip and its tools. */
 
@@ -72,6 +74,10 @@
 
 .copies, .copies label { display: flex; align-items: center; gap: 8px; white-space: nowrap }
 .copies { gap: 14px }
+
+.cuts { display: flex; flex-wrap: wrap; gap: 8px }
+
+.hint { display: flex; align-items: baseline; gap: 12px; padding: 8px var(--gutter) 0; font-size: 0.9rem; color: var(--muted-foreground) }
 
 .scroller { justify-content: center }
 .overview { position: relative; flex: 0 1 640px }

@@ -1,6 +1,7 @@
+import widgets/toasts
 import ./views/model { Model }
 import ./views/strip { Scroller, Strip }
-import ./views/toolbar { Toolbar }
+import ./views/toolbar { Hint, Toolbar }
 import ./views/twists { TwistPicker }
 
 view Page() {
@@ -15,9 +16,11 @@ view Page() {
       </section>
       <section class="bench" aria-label="Drawing">
         <Toolbar/>
+        <Hint/>
         <Strip/>
         <Scroller/>
       </section>
     </main>
+    <toasts.ToastList/>
   </div>
 }

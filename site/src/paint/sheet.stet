@@ -6,6 +6,7 @@ import ../rules/band { Band }
 import ../rules/ink { Stroke }
 import ../rules/paper { Face, HalfTwists }
 import ../rules/pieces { Panel }
+import ../rules/snip { Gash }
 import ../rules/tints
 import ./canvas { Brush }
 
@@ -72,6 +73,14 @@ pub fn paint_tape(brush: Brush) {
   for x in [0, paper.length] { brush.fill_rect(x - 44, 0, 88, 2 * paper.width) }
   brush.fill_style = "rgb(90 70 30 / 0.45)"
   for x in [0, paper.length] { brush.fill_rect(x - 2, 0, 4, 2 * paper.width) }
+}
+
+pub fn paint_gashes(brush: Brush, gashes: [Gash]) {
+  brush.fill_style = "#12302f"
+  for gash in gashes {
+    y = face_area(gash.face).y + F64(gash.line * paper.row_height)
+    brush.fill_rect(gash.left, y - 4.0, gash.right - gash.left, 8)
+  }
 }
 
 // Paints the stroke and all its copies.

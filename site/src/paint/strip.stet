@@ -9,11 +9,10 @@ import ./sheet
 
 const width = F64(paper.width)
 
-// Makes the brush measure in units of paper, with `place` in the middle of the frame.
-pub fn look_at(brush: Brush, frame: Frame, place: Place) {
+// Makes the brush measure in units of paper, from the top edge and the middle of the strip.
+pub fn enter(brush: Brush, frame: Frame) {
   brush.translate(frame.width / 2.0, frame.paper_top())
   brush.scale(frame.scale(), frame.scale())
-  brush.translate(-place.along, 0)
 }
 
 pub fn laps_in_view(band: Band, frame: Frame, place: Place) -> List<Lap> {
@@ -24,12 +23,31 @@ pub fn laps_in_view(band: Band, frame: Frame, place: Place) -> List<Lap> {
   ink.laps_under(place.face, band.half_twists, middle - reach - 150, middle + reach + 150)
 }
 
-pub fn paint_lap(brush: Brush, lap: Lap, whole: HTMLCanvasElement, ink_only: HTMLCanvasElement) {
-  brush.save()
-  brush.translate(-lap.shift, 0)
-  sheet.show(brush, whole, sheet.face_area(lap.face), 0.0, 0.0)
-  paint_show_through(brush, lap, ink_only)
-  brush.restore()
+pub fn paint(
+  brush: Brush,
+  frame: Frame,
+  place: Place,
+  band: Band,
+  whole: HTMLCanvasElement,
+  ink_only: HTMLCanvasElement,
+) {
+  for lap in laps_in_view(band, frame, place) {
+    brush.save()
+    brush.translate(-place.along - F64(lap.shift), 0)
+    sheet.show(brush, whole, sheet.face_area(lap.face), 0.0, 0.0)
+    paint_show_through(brush, lap, ink_only)
+    paint_slits(brush, band, lap)
+    paint_labels(brush, band, lap)
+    brush.restore()
+  }
+}
+
+fn paint_slits(brush: Brush, band: Band, lap: Lap) {
+  for line in 1..paper.row_count {
+    if band.is_slit(lap.face.sees_line(line)) {
+      brush.clear_rect(0, line * paper.row_height - 4, paper.length, 8)
+    }
+  }
 }
 
 // Ink on the other face shows faintly through the paper, upside down.
@@ -42,12 +60,11 @@ fn paint_show_through(brush: Brush, lap: Lap, ink_only: HTMLCanvasElement) {
 }
 
 // Names the faces on either side of the tape at the start of a lap.
-pub fn paint_labels(brush: Brush, band: Band, lap: Lap) {
-  x = F64(-lap.shift)
+fn paint_labels(brush: Brush, band: Band, lap: Lap) {
   brush.font = "600 27px system-ui, sans-serif"
   brush.fill_style = "#a9c7c1"
   brush.text_align = :left
-  brush.fill_text("{lap.face.name} →", x + 14.0, -12)
+  brush.fill_text("{lap.face.name} →", 14, -12)
   brush.text_align = :right
-  brush.fill_text("← {lap.face.after_laps(band.half_twists, -1).name}", x - 14.0, -12)
+  brush.fill_text("← {lap.face.after_laps(band.half_twists, -1).name}", -14, -12)
 }

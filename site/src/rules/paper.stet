@@ -55,3 +55,11 @@ pub fn Face.sees_line(self, line: Line) -> Line {
 pub fn laps_round(half_twists: HalfTwists) -> Int {
   if turns_over(half_twists) { 2 } else { 1 }
 }
+
+// How far across the strip a line is, or how much of its width some rows are, such as "2/3".
+pub fn fraction(rows: Int) -> Text {
+  common = rows.gcd(row_count)
+  "{rows / common}/{row_count / common}"
+}
+
+expect fraction(6) == "1/2" and fraction(8) == "2/3" and fraction(5) == "5/12"

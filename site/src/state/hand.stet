@@ -1,9 +1,12 @@
 // What the pointer is doing on the flat strip.
+import widgets/toasts
 import ../rules/ink { Pen, Point, Stroke }
-import ../rules/paper
+import ../rules/paper { Line }
 import ../rules/place { Frame, Tip }
+import ../rules/scissors { Refusal }
+import ./cutting
 import ./desk
-import ./frames
+import ./motion
 import ./scroll
 
 // A pen that comes within this many pixels of either end pulls more paper in, and faster the nearer
@@ -11,7 +14,7 @@ import ./scroll
 const pulling_zone = 40.0
 const pulling_speed = 700.0
 
-pub type Tool = pen | move
+pub type Tool = pen | scissors | move
 
 pub var tool = Tool.pen
 pub var pen = Pen {}
@@ -23,12 +26,33 @@ data Grip { pointer: Int, frame: Frame, x: F64, y: F64, origin: F64, has_moved: 
 var grip: Grip? = none
 
 // The stroke that's being drawn, which isn't part of the work until the pointer is lifted.
-pub var draft: Stroke? = none
+var draft: Stroke? = none
 
-pub live tip: Tip? = if @draft is none {
-  none
+pub live wet_ink: Stroke? = if @tool == :pen { @draft } else { none }
+
+// The stroke that's being drawn with the scissors, and the line that it would cut along so far.
+pub live sketch: List<Tip> = if @tool == :scissors and @draft is some(draft) {
+  on_screen(draft.points)
 } else {
-  @grip.map(held => Tip { ahead: held.frame.ahead(held.x), down: held.frame.across(held.y) })
+  []
+}
+
+pub live aimed_line: Line? = if @tool == :scissors and @draft is some(draft) {
+  scissors.straighten(draft.points) catch _ { none }
+} else {
+  none
+}
+
+// Where the pen or the scissors are touching the paper.
+pub live tip: Tip? = if @draft is not none and @grip is some(held) {
+  Tip { ahead: held.frame.ahead(held.x), down: held.frame.across(held.y) }
+} else {
+  cutting.tip
+}
+
+fn on_screen(points: [Point]) -> List<Tip> {
+  middle = (@grip?.origin else 0.0) + scroll.travelled
+  points.map(point => Tip { ahead: F64(point.x) - middle, down: F64(point.y) })
 }
 
 pub fn choose(chosen: Tool) {
@@ -44,6 +68,7 @@ pub fn set_pen(changed: Pen) {
 
 pub fn press(event: PointerEvent) {
   if event.button != 0 or @grip is not none { return }
+  cutting.skip()
   frame = Frame { width: event.width, height: event.height }
   start(Grip { pointer: event.id, frame, x: event.x, y: event.y, origin: 0.0 })
 }
@@ -51,7 +76,7 @@ pub fn press(event: PointerEvent) {
 fn start(held: Grip) {
   fresh = Grip { ..held, origin: scroll.place.along - scroll.travelled }
   @grip = fresh
-  if @tool == :pen {
+  if @tool != :move {
     @draft = Stroke { face: scroll.place.face, pen: @pen, points: [point_under(fresh)] }
   }
 }
@@ -79,9 +104,31 @@ pub fn cancel() {
   @draft = none
 }
 
-fn finish() {
-  if @draft is some(stroke) and stroke.marks_the_paper() { desk.add_stroke(stroke) }
+// Call this before anything that pulls the paper out from under the pen or the scissors.
+pub fn interrupt() {
   cancel()
+  cutting.skip()
+}
+
+fn finish() {
+  if @wet_ink is some(stroke) and stroke.marks_the_paper() { desk.add_stroke(stroke) }
+  if @tool == :scissors and @draft is some(stroke) { cut_along(stroke.points) }
+  cancel()
+}
+
+fn cut_along(points: ink.Points) {
+  line = scissors.straighten(points) catch refusal {
+    toasts.show(advice(refusal))
+    return
+  }
+
+  cutting.cut(line, sketch: on_screen(points))
+}
+
+table advice(refusal: Refusal) -> Str {
+  :too_short     => "Drag a little further along the strip to make a cut."
+  :crosswise     => "These scissors only cut lengthwise. Drag from side to side."
+  :off_the_paper => "That missed the paper."
 }
 
 fn point_under(held: Grip) -> Point {
@@ -110,7 +157,7 @@ task keep_up {
 
   var last: F64? = none
   loop {
-    seconds = await frames.next(edit last)
+    seconds = await motion.next_frame(edit last)
     if @grip is some(held) and held.has_moved { pull_paper(held, seconds) }
     follow()
   }
@@ -127,6 +174,6 @@ fn pull_paper(held: Grip, seconds: F64) {
 task let_go_on_leaving {
   loop {
     await Window.wait_for(["blur"])
-    finish()
+    if @tool == :pen { finish() } else { cancel() }
   }
 }

@@ -3,6 +3,7 @@ import browser
 import ../paint/canvas
 import ../paint/sheet
 import ../rules/work { Work }
+import ./cutting
 import ./desk
 import ./hand
 
@@ -16,11 +17,11 @@ pub var whole = sheet.blank()
 pub var edition = 0
 
 task repaint {
-  restart on desk.work, hand.draft
+  restart on desk.work, hand.wet_ink, cutting.snip
 
   if @inked != desk.work { bring_ink_up_to_date() }
   brush = sheet.begin(@whole)
-  sheet.paint_paper(brush, desk.work.band)
+  sheet.paint_paper(brush, cutting.band)
   sheet.paint_tape(brush)
   brush.draw_image(
     @ink_only,
@@ -29,7 +30,8 @@ task repaint {
     F64(@whole.width) / sheet.scale,
     F64(@whole.height) / sheet.scale,
   )
-  if hand.draft is some(stroke) { sheet.paint_stroke(brush, stroke, desk.half_twists) }
+  if hand.wet_ink is some(stroke) { sheet.paint_stroke(brush, stroke, desk.half_twists) }
+  if cutting.snip is some(snip) { sheet.paint_gashes(brush, snip.gashes()) }
   @edition += 1
 }
 

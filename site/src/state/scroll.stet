@@ -1,7 +1,7 @@
 // How far the flat strip has been scrolled.
 import ../rules/place { Place }
 import ./desk
-import ./frames
+import ./motion
 
 // Units of paper a second.
 const rolling_speed = 520.0
@@ -28,12 +28,14 @@ pub fn turn_over() {
 
 pub fn toggle_rolling() { @is_rolling = not @is_rolling }
 
+pub fn stop_rolling() { @is_rolling = false }
+
 task roll {
   run while @is_rolling
 
   var last: F64? = none
   loop {
-    seconds = await frames.next(edit last)
+    seconds = await motion.next_frame(edit last)
     move(rolling_speed * seconds)
   }
 }

@@ -2,8 +2,9 @@
 import math { pi, tau }
 import ../model/camera { Angle }
 import ../model/ribbons { Hold }
+import ./cutting
 import ./desk
-import ./frames
+import ./motion
 import ./hand
 import ./scroll
 
@@ -15,13 +16,21 @@ const rest = 3.0
 
 const steepest_pitch = 1.4
 
-var is_calm = Window.matches_media("(prefers-reduced-motion: reduce)")
-
-pub var is_turning = not @is_calm
+pub var is_turning = not motion.is_calm
 var resting_for = 0.0
 
+// How far to pull the loops apart. They close up again while the scissors are at work.
+pub var spread_percent = 60
+live is_apart = cutting.snip is none and not desk.work.band.cuts.is_empty()
+
 // `lead` is how far ahead of the strip's middle the front of the model is.
-data Pose { angle: Angle = Angle {}, half_twists: F64, lead: F64 = 0.0, turn_overs: F64 = 0.0 }
+data Pose {
+  angle: Angle = Angle {},
+  half_twists: F64,
+  lead: F64 = 0.0,
+  turn_overs: F64 = 0.0,
+  spread: F64 = 0.0,
+}
 
 // The model glides from `pose` to `aim`.
 var aimed_angle = Angle {}
@@ -32,6 +41,7 @@ live aim = Pose {
   half_twists: F64(desk.half_twists),
   lead: @aimed_lead,
   turn_overs: F64(scroll.turn_overs),
+  spread: if @is_apart { F64(@spread_percent) / 100.0 } else { 0.0 },
 }
 
 var pose = @aim
@@ -40,10 +50,13 @@ pub live angle = @pose.angle
 
 pub live hold = Hold {
   half_twists: @pose.half_twists,
+  spread: @pose.spread,
   front: scroll.place.along + @pose.lead,
   roll: (if scroll.place.face == :back { pi } else { 0.0 })
     + pi * (@pose.turn_overs - @aim.turn_overs),
 }
+
+pub fn spread_by(percent: Int) { @spread_percent = percent }
 
 pub fn toggle_turning() {
   @is_turning = not @is_turning
@@ -75,10 +88,10 @@ task glide {
 
   var last: F64? = none
   loop {
-    seconds = await frames.next(edit last)
+    seconds = await motion.next_frame(edit last)
     if hand.tip is none { @resting_for = max(@resting_for - seconds, 0.0) }
     if @is_turning and @resting_for == 0.0 { @aimed_angle.yaw += turning_speed * seconds }
-    @pose = if @is_calm { @aim } else { @pose.toward(@aim, 1.0 - (-5.0 * seconds).exp()) }
+    @pose = if motion.is_calm { @aim } else { @pose.toward(@aim, 1.0 - (-5.0 * seconds).exp()) }
   }
 }
 
@@ -86,6 +99,7 @@ fn Pose.toward(self, aim: Pose, share: F64) -> Pose {
   Pose {
     angle: Angle { ..aim.angle, yaw: closer(@angle.yaw, aim.angle.yaw, share) },
     half_twists: closer(@half_twists, aim.half_twists, share),
+    spread: closer(@spread, aim.spread, share),
     lead: closer(@lead, aim.lead, share),
     turn_overs: closer(@turn_overs, aim.turn_overs, share),
   }

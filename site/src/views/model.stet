@@ -7,9 +7,11 @@ import ../model/ribbons
 import ../model/tiles
 import ../paint/canvas { Brush, Extent }
 import ../paint/model
+import ../paint/scissors
 import ../rules/lanes
 import ../rules/paper
 import ../rules/place { Tip }
+import ../state/cutting
 import ../state/desk
 import ../state/hand
 import ../state/picture
@@ -49,6 +51,18 @@ pub view Model() {
       }
     ></canvas>
     <div class="model-controls">
+      if not cutting.band.cuts.is_empty() {
+        <label>
+          "Pull apart"
+          <input
+            type="range"
+            min="0"
+            max="100"
+            value={stage.spread_percent}
+            on.input={stage.spread_by(value)}
+          />
+        </label>
+      }
       <button class="ghost small" on.click={stage.toggle_turning()}>
         <Icon name={if stage.is_turning { icons.pause } else { icons.rotate_3d }}/>
         if stage.is_turning { "Hold still" } else { "Keep turning" }
@@ -63,7 +77,7 @@ fn follow(motion: gestures.Motion) {
 
 fn paint(extent: Extent) {
   brush = canvas.begin(document.element("canvas#model"), extent)
-  shown = ribbons.whole_band(desk.work.band, stage.hold)
+  shown = ribbons.whole_band(cutting.band, stage.hold)
   camera = Camera(shown, stage.angle, extent.width, extent.height)
   model.paint(brush, extent, picture.whole, tiles.tiles(shown, camera))
   if hand.tip is some(tip) { mark(brush, camera, tip) }
@@ -74,7 +88,8 @@ fn mark(brush: Brush, camera: Camera, tip: Tip) {
   spot = scroll.place.moved(desk.half_twists, tip.ahead)
   down = if spot.face == :front { tip.down } else { F64(paper.width) - tip.down }
   row = (down / tiles.tile_height).to_int_clamped(0, paper.row_count - 1)
-  ribbon = ribbons.held(lanes.lane_at(desk.work.band, row), stage.hold)
+  ribbon = ribbons.held(lanes.lane_at(cutting.band, row), stage.hold)
   pixel = camera.see(ribbon.point(spot.along, down))
-  model.paint_marker(brush, pixel.x, pixel.y, hand.pen.color.css)
+  color = if hand.wet_ink is some(stroke) { stroke.pen.color.css } else { scissors.handle_color }
+  model.paint_marker(brush, pixel.x, pixel.y, color)
 }

@@ -3,20 +3,24 @@ import browser
 import icons { Icon }
 import ../paint/canvas { Extent }
 import ../paint/overview
+import ../paint/scissors
 import ../paint/strip
 import ../rules/paper
 import ../rules/place { Frame, Place }
+import ../state/cutting
 import ../state/desk
 import ../state/hand
 import ../state/picture
 import ../state/scroll
+
+const halves_and_thirds: List<paper.Line> = [4, 6, 8]
 
 var extent = Extent {}
 live frame = Frame { width: @extent.width, height: @extent.height }
 
 pub view Strip() {
   task repaint {
-    restart on @extent, picture.edition, scroll.place
+    restart on @extent, picture.edition, scroll.place, hand.tool, hand.sketch
 
     await next_draw()
     if @extent.height > 0.0 { paint_strip() }
@@ -38,11 +42,15 @@ pub view Strip() {
 
 fn paint_strip() {
   brush = canvas.begin(document.element("canvas#strip"), @extent)
-  band = desk.work.band
-  strip.look_at(brush, @frame, scroll.place)
-  laps = strip.laps_in_view(band, @frame, scroll.place)
-  for lap in laps { strip.paint_lap(brush, lap, picture.whole, picture.ink_only) }
-  for lap in laps { strip.paint_labels(brush, band, lap) }
+  strip.enter(brush, @frame)
+  strip.paint(brush, @frame, scroll.place, cutting.band, picture.whole, picture.ink_only)
+  if cutting.snip is some(snip) and cutting.tip is some(tip) {
+    scissors.paint_snip(brush, snip, tip, cutting.scrolled)
+  } else if hand.tool == :scissors {
+    uncut = halves_and_thirds.filter(line => not cutting.is_slit(line))
+    scissors.paint_guides(brush, @frame.ahead(@frame.width), uncut, hand.aimed_line)
+    scissors.paint_sketch(brush, hand.sketch)
+  }
 }
 
 // An upright wheel is left to scroll the page, unless Shift is held.
@@ -62,7 +70,7 @@ pub view Scroller() {
     <Overview/>
     <button
       on.click={
-        hand.cancel()
+        hand.interrupt()
         scroll.turn_over()
       }
     >
@@ -100,7 +108,7 @@ view Overview() {
       step="40"
       value={@position}
       on.input={
-        hand.cancel()
+        hand.interrupt()
         scroll.jump_to(Place.at(F64(value)))
       }
     />

@@ -1,15 +1,20 @@
 // The tools, and the settings of the one that's in hand.
 import icons { Icon }
+import widgets/menus
 import ../rules/ink { Color, Copies, Nib, Pen }
+import ../rules/paper { Line }
+import ../state/cutting
+import ../state/desk
 import ../state/hand { Tool }
 
 pub view Toolbar() {
   <div class="toolbar">
     <div class="segmented tools" role="group" aria-label="Tool">
       <ToolButton tool={:pen}><Icon name={icons.pen_line}/>"Pen"</ToolButton>
+      <ToolButton tool={:scissors}><Icon name={icons.scissors}/>"Scissors"</ToolButton>
       <ToolButton tool={:move}><Icon name={icons.hand}/>"Slide"</ToolButton>
     </div>
-    <PenSettings/>
+    if hand.tool == :scissors { <ScissorsSettings/> } else { <PenSettings/> }
   </div>
 }
 
@@ -59,4 +64,56 @@ view PenSettings() {
       "Flip every other"
     </label>
   </div>
+}
+
+fn cut(line: Line) {
+  hand.interrupt()
+  cutting.cut(line)
+}
+
+// These make the same cuts as a stroke does, without needing a pointer.
+view ScissorsSettings() {
+  <div class="cuts">
+    <button on.click={cut(6)}>"Cut down the middle"</button>
+    <button on.click={cut(4)}>"Cut at a third"</button>
+    <menus.Menu>
+      view label() { "Cut elsewhere" <Icon name={icons.chevron_down}/> }
+      for line in 1..paper.row_count {
+        <menus.MenuItem disabled={cutting.is_slit(line)} on.click={cut(line)}>
+          "{paper.fraction(line)} of the way down"
+        </menus.MenuItem>
+      }
+    </menus.Menu>
+    <button class="ghost" disabled={desk.work.band.cuts.is_empty()} on.click={desk.mend()}>
+      "Mend all cuts"
+    </button>
+  </div>
+}
+
+// Says how to use the tool that's in hand, or what the scissors are doing.
+pub view Hint() {
+  <p class="hint">
+    <span role="status">
+      if cutting.snip is some(snip) {
+        if snip.laps_done() < 1.0 {
+          "Cutting…"
+        } else {
+          "One lap done, and the scissors have missed their start. Round again…"
+        }
+      } else if hand.tool == :scissors and cutting.latest_laps is some(laps) {
+        "The cut met its own start after {laps.with_noun("lap", "laps")}. Drag along the strip to cut again."
+      } else {
+        {advice(hand.tool)}
+      }
+    </span>
+    if cutting.snip is not none {
+      <button class="link" on.click={cutting.skip()}>"Skip"</button>
+    }
+  </p>
+}
+
+table advice(tool: Tool) -> Str {
+  :pen      => "Draw on the strip. Or press Roll and hold the pen still, to see where one long line goes."
+  :scissors => "Drag along the strip, and your stroke will straighten into a cut. Guess first: how many loops?"
+  :move     => "Drag the strip to slide it along."
 }

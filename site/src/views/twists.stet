@@ -1,5 +1,6 @@
 import ../rules/paper
 import ../state/desk
+import ../state/hand
 
 pub view TwistPicker() {
   <div class="twists">
@@ -9,7 +10,10 @@ pub view TwistPicker() {
         <button
           aria-label={count.with_noun("half twist", "half twists")}
           aria-pressed={count == desk.half_twists}
-          on.click={desk.twist(count)}
+          on.click={
+            hand.interrupt()
+            desk.twist(count)
+          }
         >
           "{count}"
         </button>
