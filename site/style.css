@@ -39,6 +39,13 @@
 .twists button { flex: 1; font-size: 1.05rem }
 .page .segmented [aria-pressed="true"] { color: #1d2422; background: #f2b84b }
 
+.panel h1 + p { margin-top: -8px; font-size: 0.95rem }
+
+.verdict { display: grid; gap: 6px; font-size: 0.95rem }
+.headline { font: 600 1.9rem / 1.15 var(--font-heading); font-variant-numeric: lining-nums; color: #f2b84b }
+.chips { display: flex; flex-wrap: wrap; gap: 4px; margin: 2px 0 0; padding: 0; list-style: none }
+.chips li { margin: 0; padding: 1px 8px; border-radius: 10px; font-size: 0.8rem; font-weight: 600; color: #1d2422 }
+
 .model { position: relative; height: clamp(280px, 73vh - 156px, 680px) }
 #model { display: block; width: 100%; height: 100%; cursor: grab; touch-action: pan-y; border-radius: 12px }
 .model-controls { position: absolute; inset: auto 0 0 auto; display: grid; gap: 4px; justify-items: end }

@@ -3,6 +3,7 @@ import ./views/model { Model }
 import ./views/strip { Scroller, Strip }
 import ./views/toolbar { Hint, Toolbar }
 import ./views/twists { TwistPicker }
+import ./views/verdict { Verdict }
 
 view Page() {
   <div class="page dark">
@@ -10,7 +11,9 @@ view Page() {
       <section class="stage" aria-label="The band">
         <div class="panel">
           <h1>"Drawing on a Twisted Loop"</h1>
+          <p class="muted">"Draw along a paper band, cut it lengthwise, and see where your picture ends up."</p>
           <TwistPicker/>
+          <Verdict/>
         </div>
         <Model/>
       </section>

@@ -21,6 +21,12 @@ pub fn Piece.laps(self) -> Int {
   if @lane.past_tape(@half_twists) == @lane { 1 } else { 2 }
 }
 
+// The half twists that the loop has when it's opened out into a ring, or none if it's knotted.
+// A loop that goes twice round a Möbius band gets one from each lap, and two more from being uncoiled.
+pub fn Piece.own_half_twists(self) -> Int? {
+  if @laps() == 1 { @half_twists } else if @half_twists == 1 { 4 } else { none }
+}
+
 pub fn Panel.covers(self, face: Face, row: Int) -> Bool { @face == face and @lane.has(row) }
 
 fn walk(half_twists: HalfTwists, start: Panel) -> Side {
