@@ -91,3 +91,30 @@
 .overview canvas { display: block; width: 100%; aspect-ratio: 16; border-radius: 3px }
 .overview input { position: absolute; inset: 0; width: 100%; height: 100%; margin: 0; opacity: 0; cursor: ew-resize }
 .overview:has(:focus-visible) { outline: 2px solid var(--ring); outline-offset: 3px; border-radius: 3px }
+
+/* The loops, laid out. */
+
+.loops { display: grid; gap: 14px; margin-top: 18px; padding: 24px var(--gutter) 40px; background: var(--muted) }
+.loops > header { display: flex; flex-wrap: wrap; align-items: end; justify-content: space-between; gap: 8px }
+.loops h2 { font-size: 1.5rem }
+
+.loop {
+  display: grid;
+  grid-template: "portrait about" auto "portrait sides" 1fr / 200px minmax(0, 1fr);
+  gap: 6px 18px;
+  padding: 14px 18px 14px 10px;
+  border-radius: 12px;
+  background: var(--mat);
+}
+
+.portrait { grid-area: portrait; align-self: center; width: 100%; aspect-ratio: 4 / 3 }
+.about { grid-area: about; display: flex; flex-wrap: wrap; align-items: baseline; align-content: center; gap: 4px 14px }
+.about h3 { font-size: 1.25rem }
+.facts { display: flex; flex-wrap: wrap; gap: 4px 6px; margin: 0; padding: 0; list-style: none }
+.facts li { margin: 0; padding: 1px 10px; border-radius: 12px; font-size: 0.88rem; background: var(--secondary) }
+
+.sides { grid-area: sides; display: grid; align-content: start; gap: 6px; overflow-x: auto; padding-bottom: 4px }
+.sides figure { width: max(100%, 720px); margin: 0 }
+.close .sides figure { width: max(300%, 2160px) }
+.sides figcaption { position: sticky; left: 0; width: fit-content; margin: 0 0 2px; font-size: 0.8rem; color: var(--muted-foreground) }
+.sides canvas { display: block }

@@ -1,4 +1,5 @@
 import widgets/toasts
+import ./views/loops { Loops }
 import ./views/model { Model }
 import ./views/strip { Scroller, Strip }
 import ./views/toolbar { Hint, Toolbar }
@@ -11,7 +12,9 @@ view Page() {
       <section class="stage" aria-label="The band">
         <div class="panel">
           <h1>"Drawing on a Twisted Loop"</h1>
-          <p class="muted">"Draw along a paper band, cut it lengthwise, and see where your picture ends up."</p>
+          <p class="muted">
+            "Draw along a paper band, cut it lengthwise, and see where your picture ends up."
+          </p>
           <TwistPicker/>
           <Verdict/>
         </div>
@@ -23,6 +26,7 @@ view Page() {
         <Strip/>
         <Scroller/>
       </section>
+      <Loops/>
     </main>
     <toasts.ToastList/>
   </div>

@@ -11,6 +11,9 @@ pub type Vector = Vec3<F64>
 
 const band_radius = lap / tau
 
+// A knot's strands are this far from its ring, which leaves room to see through it.
+const knot_offset = 300.0
+
 // How the band is being held. The paper slides through a shape that stays put, as it would through
 // someone's fingers, so the spot that's `front` along the strip is always nearest and upright.
 pub data Hold {
@@ -72,4 +75,28 @@ fn own_lanes(piece: Piece) -> List<Lane> {
 
 pub fn whole_band(band: Band, hold: Hold) -> List<Ribbon> {
   pieces.pieces(band).flat_map(own_lanes).map(lane => held(lane, hold))
+}
+
+// One loop with the others taken away, and opened out into a ring unless it's knotted.
+pub fn alone(piece: Piece) -> List<Ribbon> {
+  lanes = own_lanes(piece)
+  half_twists = piece.own_half_twists() else {
+    hold = Hold { half_twists: F64(piece.half_twists), front: lap / 2.0, spread: 1.0 }
+    return lanes.map(lane => Ribbon {
+      ..held(lane, hold),
+      offset: knot_offset.copysign(held(lane, hold).offset),
+    })
+  }
+
+  // The second lane is joined on upside down and back to front, which is half a roll.
+  sweep = tau / F64(lanes.size)
+  List.filled_by(lanes.size, i => Ribbon {
+    lane: lanes[i],
+    radius: band_radius * F64(lanes.size),
+    start: sweep * (F64(i) - 0.5),
+    sweep,
+    half_twists: F64(half_twists),
+    roll: F64(i) * tau / 2.0,
+    offset: 0.0,
+  })
 }

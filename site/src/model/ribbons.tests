@@ -49,3 +49,17 @@ test "a two-sided loop has as many half twists as it's said to" {
   piece = pieces.pieces(Band { half_twists: each(0, 1, 2, 4, 6), cuts: [6] })[0]
   expect piece.own_half_twists() == 2 * edge_windings(in_band(piece)).abs()
 }
+
+test "a loop by itself is closed, and twisted just as it was in the band" {
+  for piece in pieces.pieces(Band { half_twists: each(0..=7), cuts: [4] }) {
+    shown = alone(piece)
+    for index, ribbon in shown {
+      next = shown[(index + 1) % shown.size]
+      next_line = if piece.half_twists % 2 == 1 { next.lane.bottom } else { next.lane.top }
+      gap = ribbon.point(lap, F64(ribbon.lane.top * 40)) - next.point(0.0, F64(next_line * 40))
+      expect gap.length() < 0.001
+    }
+
+    if piece.sides().size == 2 { expect edge_windings(shown) == edge_windings(in_band(piece)) }
+  }
+}

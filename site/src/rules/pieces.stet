@@ -22,7 +22,8 @@ pub fn Piece.laps(self) -> Int {
 }
 
 // The half twists that the loop has when it's opened out into a ring, or none if it's knotted.
-// A loop that goes twice round a Möbius band gets one from each lap, and two more from being uncoiled.
+// A loop that goes twice round a Möbius band gets one from each lap, and two more from being
+// uncoiled.
 pub fn Piece.own_half_twists(self) -> Int? {
   if @laps() == 1 { @half_twists } else if @half_twists == 1 { 4 } else { none }
 }

@@ -2,6 +2,7 @@
 import ./band { Band }
 import ./paper
 import ./pieces { Piece }
+import ./shares { Share }
 
 pub fn headline(band: Band) -> Text {
   loops = pieces.pieces(band)
@@ -19,19 +20,34 @@ pub fn explanation(band: Band) -> Str {
 }
 
 table about_whole_band(half_twists: paper.HalfTwists) -> Str {
-  0 => "A plain ring has an outside and an inside. Ink on one never finds its way to the other."
-  1 => "This is a Möbius band. The twist joins the front to the back, so one line can run along both."
+  0           => "A plain ring has an outside and an inside. Ink on one never finds its way to the other."
+  1           => "This is a Möbius band. The twist joins the front to the back, so one line can run along both."
   2 or 4 or 6 => "An even number of half twists joins the front to the front, so the two sides never meet."
-  else => "Any odd number of half twists joins the front to the back, as in a Möbius band."
+  else        => "Any odd number of half twists joins the front to the back, as in a Möbius band."
 }
 
 table about_cut_band(half_twists: paper.HalfTwists) -> Str {
-  0 => "With no twist, each cut makes one more ring, and they all fall apart."
+  0           => "With no twist, each cut makes one more ring, and they all fall apart."
   2 or 4 or 6 => "Each cut makes one more loop, but the twist winds them round each other, so they can't be parted."
-  else => "A cut that's off the middle goes round twice, and peels off a long loop that stays caught on the rest."
+  else        => "A cut that's off the middle goes round twice, and peels off a long loop that stays caught on the rest."
 }
 
 pub fn sides(piece: Piece) -> Text { piece.sides().size.with_noun("side", "sides") }
+
+pub fn side_name(piece: Piece, number: Int) -> Str {
+  if piece.sides().size == 1 {
+    "Its only side"
+  } else if number == 0 {
+    "One side"
+  } else {
+    "The other side"
+  }
+}
+
+pub fn ink(share: Share) -> Text {
+  if not share.has_ink { return "no ink" }
+  if share.percent == 0 { "under 1% of the ink" } else { "{share.percent}% of the ink" }
+}
 
 pub fn size(piece: Piece) -> Text {
   length = if piece.laps() == 1 { "same length" } else { "twice as long" }
@@ -45,8 +61,8 @@ pub fn form(piece: Piece) -> Text {
 }
 
 table knot(half_twists: paper.HalfTwists) -> Str {
-  3 => "trefoil"
-  5 => "cinquefoil"
+  3    => "trefoil"
+  5    => "cinquefoil"
   else => "septafoil"
 }
 

@@ -16,6 +16,9 @@ pub var whole = sheet.blank()
 // This goes up whenever the sheet changes, so that the canvases which show it know to follow.
 pub var edition = 0
 
+// This one waits until the pen and the scissors have finished.
+pub var settled_edition = 0
+
 task repaint {
   restart on desk.work, hand.wet_ink, cutting.snip
 
@@ -33,6 +36,7 @@ task repaint {
   if hand.wet_ink is some(stroke) { sheet.paint_stroke(brush, stroke, desk.half_twists) }
   if cutting.snip is some(snip) { sheet.paint_gashes(brush, snip.gashes()) }
   @edition += 1
+  if hand.wet_ink is none and cutting.snip is none { @settled_edition = @edition }
 }
 
 // The usual change is one more stroke, and then the others needn't be painted again.

@@ -1,5 +1,4 @@
 // The model of the band, which turns by itself or by hand.
-import browser
 import icons { Icon }
 import extra/gestures
 import ../model/camera { Camera }
@@ -17,39 +16,33 @@ import ../state/hand
 import ../state/picture
 import ../state/scroll
 import ../state/stage
+import ./surface { Surface }
 
 const radians_a_pixel = 0.008
 
 pub view Model() {
-  var extent = Extent {}
   var pointers = gestures.Pointers.new()
 
-  task repaint {
-    restart on @extent, picture.edition, stage.hold, stage.angle, hand.tip
-
-    await next_draw()
-    if @extent.height > 0.0 { paint(@extent) }
-  }
-
   <div class="model">
-    <canvas
+    <Surface
       id="model"
       role="img"
       tabindex="0"
       aria-label="A model of the band. Drag it or use the arrow keys to turn it."
-      on.mount={ResizeObserver(_ => @extent = canvas.extent_of(element)).observe(element)}
+      shows={(picture.edition, stage.hold, stage.angle, hand.tip)}
+      on.paint={paint(value.brush, value.extent)}
       on.pointerdown={@pointers.press(event)}
       on.pointermove={if @pointers.move(event) is some(motion) { follow(motion) }}
       on.pointerup={@pointers.lift(event)}
       on.pointercancel={@pointers.cancel(event)}
       on.keydown={
-        if gestures.key(event, @extent.width, @extent.height) is some(motion) {
+        if gestures.key(event, 400.0, 400.0) is some(motion) {
           event.prevent_default()
           event.stop_propagation()
           follow(motion)
         }
       }
-    ></canvas>
+    />
     <div class="model-controls">
       if not cutting.band.cuts.is_empty() {
         <label>
@@ -75,8 +68,7 @@ fn follow(motion: gestures.Motion) {
   stage.turn(motion.dx * radians_a_pixel, motion.dy * radians_a_pixel)
 }
 
-fn paint(extent: Extent) {
-  brush = canvas.begin(document.element("canvas#model"), extent)
+fn paint(brush: Brush, extent: Extent) {
   shown = ribbons.whole_band(cutting.band, stage.hold)
   camera = Camera(shown, stage.angle, extent.width, extent.height)
   model.paint(brush, extent, picture.whole, tiles.tiles(shown, camera))

@@ -1,7 +1,6 @@
 // The flat strip that people draw on, and the controls that scroll it.
-import browser
 import icons { Icon }
-import ../paint/canvas { Extent }
+import ../paint/canvas { Brush, Extent }
 import ../paint/overview
 import ../paint/scissors
 import ../paint/strip
@@ -12,36 +11,30 @@ import ../state/desk
 import ../state/hand
 import ../state/picture
 import ../state/scroll
+import ./surface { Surface }
 
 const halves_and_thirds: List<paper.Line> = [4, 6, 8]
 
-var extent = Extent {}
-live frame = Frame { width: @extent.width, height: @extent.height }
+var frame = Frame { width: 1.0, height: 1.0 }
 
 pub view Strip() {
-  task repaint {
-    restart on @extent, picture.edition, scroll.place, hand.tool, hand.sketch
-
-    await next_draw()
-    if @extent.height > 0.0 { paint_strip() }
-  }
-
-  <canvas
+  <Surface
     id="strip"
     class="tool-{hand.tool.name}"
     role="img"
     aria-label="The flat strip, showing the {scroll.place.face.name} of the paper"
-    on.mount={ResizeObserver(_ => @extent = canvas.extent_of(element)).observe(element)}
+    shows={(picture.edition, scroll.place, hand.tool, hand.sketch)}
+    on.paint={paint_strip(value.brush, value.extent)}
     on.pointerdown={hand.press(event)}
     on.pointermove={hand.move(event)}
     on.pointerup={hand.lift(event)}
     on.pointercancel={hand.lose(event)}
     on.wheel={turn_wheel(event)}
-  ></canvas>
+  />
 }
 
-fn paint_strip() {
-  brush = canvas.begin(document.element("canvas#strip"), @extent)
+fn paint_strip(brush: Brush, extent: Extent) {
+  @frame = Frame { width: extent.width, height: extent.height }
   strip.enter(brush, @frame)
   strip.paint(brush, @frame, scroll.place, cutting.band, picture.whole, picture.ink_only)
   if cutting.snip is some(snip) and cutting.tip is some(tip) {
@@ -58,7 +51,7 @@ fn turn_wheel(event: PointerEvent) {
   if not event.shift and event.dx.abs() <= event.dy.abs() { return }
   event.prevent_default()
   pixels = if event.dx.abs() > event.dy.abs() { event.dx } else { event.dy }
-  scroll.move(pixels / Frame { width: event.width, height: event.height }.scale())
+  scroll.move(pixels / @frame.scale())
 }
 
 pub view Scroller() {
@@ -82,24 +75,17 @@ pub view Scroller() {
 
 // A slider lies unseen over the map, so that it can be dragged or worked by the keyboard.
 view Overview() {
-  var size = Extent {}
   live position = scroll.place.position().to_int_clamped()
 
-  task repaint {
-    restart on @size, @frame, picture.edition, scroll.place
-
-    await next_draw()
-    if @frame.height == 0.0 { return }
-    brush = canvas.begin(document.element("canvas#overview"), @size)
-    overview.paint(brush, @size, picture.whole, desk.work.band, @frame, scroll.place)
-  }
-
   <div class="overview">
-    <canvas
+    <Surface
       id="overview"
       aria-hidden="true"
-      on.mount={ResizeObserver(_ => @size = canvas.extent_of(element)).observe(element)}
-    ></canvas>
+      shows={(picture.edition, scroll.place, @frame)}
+      on.paint={overview.paint(
+        value.brush, value.extent, picture.whole, desk.work.band, @frame, scroll.place,
+      )}
+    />
     <input
       type="range"
       aria-label="Position along the paper"

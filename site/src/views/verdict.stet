@@ -18,6 +18,7 @@ pub view Verdict() {
           </li>
         }
       </ul>
+      <a href="#loops">"See where your picture ends up ↓"</a>
     }
   </div>
 }

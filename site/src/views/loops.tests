@@ -1,0 +1,69 @@
+import test_tabs { BrowserTab, css }
+import ../helpers { draw, hex, navy, open_page, scroll_to, settle }
+
+with test_tabs
+
+const red = "#d6293e"
+
+fn facts(tab: BrowserTab, tint: Str) -> List<Text> { tab.texts(css(".loop.{tint} .facts li")) }
+
+fn side(tint: Str, number: Int) -> Text { css(".loop.{tint} figure:nth-child({number}) canvas") }
+
+// The color at a spot on an unrolled side that's `laps` long, where the spot is in units of paper.
+fn color_on(tab: BrowserTab, target: Str, laps: Int, along: Int, down: Int) -> Text {
+  settle()
+  scale = tab.bounding_box(target).width / F64(laps * 3840)
+  hex(tab.color_at(target, F64(along) * scale, F64(down) * scale))
+}
+
+test "each mark turns up on one side of one loop, at the place where it belongs" {
+  tab = open_page()
+  tab.click("Broad")
+  draw(tab, [(-300, 60), (300, 60)])
+  scroll_to(tab, 3840 + 1000)
+  tab.click("Red")
+  draw(tab, [(-100, 380), (100, 380)])
+  draw(tab, [(-100, 200), (100, 200)])
+  tab.click("Scissors")
+  tab.click("Cut at a third")
+  tab.click("Look closer")
+  expect facts(tab, "pink")
+    == ["2 sides", "4 half twists", "twice as long, 1/3 as wide", "79% of the ink"]
+  expect facts(tab, "blue")
+    == ["1 side", "1 half twist", "same length, 1/3 as wide", "21% of the ink"]
+
+  // The pink loop's other side begins on the back of the paper, where the lower red line is.
+  (pink, deep_pink, blue) = ("#ffcdd2", "#f7a3b0", "#c4e4ff")
+  expect [1000, 1920, 4840, 5760].map(along => color_on(tab, side("pink", 1), 2, along, 60))
+    == [pink, navy, pink, pink]
+  expect [1000, 1920, 4840, 5760].map(along => color_on(tab, side("pink", 2), 2, along, 60))
+    == [red, deep_pink, deep_pink, deep_pink]
+  expect [1000, 1920, 4840, 5760].map(along => color_on(tab, side("blue", 1), 2, along, 40))
+    == [blue, blue, red, blue]
+  expect tab.texts(css(".loop figcaption")) == ["One side", "The other side", "Its only side"]
+}
+
+test "ink that's drawn after a cut goes on its loop too" {
+  tab = open_page()
+  tab.click("2 half twists")
+  tab.click("Scissors")
+  tab.click("Cut at a third")
+  expect facts(tab, "pink") == ["2 sides", "2 half twists", "same length, 1/3 as wide", "no ink"]
+  tab.click("Pen")
+  tab.click("Broad")
+  draw(tab, [(-300, 300), (300, 300)])
+  expect facts(tab, "blue")
+    == ["2 sides", "2 half twists", "same length, 2/3 as wide", "100% of the ink"]
+  expect color_on(tab, side("blue", 1), 1, 1920, 140) == navy
+  expect color_on(tab, side("blue", 2), 1, 1920, 140) == "#93c6f5"
+}
+
+test "three half twists cut down the middle make a trefoil" {
+  tab = open_page()
+  tab.click("3 half twists")
+  expect facts(tab, "plain") == ["1 side", "3 half twists"]
+  tab.click("Scissors")
+  tab.click("Cut down the middle")
+  expect facts(tab, "pink")
+    == ["2 sides", "tied in a trefoil knot", "twice as long, 1/2 as wide", "no ink"]
+}
