@@ -82,6 +82,7 @@
 .copies, .copies label { display: flex; align-items: center; gap: 8px; white-space: nowrap }
 .copies { gap: 14px }
 
+.history { display: flex; gap: 2px; margin-inline-start: auto }
 .cuts { display: flex; flex-wrap: wrap; gap: 8px }
 
 .hint { display: flex; align-items: baseline; gap: 12px; padding: 8px var(--gutter) 0; font-size: 0.9rem; color: var(--muted-foreground) }

@@ -1,4 +1,7 @@
+import widgets/shortcuts
 import widgets/toasts
+import widgets/tooltips
+import ./views/commands
 import ./views/loops { Loops }
 import ./views/model { Model }
 import ./views/strip { Scroller, Strip }
@@ -7,7 +10,12 @@ import ./views/twists { TwistPicker }
 import ./views/verdict { Verdict }
 
 view Page() {
-  <div class="page dark">
+  var listener = shortcuts.Listener()
+
+  <div
+    class="page dark"
+    on.keydown={if @listener.press(event, commands.all) is some(chosen) { commands.run(chosen) }}
+  >
     <main>
       <section class="stage" aria-label="The band">
         <div class="panel">
@@ -29,5 +37,6 @@ view Page() {
       <Loops/>
     </main>
     <toasts.ToastList/>
+    <tooltips.Tooltips/>
   </div>
 }

@@ -16,6 +16,7 @@ import ../state/hand
 import ../state/picture
 import ../state/scroll
 import ../state/stage
+import ./commands
 import ./surface { Surface }
 
 const radians_a_pixel = 0.008
@@ -52,6 +53,7 @@ pub view Model() {
             min="0"
             max="100"
             value={stage.spread_percent}
+            on.keydown={commands.keep_arrows(event)}
             on.input={stage.spread_by(value)}
           />
         </label>

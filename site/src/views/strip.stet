@@ -11,6 +11,7 @@ import ../state/desk
 import ../state/hand
 import ../state/picture
 import ../state/scroll
+import ./commands
 import ./surface { Surface }
 
 const halves_and_thirds: List<paper.Line> = [4, 6, 8]
@@ -61,12 +62,7 @@ pub view Scroller() {
       "Roll"
     </button>
     <Overview/>
-    <button
-      on.click={
-        hand.interrupt()
-        scroll.turn_over()
-      }
-    >
+    <button on.click={commands.run(:turn_over)}>
       <Icon name={icons.flip_vertical_2}/>
       "Turn over"
     </button>
@@ -93,6 +89,7 @@ view Overview() {
       max={2 * paper.length - 40}
       step="40"
       value={@position}
+      on.keydown={commands.keep_arrows(event)}
       on.input={
         hand.interrupt()
         scroll.jump_to(Place.at(F64(value)))

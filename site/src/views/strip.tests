@@ -65,6 +65,7 @@ test "copies cover both faces of a Möbius band, and every other one can be flip
 test "a pen held still on rolling paper draws right round a Möbius band" {
   set_time_limit(120s)
   tab = open_page()
+  tab.resize(700, 500)  // Small canvases make the many frames quicker.
   tab.click("Roll")
   begin_stroke(tab, [(0, 100)])
 

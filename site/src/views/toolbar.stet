@@ -6,6 +6,7 @@ import ../rules/paper { Line }
 import ../state/cutting
 import ../state/desk
 import ../state/hand { Tool }
+import ./commands
 
 pub view Toolbar() {
   <div class="toolbar">
@@ -15,6 +16,33 @@ pub view Toolbar() {
       <ToolButton tool={:move}><Icon name={icons.hand}/>"Slide"</ToolButton>
     </div>
     if hand.tool == :scissors { <ScissorsSettings/> } else { <PenSettings/> }
+    <History/>
+  </div>
+}
+
+view History() {
+  <div class="history">
+    <button
+      class="ghost icon"
+      aria-label="Undo"
+      data-tip="Undo"
+      disabled={not desk.can_undo}
+      on.click={commands.run(:undo)}
+    >
+      <Icon name={icons.undo_2}/>
+    </button>
+    <button
+      class="ghost icon"
+      aria-label="Redo"
+      data-tip="Redo"
+      disabled={not desk.can_redo}
+      on.click={commands.run(:redo)}
+    >
+      <Icon name={icons.redo_2}/>
+    </button>
+    <button class="ghost" on.click={commands.run(:new_paper)}>
+      <Icon name={icons.file}/>"New paper"
+    </button>
   </div>
 }
 
@@ -50,7 +78,11 @@ view PenSettings() {
   <div class="copies">
     <label>
       "Copies"
-      <select value={hand.pen.copies} on.change={hand.set_pen(Pen { ..hand.pen, copies: value })}>
+      <select
+        value={hand.pen.copies}
+        on.keydown={commands.keep_arrows(event)}
+        on.change={hand.set_pen(Pen { ..hand.pen, copies: value })}
+      >
         for copies in Copies.all { <option value={copies.name}>{copies.label}</option> }
       </select>
     </label>

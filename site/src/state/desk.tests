@@ -1,0 +1,82 @@
+import test_tabs { BrowserTab, css, wait }
+import ../helpers { begin_stroke, cream, draw, navy, open_page, strip_color }
+
+with test_tabs
+
+fn headline(tab: BrowserTab) -> Text { tab.texts(css(".headline")).join("") }
+
+test "a stroke, a cut, a twist and new paper can each be undone and redone" {
+  set_time_limit(120s)
+  tab = open_page()
+  expect tab.is_disabled("Undo") and tab.is_disabled("Redo")
+  draw(tab, [(-200, 100), (200, 100)])
+  tab.click("Scissors")
+  tab.click("Cut down the middle")
+  tab.click("2 half twists")
+  tab.click("2 half twists")
+  tab.click("New paper")
+  expect headline(tab) == "1 loop with 2 sides" and strip_color(tab, 0, 100) == cream
+  tab.click("Undo")
+  expect headline(tab) == "2 linked loops" and strip_color(tab, 0, 100) == navy
+  tab.click("Undo")
+  expect headline(tab) == "1 loop with 2 sides"
+  tab.press("ctrl+z")
+  expect headline(tab) == "1 loop with 1 side" and strip_color(tab, 0, 100) == navy
+  tab.click("Undo")
+  expect strip_color(tab, 0, 100) == cream and tab.is_disabled("Undo")
+  tab.press("ctrl+shift+z")
+  expect strip_color(tab, 0, 100) == navy
+}
+
+test "undoing a cut while the scissors are still going stops them" {
+  tab = open_page(is_calm: false)
+  tab.press("s")
+  tab.click("Cut at a third")
+  wait(1s)
+  expect tab.is_visible("Skip")
+  tab.click("Undo")
+  expect not tab.is_visible("Skip") and strip_color(tab, -100, 100) == cream
+  expect headline(tab) == "1 loop with 1 side"
+}
+
+test "Escape drops the stroke that's being drawn" {
+  tab = open_page()
+  begin_stroke(tab, [(-200, 100), (200, 100)])
+  tab.press("escape")
+  tab.pointer_up()
+  expect strip_color(tab, 0, 100) == cream and tab.is_disabled("Undo")
+}
+
+test "the arrow keys slide the strip, but leave a slider that has the focus to itself" {
+  tab = open_page()
+  tab.press("right")
+  expect tab.value("Position along the paper") == "2160"
+  tab.press_in("Position along the paper", "left")
+  expect tab.value("Position along the paper") == "2120"
+}
+
+test "the work is still there after a reload, even in the middle of a cut" {
+  tab = open_page(is_calm: false)
+  draw(tab, [(-200, 100), (200, 100)])
+  tab.click("Scissors")
+  tab.click("Cut at a third")
+  tab.reload()
+  expect headline(tab) == "2 linked loops" and strip_color(tab, 0, 100) == navy
+}
+
+test "another tab's change shows here, and can't be undone from here" {
+  tab = open_page()
+  draw(tab, [(-200, 100), (200, 100)])
+  other = open_page()
+  other.click("4 half twists")
+  expect strip_color(tab, 0, 100) == navy and headline(tab) == "1 loop with 2 sides"
+  expect tab.is_disabled("Undo")
+}
+
+test "drawing goes on when the browser's storage is full" {
+  tab = open_page()
+  tab.set_storage_full(true)
+  draw(tab, [(-200, 100), (200, 100)])
+  draw(tab, [(-200, 300), (200, 300)])
+  expect strip_color(tab, 0, 100) == navy and strip_color(tab, 0, 300) == navy
+}
