@@ -140,6 +140,11 @@ pub fn laps_under(face: Face, half_twists: HalfTwists, left: Int, right: Int) ->
 // To draw a stroke, draw it at each of its placements, and keep what falls on the placement's face.
 pub data Placement { face: Face, shift: Int, is_flipped: Bool }
 
+// Converts between a height in the stroke and a height on the face, in either direction.
+pub fn Placement.height_of(self, y: F64) -> F64 {
+  if @is_flipped { F64(paper.width) - y } else { y }
+}
+
 pub fn Stroke.placements(self, half_twists: HalfTwists) -> List<Placement> {
   Bounds { left, right, .. } = bounds_of(@points)
   radius = @pen.nib.radius

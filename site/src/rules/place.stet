@@ -26,6 +26,8 @@ pub fn Place.at(position: F64) -> Place {
 // Where a pen or scissors touch the paper, measured from the strip's middle and from its top edge.
 pub data Tip { ahead: F64, down: F64 }
 
+pub fn Tip.distance_to(self, other: Tip) -> F64 { (@ahead - other.ahead).hypot(@down - other.down) }
+
 // The strip's canvas, in CSS pixels. It shows the paper's whole width, with a border above and
 // below.
 pub data Frame { width: F64, height: F64 }

@@ -2,8 +2,11 @@
 // interrupted, it's never left half made.
 import widgets/toasts
 import ../rules/band { Band }
+import ../rules/ink { Point }
 import ../rules/paper { Line }
+import ../rules/picking { Hit }
 import ../rules/place { Tip }
+import ../rules/scissors { Refusal }
 import ../rules/snip { Snip }
 import ./desk
 import ./motion
@@ -37,15 +40,15 @@ pub live tip: Tip? =
 // Whether there's a slit along a line of the strip as it's showing now.
 pub fn is_slit(line: Line) -> Bool { desk.work.band.is_slit(scroll.place.face.sees_line(line)) }
 
-// Cuts along a line of the strip as it's showing now. The scissors follow `sketch`, if there is
-// one.
-pub fn cut(line: Line, sketch: List<Tip> = []) {
+// Cuts along a line of the strip as it's showing now. The scissors set off `ahead` of its middle, and
+// go the way that `sketch` was drawn.
+pub fn cut(line: Line, ahead: F64 = 0.0, sketch: List<Tip> = []) {
   first = sketch.first()?.ahead else 0.0
   last = sketch.last()?.ahead else 0.0
   planned = Snip {
     before: desk.work.band,
     place: scroll.place,
-    ahead: first,
+    ahead,
     line,
     is_forward: last >= first,
     sketch,
@@ -60,6 +63,36 @@ pub fn cut(line: Line, sketch: List<Tip> = []) {
   @travelled_at_start = scroll.travelled
   scroll.stop_rolling()
   @snip = if motion.is_calm { none } else { planned }
+}
+
+// `sketch` is where those points are on the screen.
+pub fn cut_along(points: ink.Points, ahead: F64, sketch: List<Tip>) {
+  line = scissors.straighten(points) catch refusal {
+    toasts.show(advice(refusal))
+    return
+  }
+
+  cut(line, ahead: ahead, sketch: sketch)
+}
+
+// Cuts along the stroke, or the copy of it, that was tapped at `tapped`.
+pub fn cut_along_ink(hit: Hit, tapped: Tip) {
+  points = desk.work.strokes[hit.index].points.map(point => Point {
+    x: point.x,
+    y: if hit.placement.is_flipped { paper.width - point.y } else { point.y },
+  })
+
+  tapped_x = scroll.place.moved(desk.half_twists, tapped.ahead).along - F64(hit.placement.shift)
+  cut_along(points, tapped.ahead, points.map(point => Tip {
+    ahead: tapped.ahead + F64(point.x) - tapped_x,
+    down: F64(point.y),
+  }))
+}
+
+table advice(refusal: Refusal) -> Str {
+  :too_short     => "Drag a little further along the strip to make a cut."
+  :crosswise     => "These scissors only cut lengthwise. Drag from side to side."
+  :off_the_paper => "That missed the paper."
 }
 
 pub fn skip() { @snip = none }

@@ -31,6 +31,10 @@ pub fn add_stroke(stroke: Stroke) {
   replace_with(Work { ..@work, strokes: @work.strokes + [stroke] })
 }
 
+pub fn erase(index: Int) {
+  replace_with(Work { ..@work, strokes: @work.strokes[..index] + @work.strokes[index + 1..] })
+}
+
 // Returns false if the paper is already cut there.
 pub fn cut(line: Line) -> Bool {
   var band = @work.band

@@ -1,9 +1,9 @@
 // What the pointer is doing on the flat strip.
-import widgets/toasts
 import ../rules/ink { Pen, Point, Stroke }
 import ../rules/paper { Line }
+import ../rules/picking { Hit }
 import ../rules/place { Frame, Tip }
-import ../rules/scissors { Refusal }
+import ../rules/scissors
 import ./cutting
 import ./desk
 import ./motion
@@ -14,7 +14,7 @@ import ./scroll
 const pulling_zone = 40.0
 const pulling_speed = 700.0
 
-pub type Tool = pen | scissors | move
+pub type Tool = pen | eraser | scissors | move
 
 pub var tool = Tool.pen
 pub var pen = Pen {}
@@ -22,6 +22,8 @@ pub var pen = Pen {}
 // The pointer that's down, and its pixel in the frame. Adding `origin` to `scroll.travelled` gives
 // the `x` that the middle of the strip has in the draft.
 data Grip { pointer: Int, frame: Frame, x: F64, y: F64, origin: F64, has_moved: Bool = false }
+
+fn Grip.tip(self) -> Tip { Tip { ahead: @frame.ahead(@x), down: @frame.across(@y) } }
 
 var grip: Grip? = none
 
@@ -45,7 +47,7 @@ pub live aimed_line: Line? = if @tool == :scissors and @draft is some(draft) {
 
 // Where the pen or the scissors are touching the paper.
 pub live tip: Tip? = if @draft is not none and @grip is some(held) {
-  Tip { ahead: held.frame.ahead(held.x), down: held.frame.across(held.y) }
+  held.tip()
 } else {
   cutting.tip
 }
@@ -76,7 +78,8 @@ pub fn press(event: PointerEvent) {
 fn start(held: Grip) {
   fresh = Grip { ..held, origin: scroll.place.along - scroll.travelled }
   @grip = fresh
-  if @tool != :move {
+  if @tool == :eraser { rub(fresh.tip(), fresh.tip()) }
+  if @tool is :pen | :scissors {
     @draft = Stroke { face: scroll.place.face, pen: @pen, points: [point_under(fresh)] }
   }
 }
@@ -84,8 +87,13 @@ fn start(held: Grip) {
 pub fn move(event: PointerEvent) {
   held = @grip else return
   if event.id != held.pointer { return }
-  @grip = Grip { ..held, x: event.x, y: event.y, has_moved: true }
-  if @tool == :move { scroll.move((held.x - event.x) / held.frame.scale()) } else { follow() }
+  moved = Grip { ..held, x: event.x, y: event.y, has_moved: true }
+  @grip = moved
+  match @tool {
+    :pen | :scissors => follow()
+    :eraser => rub(held.tip(), moved.tip())
+    :move => scroll.move(held.tip().ahead - moved.tip().ahead)
+  }
 }
 
 pub fn lift(event: PointerEvent) {
@@ -112,28 +120,45 @@ pub fn interrupt() {
 
 fn finish() {
   if @wet_ink is some(stroke) and stroke.marks_the_paper() { desk.add_stroke(stroke) }
-  if @tool == :scissors and @draft is some(stroke) { cut_along(stroke.points) }
+  if @tool == :scissors and @draft is some(stroke) and @grip is some(held) { use_scissors(stroke.points, held.frame) }
   cancel()
 }
 
-fn cut_along(points: ink.Points) {
-  line = scissors.straighten(points) catch refusal {
-    toasts.show(advice(refusal))
-    return
+// A tap on a line of ink turns that line into the cut.
+fn use_scissors(points: ink.Points, frame: Frame) {
+  drawn = on_screen(points)
+  is_tap = drawn.all(spot => spot.distance_to(drawn[0]) <= picking.reach)
+  if is_tap and ink_under(drawn[0]) is some(hit) {
+    cutting.cut_along_ink(hit, drawn[0])
+  } else {
+    // The stroke's start may have been scrolled out of sight.
+    reach = 0.8 * frame.ahead(frame.width)
+    cutting.cut_along(points, drawn[0].ahead.clamp(-reach, reach), drawn)
   }
-
-  cutting.cut(line, sketch: on_screen(points))
 }
 
-table advice(refusal: Refusal) -> Str {
-  :too_short     => "Drag a little further along the strip to make a cut."
-  :crosswise     => "These scissors only cut lengthwise. Drag from side to side."
-  :off_the_paper => "That missed the paper."
+fn ink_under(spot: Tip) -> Hit? {
+  if not (0.0 <= spot.down <= F64(paper.width)) { return none }
+  picking.stroke_at(desk.work, scroll.place.moved(desk.half_twists, spot.ahead), spot.down)
+}
+
+// A quick hand jumps a long way between events, so this tries all along the jump.
+fn rub(from: Tip, to: Tip) {
+  steps = (from.distance_to(to) / picking.reach).ceil().to_int_clamped(1, 500)
+  for step in 1..=steps {
+    share = F64(step) / F64(steps)
+    spot = Tip {
+      ahead: from.ahead + (to.ahead - from.ahead) * share,
+      down: from.down + (to.down - from.down) * share,
+    }
+
+    if ink_under(spot) is some(hit) { desk.erase(hit.index) }
+  }
 }
 
 fn point_under(held: Grip) -> Point {
-  x = held.origin + scroll.travelled + held.frame.ahead(held.x)
-  y = held.frame.across(held.y)
+  x = held.origin + scroll.travelled + held.tip().ahead
+  y = held.tip().down
   Point {
     x: x.round().to_int_clamped(-ink.farthest, ink.farthest),
     y: y.round().to_int_clamped(-ink.margin, paper.width + ink.margin),

@@ -11,6 +11,7 @@ pub type Action = take_up(Tool) | slide(F64) | roll | turn_over | undo | redo | 
 
 pub const all: List<Command<Action>> = [
   Command { id: :take_up(:pen), label: "Pen", keys: "p" },
+  Command { id: :take_up(:eraser), label: "Eraser", keys: "e" },
   Command { id: :take_up(:scissors), label: "Scissors", keys: "s" },
   Command { id: :take_up(:move), label: "Slide", keys: "h" },
   Command { id: :slide(-nudge), label: "Slide back", keys: "left" },

@@ -12,6 +12,7 @@ pub view Toolbar() {
   <div class="toolbar">
     <div class="segmented tools" role="group" aria-label="Tool">
       <ToolButton tool={:pen}><Icon name={icons.pen_line}/>"Pen"</ToolButton>
+      <ToolButton tool={:eraser}><Icon name={icons.eraser}/>"Eraser"</ToolButton>
       <ToolButton tool={:scissors}><Icon name={icons.scissors}/>"Scissors"</ToolButton>
       <ToolButton tool={:move}><Icon name={icons.hand}/>"Slide"</ToolButton>
     </div>
@@ -146,6 +147,7 @@ pub view Hint() {
 
 table advice(tool: Tool) -> Str {
   :pen      => "Draw on the strip. Or press Roll and hold the pen still, to see where one long line goes."
-  :scissors => "Drag along the strip, and your stroke will straighten into a cut. Guess first: how many loops?"
+  :eraser   => "Rub across a stroke to take it away, along with its copies."
+  :scissors => "Drag along the strip, or tap a line that you drew, and it will straighten into a cut. Guess first: how many loops?"
   :move     => "Drag the strip to slide it along."
 }

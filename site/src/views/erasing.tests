@@ -1,0 +1,48 @@
+import test_tabs { css }
+import ../helpers { cream, draw, navy, open_page, strip_color }
+
+with test_tabs
+
+test "rubbing across a copy erases that whole stroke, and no other" {
+  tab = open_page()
+  draw(tab, [(-200, 240), (200, 240)])
+  tab.type("Copies", "4 a lap")
+  tab.click("Flip every other")
+  draw(tab, [(-100, 100), (100, 100)])
+  tab.click("Turn over")
+  tab.click("Eraser")
+
+  // The ink that shows through from the other face is out of reach.
+  draw(tab, [(0, 240)])
+
+  // This is one quick move, and neither of its ends is on the ink.
+  draw(tab, [(960, 310), (960, 450)])
+  tab.click("Turn over")
+  expect strip_color(tab, 0, 100) == cream and strip_color(tab, 0, 240) == navy
+  tab.click("Undo")
+  expect strip_color(tab, 0, 100) == navy
+}
+
+test "tapping a lengthwise line with the scissors cuts along it, and keeps its ink" {
+  tab = open_page()
+  tab.click("0 half twists")
+  tab.type("Copies", "4 a lap")
+  tab.click("Flip every other")
+  draw(tab, [(-300, 100), (0, 140), (300, 100)])
+  tab.click("Scissors")
+
+  // This copy is flipped, so it wanders about a line that's three quarters of the way down.
+  draw(tab, [(960, 340)])
+  expect tab.texts(css(".loop .facts li:nth-child(3)"))
+    == ["same length, 3/4 as wide", "same length, 1/4 as wide"]
+  expect strip_color(tab, 960, 340) == navy
+}
+
+test "tapping a crosswise line with the scissors cuts nothing" {
+  tab = open_page()
+  draw(tab, [(0, 50), (0, 400)])
+  tab.click("Scissors")
+  draw(tab, [(0, 200)])
+  expect tab.is_visible("These scissors only cut lengthwise. Drag from side to side.")
+  expect tab.is_disabled("Mend all cuts")
+}
