@@ -26,6 +26,7 @@
 /* The band and its model. */
 
 .stage {
+  position: relative;
   display: grid;
   grid-template-columns: 340px minmax(0, 1fr);
   gap: 24px;
@@ -45,6 +46,8 @@
 .headline { font: 600 1.9rem / 1.15 var(--font-heading); font-variant-numeric: lining-nums; color: #f2b84b }
 .chips { display: flex; flex-wrap: wrap; gap: 4px; margin: 2px 0 0; padding: 0; list-style: none }
 .chips li { margin: 0; padding: 1px 8px; border-radius: 10px; font-size: 0.8rem; font-weight: 600; color: #1d2422 }
+
+.extras { position: absolute; inset: 14px var(--gutter) auto auto; display: grid; justify-items: end; gap: 2px }
 
 .model { position: relative; height: clamp(280px, 73vh - 156px, 680px) }
 #model { display: block; width: 100%; height: 100%; cursor: grab; touch-action: pan-y; border-radius: 12px }

@@ -2,6 +2,7 @@ import widgets/shortcuts
 import widgets/toasts
 import widgets/tooltips
 import ./views/commands
+import ./views/extras { Extras }
 import ./views/loops { Loops }
 import ./views/model { Model }
 import ./views/strip { Scroller, Strip }
@@ -27,6 +28,7 @@ view Page() {
           <Verdict/>
         </div>
         <Model/>
+        <Extras/>
       </section>
       <section class="bench" aria-label="Drawing">
         <Toolbar/>

@@ -5,13 +5,21 @@ pub const navy = "#1d2b53"
 pub const cream = "#fdf6e3"
 
 // A calm page has no animations.
-pub fn open_page(has_touch: Bool = false, is_calm: Bool = true) -> BrowserTab {
+pub fn open_page(
+  has_touch: Bool = false,
+  is_calm: Bool = true,
+  is_blank: Bool = true,
+) -> BrowserTab {
   tab = open_blank_tab()
   tab.resize(1280, 800)
   tab.set_reduced_motion(is_calm)
   tab.set_frame_rate(10)
   if has_touch { tab.add_touch_screen() }
   tab.visit("/")
+  if is_blank and tab.stored(:local, "twisted-loop") is none {
+    tab.store(:local, "twisted-loop", "\{}")
+  }
+
   settle()
   tab
 }

@@ -40,8 +40,8 @@ pub live tip: Tip? =
 // Whether there's a slit along a line of the strip as it's showing now.
 pub fn is_slit(line: Line) -> Bool { desk.work.band.is_slit(scroll.place.face.sees_line(line)) }
 
-// Cuts along a line of the strip as it's showing now. The scissors set off `ahead` of its middle, and
-// go the way that `sketch` was drawn.
+// Cuts along a line of the strip as it's showing now. The scissors set off `ahead` of its middle,
+// and go the way that `sketch` was drawn.
 pub fn cut(line: Line, ahead: F64 = 0.0, sketch: List<Tip> = []) {
   first = sketch.first()?.ahead else 0.0
   last = sketch.last()?.ahead else 0.0

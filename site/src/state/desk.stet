@@ -3,6 +3,7 @@
 import storage
 import extra/undo
 import ../rules/band { Band }
+import ../rules/examples { Example }
 import ../rules/ink { Stroke }
 import ../rules/paper { HalfTwists, Line }
 import ../rules/work { Work }
@@ -10,14 +11,14 @@ import ../rules/work { Work }
 var history = undo.History<Work>.new(max_steps: 200)
 
 // Undoing past another tab's change would throw that change away.
-live saved = storage.slot("twisted-loop", Work {}, on.outside_change: @history.clear())
+live saved = storage.slot("twisted-loop", Example.sea.work(), on.outside_change: @history.clear())
 
 pub live work = @saved.value
 pub live half_twists = @work.band.half_twists
 pub live can_undo = @history.can_undo()
 pub live can_redo = @history.can_redo()
 
-fn replace_with(changed: Work) {
+pub fn replace_with(changed: Work) {
   if changed == @work { return }
   @history.record(@work)
   @saved.set(changed)

@@ -120,7 +120,10 @@ pub fn interrupt() {
 
 fn finish() {
   if @wet_ink is some(stroke) and stroke.marks_the_paper() { desk.add_stroke(stroke) }
-  if @tool == :scissors and @draft is some(stroke) and @grip is some(held) { use_scissors(stroke.points, held.frame) }
+  if @tool == :scissors and @draft is some(stroke) and @grip is some(held) {
+    use_scissors(stroke.points, held.frame)
+  }
+
   cancel()
 }
 
