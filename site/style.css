@@ -122,3 +122,7 @@
 .close .sides figure { width: max(300%, 2160px) }
 .sides figcaption { position: sticky; left: 0; width: fit-content; margin: 0 0 2px; font-size: 0.8rem; color: var(--muted-foreground) }
 .sides canvas { display: block }
+
+.help { width: min(640px, 100vw - 24px); max-width: none }
+.help ol { display: grid; gap: 8px; margin: 0 0 12px; padding-inline-start: 1.3em }
+.help li { margin: 0 }

@@ -77,7 +77,7 @@ pub fn cut_along(points: ink.Points, ahead: F64, sketch: List<Tip>) {
 
 // Cuts along the stroke, or the copy of it, that was tapped at `tapped`.
 pub fn cut_along_ink(hit: Hit, tapped: Tip) {
-  points = desk.work.strokes[hit.index].points.map(point => Point {
+  points: ink.Points = desk.work.strokes[hit.index].points.map(point => Point {
     x: point.x,
     y: if hit.placement.is_flipped { paper.width - point.y } else { point.y },
   })

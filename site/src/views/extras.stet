@@ -1,12 +1,18 @@
 // The buttons in the corner above the model.
+import browser
 import icons { Icon }
 import widgets/menus
 import widgets/toasts
+import ../paint/template
 import ../rules/examples { Example }
 import ../state/desk
 import ../state/hand
+import ../state/picture
+import ./help { Help }
 
 pub view Extras() {
+  var shows_help = false
+
   <div class="extras">
     <menus.Menu class="ghost small">
       view label() { <Icon name={icons.sparkles}/>"Examples" }
@@ -14,7 +20,14 @@ pub view Extras() {
         <menus.MenuItem on.click={open(example)}>{example.label}</menus.MenuItem>
       }
     </menus.Menu>
+    <button class="ghost small" on.click={await download_template()}>
+      <Icon name={icons.printer}/>"Strip to print"
+    </button>
+    <button class="ghost small" on.click={@shows_help = true}>
+      <Icon name={icons.info}/>"How it works"
+    </button>
   </div>
+  if @shows_help { <Help on.close={@shows_help = false}/> }
 }
 
 fn open(example: Example) {
@@ -22,4 +35,12 @@ fn open(example: Example) {
   hand.choose(:scissors)
   desk.replace_with(example.work())
   toasts.show(example.suggestion, duration: 8s)
+}
+
+fn download_template() {
+  if await template.paint(desk.work.band, picture.ink_only).blob("image/png") is some(image) {
+    Files.download(File([image], "twisted-loop.png"))
+  } else {
+    toasts.show("This browser couldn't make the picture.", kind: :error)
+  }
 }

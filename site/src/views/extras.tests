@@ -1,4 +1,4 @@
-import test_tabs { BrowserTab, css }
+import test_tabs { BrowserTab, becomes_true, css }
 import ../helpers { draw, navy, open_page, strip_color }
 
 with test_tabs
@@ -27,4 +27,24 @@ test "an example replaces the work, and Undo brings the work back" {
   tab.click("Undo")
   tab.click("Undo")
   expect strip_color(tab, 0, 220) == navy
+}
+
+test "the strip to print is downloaded as a picture" {
+  tab = open_page()
+  tab.click("Strip to print")
+  expect becomes_true(10s, () => tab.downloads().size == 1)
+  file = tab.downloads()[0]
+  expect file.name == "twisted-loop.png" and file.body[1..4] == "PNG".bytes
+}
+
+test "the help lists the keys, which do nothing to the paper while it's open" {
+  tab = open_page()
+  tab.click("How it works")
+  tab.click("Keys")
+  expect tab.has_text(css("dl.shortcuts"), "Turn over")
+  tab.press("s")
+  tab.click("Back to the paper")
+  expect tab.attribute("Pen", "aria-pressed") == "true"
+  tab.press("s")
+  expect tab.attribute("Scissors", "aria-pressed") == "true"
 }

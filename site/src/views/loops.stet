@@ -101,7 +101,7 @@ view Unrolled(side: Side, label: Str, longest: F64) {
     aria-label={label}
     style.width="{100.0 * sides.length(side) / longest}%"
     style.aspect-ratio="{sides.length(side) / sides.height(side)}"
-    shows={(side, picture.settled_edition)}
+    shows={(copy side, picture.settled_edition)}
     on.paint={sides.paint(value.brush, value.extent, picture.whole, side)}
   />
 }

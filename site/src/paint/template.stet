@@ -1,0 +1,74 @@
+// Paints a picture to print and fold, so that the page's answer can be checked with real scissors.
+import browser
+import ../rules/band { Band }
+import ../rules/paper { Face }
+import ./canvas { Brush }
+import ./sheet
+
+// These are in units of paper.
+const margin = 100
+const heading = 260
+
+pub fn paint(band: Band, ink_only: HTMLCanvasElement) -> HTMLCanvasElement {
+  width = paper.length + 2 * margin
+  height = heading + 2 * paper.width + margin
+  page = canvas.hidden(F64(width) * sheet.scale, F64(height) * sheet.scale)
+  brush = sheet.begin(page)
+  brush.fill_style = "white"
+  brush.fill_rect(0, 0, width, height)
+  brush.translate(margin, heading)
+
+  brush.fill_style = "#222"
+  brush.font = "44px system-ui, sans-serif"
+  for i, step in steps(band) { brush.fill_text(step, 0, 64 * i - 120) }
+
+  // Folding the back up behind the front turns it over its long edge, which is how the sheet has
+  // it.
+  for face in Face.all {
+    area = sheet.face_area(face)
+    sheet.show(brush, ink_only, area, area.x, area.y)
+  }
+
+  paint_lines(brush, band)
+  page
+}
+
+fn steps(band: Band) -> List<Text> {
+  twist = if band.half_twists == 0 {
+    "Without twisting it,"
+  } else {
+    "Give one end {band.half_twists.with_noun("half twist", "half twists")}, and"
+  }
+
+  cut = if band.cuts.is_empty() {
+    ""
+  } else {
+    " Then cut along the dashes, until each cut meets its own start."
+  }
+
+  [
+    "Cut out the rectangle. Fold it along the gray line with the ink outside, and glue it flat.",
+    "{twist} tape the ends together.{cut}",
+  ]
+}
+
+fn paint_lines(brush: Brush, band: Band) {
+  length = F64(paper.length)
+  brush.line_width = 4
+  brush.stroke_style = "#bbb"
+  canvas.line(brush, 0.0, F64(paper.width), length, F64(paper.width))
+  brush.stroke_style = "#222"
+  brush.stroke_rect(0, 0, length, 2 * paper.width)
+  brush.set_line_dash([24, 16])
+  for face in Face.all {
+    for line in 1..paper.row_count {
+      y = sheet.face_area(face).y + F64(line * paper.row_height)
+      if band.is_slit(face.sees_line(line)) { canvas.line(brush, 0.0, y, length, y) }
+    }
+  }
+}
+
+expect steps(Band { half_twists: 0 })[1] == "Without twisting it, tape the ends together."
+
+expect steps(Band { half_twists: 3, cuts: [6] })[1]
+  .starts_with("Give one end 3 half twists, and tape the ends together. Then cut")
