@@ -33,23 +33,24 @@
   padding: 16px var(--gutter) 12px;
 }
 
-.panel { display: flex; flex-direction: column; gap: 14px }
+.panel { display: flex; flex-direction: column; gap: 18px }
+.panel :is(h1, p), .hint { margin-block: 0 }
 .panel h1 { font-size: 1.75rem; font-weight: 600; line-height: 1.1 }
 .panel h2 { margin-bottom: 6px; font: 500 0.85rem var(--font-sans); color: var(--muted-foreground) }
-.twists .segmented { display: flex; width: 100% }
-.twists button { flex: 1; font-size: 1.05rem }
+.twists .segmented { display: flex; flex: 1; min-width: 0 }
+.twists button { flex: 1; min-width: 0; padding-inline: 0; font-size: 1.05rem }
 .page .segmented [aria-pressed="true"] { color: #1d2422; background: #f2b84b }
 
-.panel h1 + p { margin-top: -8px; font-size: 0.95rem }
+.panel h1 + p { margin-top: -10px; font-size: 0.95rem }
 
-.verdict { display: grid; gap: 6px; font-size: 0.95rem }
+.verdict { display: grid; gap: 8px; font-size: 0.95rem }
 .headline { font: 600 1.9rem / 1.15 var(--font-heading); font-variant-numeric: lining-nums; color: #f2b84b }
 .chips { display: flex; flex-wrap: wrap; gap: 4px; margin: 2px 0 0; padding: 0; list-style: none }
 .chips li { margin: 0; padding: 1px 8px; border-radius: 10px; font-size: 0.8rem; font-weight: 600; color: #1d2422 }
 
 .extras { position: absolute; inset: 14px var(--gutter) auto auto; display: grid; justify-items: end; gap: 2px }
 
-.model { position: relative; height: clamp(280px, 73vh - 156px, 680px) }
+.model { position: relative; height: clamp(370px, 73vh - 156px, 680px) }
 #model { display: block; width: 100%; height: 100%; cursor: grab; touch-action: pan-y; border-radius: 12px }
 .model-controls { position: absolute; inset: auto 0 0 auto; display: grid; gap: 4px; justify-items: end }
 
@@ -100,7 +101,8 @@
 
 .loops { display: grid; gap: 14px; margin-top: 18px; padding: 24px var(--gutter) 40px; background: var(--muted) }
 .loops > header { display: flex; flex-wrap: wrap; align-items: end; justify-content: space-between; gap: 8px }
-.loops h2 { font-size: 1.5rem }
+.loops :is(h2, h3) { font-family: var(--font-heading) }
+.loops h2 { font-size: 1.6rem }
 
 .loop {
   display: grid;
@@ -123,6 +125,46 @@
 .sides figcaption { position: sticky; left: 0; width: fit-content; margin: 0 0 2px; font-size: 0.8rem; color: var(--muted-foreground) }
 .sides canvas { display: block }
 
+/* Notices stay clear of the strip. */
+.toasts { --toasts-inset: 1rem min(11rem, 12vw) auto auto }
+
 .help { width: min(640px, 100vw - 24px); max-width: none }
 .help ol { display: grid; gap: 8px; margin: 0 0 12px; padding-inline-start: 1.3em }
 .help li { margin: 0 }
+
+/* On a narrow screen, the model sits just above the strip, and the longer words go below both. */
+
+@media (max-width: 860px) {
+  main { display: flex; flex-direction: column; padding-top: 10px }
+  .stage, .panel, .verdict { display: contents }
+  .panel h1, .panel h1 + p, .twists, .extras, .model, .verdict > * { margin-inline: var(--gutter) }
+  .panel h1 { order: -3; font-size: 1.5rem }
+  .panel h1 + p { display: none }
+  .extras { order: -2; position: static; display: flex; flex-wrap: wrap; margin-inline-start: calc(var(--gutter) - 8px) }
+  .twists { display: flex; align-items: center; gap: 10px; margin-block: 4px 8px }
+  .twists h2 { margin: 0; white-space: nowrap }
+  .headline { font-size: 1.35rem; text-align: center }
+  .verdict > :not(.headline) { order: 1; margin-top: 10px }
+  .loops { order: 2 }
+
+  .model { height: auto; margin-bottom: 6px }
+  #model { height: clamp(190px, 27vh, 360px) }
+  .model-controls { position: static; display: flex; justify-content: end; align-items: center }
+  .model-controls label { display: flex; flex: 1; align-items: center; gap: 10px; max-width: 280px; padding: 0; white-space: nowrap }
+
+  /* The strip stays where it is when the tool, and so the words above it, change. */
+  .bench { display: flex; flex-direction: column }
+  #strip { order: -2; height: clamp(150px, 21vh, 260px) }
+  .hint { order: -1; min-height: 3.4em; padding-top: 0; font-size: 0.82rem }
+  .scroller { order: 1; flex-wrap: nowrap; gap: 8px; margin-top: 12px }
+  .toolbar { gap: 8px }
+
+  .loop { grid-template: "portrait about" auto "sides sides" auto / 120px minmax(0, 1fr); padding: 12px }
+}
+
+@media (max-width: 480px) {
+  .tools { width: 100% }
+  .tools button { flex: 1; padding-inline: 4px }
+  .scroller { flex-wrap: wrap; justify-content: space-between }
+  .overview { order: -1; flex-basis: 100% }
+}

@@ -11,8 +11,9 @@ pub type Vector = Vec3<F64>
 
 const band_radius = lap / tau
 
-// A knot's strands are this far from its ring, which leaves room to see through it.
-const knot_offset = 300.0
+// A knot is shown on a larger ring, with its strands well apart, so that its crossings can be seen.
+const knot_radius = 1.5 * band_radius
+const knot_offset = 420.0
 
 // How the band is being held. The paper slides through a shape that stays put, as it would through
 // someone's fingers, so the spot that's `front` along the strip is always nearest and upright.
@@ -84,6 +85,7 @@ pub fn alone(piece: Piece) -> List<Ribbon> {
     hold = Hold { half_twists: F64(piece.half_twists), front: lap / 2.0, spread: 1.0 }
     return lanes.map(lane => Ribbon {
       ..held(lane, hold),
+      radius: knot_radius,
       offset: knot_offset.copysign(held(lane, hold).offset),
     })
   }

@@ -1,5 +1,6 @@
 // Paints the band in three dimensions, by stretching a scrap of the sheet over each tile.
 import browser
+import ../model/ribbons { Vector }
 import ../model/tiles { Tile, tile_height, tile_length }
 import ../rules/paper { Face }
 import ../rules/place { lap }
@@ -73,15 +74,14 @@ fn paint_edges(brush: Brush, density: F64, tile: Tile) {
   if not tile.is_top_edge and not tile.is_bottom_edge { return }
   brush.set_transform(density, 0, 0, density, 0, 0)
   brush.global_alpha = 1
-  if tile.is_top_edge {
-    canvas.line(brush, tile.top_left.x, tile.top_left.y, tile.top_right.x, tile.top_right.y)
-  }
+  if tile.is_top_edge { paint_edge(brush, tile.top_left, tile.top_right) }
+  if tile.is_bottom_edge { paint_edge(brush, tile.bottom_left, tile.bottom_right) }
+}
 
-  if tile.is_bottom_edge {
-    canvas.line(
-      brush, tile.bottom_left.x, tile.bottom_left.y, tile.bottom_right.x, tile.bottom_right.y,
-    )
-  }
+// The line goes as far over its neighbors as the tile did, or it would be left dashed.
+fn paint_edge(brush: Brush, from: Vector, to: Vector) {
+  extra = (to - from).xy().normalize_or_zero() * (overlap + 0.5)
+  canvas.line(brush, from.x - extra.x, from.y - extra.y, to.x + extra.x, to.y + extra.y)
 }
 
 // Marks where the pen or the scissors are.

@@ -14,8 +14,6 @@ pub const handle_color: Literal = "#e8502c"
 pub fn paint_guides(brush: Brush, reach: F64, marked: [Line], aimed: Line?) {
   brush.save()
   brush.stroke_style = guide_color
-  brush.fill_style = guide_color
-  brush.font = "600 28px system-ui, sans-serif"
   for line in 1..paper.row_count {
     is_aimed = aimed == line
     if not is_aimed and not marked.has(line) { continue }
@@ -23,12 +21,23 @@ pub fn paint_guides(brush: Brush, reach: F64, marked: [Line], aimed: Line?) {
     brush.global_alpha = if is_aimed { 1.0 } else { 0.4 }
     brush.line_width = if is_aimed { 5 } else { 3 }
     brush.set_line_dash(if is_aimed { [24, 14] } else { [4, 14] })
-    canvas.line(brush, -reach + 110.0, y, reach, y)
-    brush.global_alpha = if is_aimed { 1.0 } else { 0.75 }
-    brush.fill_text(paper.fraction(line), -reach + 24.0, y + 10.0)
+    canvas.line(brush, -reach, y, reach, y)
+    paint_label(brush, paper.fraction(line), -reach + 70.0, y, is_aimed)
   }
 
   brush.restore()
+}
+
+fn paint_label(brush: Brush, text: Str, x: F64, y: F64, is_aimed: Bool) {
+  brush.global_alpha = 1
+  brush.fill_style = if is_aimed { handle_color } else { guide_color }
+  brush.begin_path()
+  brush.round_rect(x - 52.0, y - 20.0, 104, 40, 20)
+  brush.fill()
+  brush.fill_style = "white"
+  brush.font = "600 28px system-ui, sans-serif"
+  brush.text_align = :center
+  brush.fill_text(text, x, y + 10.0)
 }
 
 pub fn paint_sketch(brush: Brush, sketch: [Tip]) {
