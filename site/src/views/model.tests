@@ -1,4 +1,4 @@
-import test_tabs { css, wait }
+import test_tabs { TestColor, css, wait }
 import ../helpers { draw, ink_in, model_colors, open_page }
 
 with test_tabs
@@ -16,6 +16,40 @@ test "the model shows ink on the face that it was drawn on" {
   expect ink_in(colors[..colors.size / 2]) == 0 and ink_in(colors[colors.size / 2..]) > 0
   tab.click("Turn over")
   expect ink_in(model_colors(tab)) == 0
+}
+
+test "ink near the top of the strip is near the top of the model's wall, on either face" {
+  tab = open_page()
+  tab.click("0 half twists")
+  tab.click("Broad")
+  tab.click("Red")
+  for _ in 0..2 {
+    draw(tab, [(-400, 80), (400, 80), (0, 80)])
+    wall = model_colors(tab)[16..].filter(color => color.a == 255)
+    expect ink_in(wall[..wall.size / 2]) > 0 and ink_in(wall[wall.size / 2..]) == 0
+    tab.click("New paper")
+    tab.click("Turn over")
+  }
+}
+
+test "a cut opens a gap in the model, which closes if the loops aren't pulled apart" {
+  tab = open_page()
+  tab.click("0 half twists")
+  tab.click("Scissors")
+  tab.click("Cut down the middle")
+  tab.type("Pull apart", "0")
+  expect runs_of_paper(model_colors(tab)) == 2
+  tab.type("Pull apart", "60")
+  expect runs_of_paper(model_colors(tab)) > 2
+}
+
+fn runs_of_paper(colors: [TestColor]) -> Int {
+  var runs = 0
+  for i in 1..colors.size {
+    if colors[i - 1].a == 0 and colors[i].a > 0 { runs += 1 }
+  }
+
+  runs
 }
 
 test "the model can be turned by dragging or by the keys" {
