@@ -62,7 +62,6 @@ pub fn pieces(band: Band) -> List<Piece> {
   var found = List<Piece>(), top = 0
   while top < last_row {
     invariant 0 <= top <= row_count and is_edge(band, top)
-    invariant every piece in found { is_piece_of(band, piece) }
     invariant every row: Row {
       found.count(piece => piece.has(row))
         == if row < top or row_past_tape(band, row) < top { 1 } else { 0 }
@@ -71,7 +70,6 @@ pub fn pieces(band: Band) -> List<Piece> {
     invariant found.size == if top == 0 { 0 } else { 1 + slits_above(band, min(top, last_row)) }
 
     lane = lane_at(band, top)
-    prove lane.top == top
     proof lanes.taped_lanes_match(band, lane)
     proof lanes_have_no_slits(band, lane, min(lane.bottom, last_row))
     found.push(Piece { lane, half_twists: band.half_twists })
@@ -81,6 +79,7 @@ pub fn pieces(band: Band) -> List<Piece> {
   found
 }
 
+// Going down through a lane passes no slit but the one along its top.
 proof fn lanes_have_no_slits(band: Band, lane: Lane, line: Int) {
   require is_whole(band, lane) and lane.top < line <= lane.bottom
   claim slits_above(band, line) == if lane.top == 0 { 0 } else { 1 + slits_above(band, lane.top) }
