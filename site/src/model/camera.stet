@@ -31,12 +31,8 @@ pub fn Camera.new(shown: [Ribbon], angle: Angle, width: F64, height: F64) -> Cam
   (sine, cosine) = (angle.pitch.sin(), angle.pitch.cos())
   eye = distance * (radius + reach)
 
-  // The near side of the ring looks larger than the far side, which moves the middle of the
-  // picture.
-  half_height = radius * sine.abs() + reach
-  near = half_height * eye / (eye - radius * cosine)
-  far = half_height * eye / (eye + radius * cosine)
-  scale = 0.92 * min(width / (2.0 * (radius + reach)), height / (near + far))
+  (top, bottom) = heights_seen(radius, reach, angle.pitch, eye)
+  scale = 0.92 * min(width / (2.0 * (radius + reach)), height / (bottom - top))
   Camera {
     right,
     down: upright * cosine + forward * sine,
@@ -44,8 +40,21 @@ pub fn Camera.new(shown: [Ribbon], angle: Angle, width: F64, height: F64) -> Cam
     eye,
     scale,
     center_x: width / 2.0,
-    center_y: height / 2.0 - scale * (near - far) / 2.0 * sine.sign(),
+    center_y: height / 2.0 - scale * (top + bottom) / 2.0,
   }
+}
+
+// How far up and down the picture a thick ring goes. Its near side looks larger than its far side.
+fn heights_seen(radius: F64, reach: F64, pitch: F64, eye: F64) -> (F64, F64) {
+  var top = 0.0, bottom = 0.0
+  for step in -8..=8 {
+    forward = radius * F64(step) / 8.0
+    size = eye / (eye - forward * pitch.cos())
+    top = min(top, (forward * pitch.sin() - reach) * size)
+    bottom = max(bottom, (forward * pitch.sin() + reach) * size)
+  }
+
+  (top, bottom)
 }
 
 // The point's pixel as x and y, and as z, how near it is.

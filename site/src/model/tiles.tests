@@ -30,6 +30,15 @@ test "each edge of each lane meets the edge that it's taped to" (
   }
 }
 
+fn fits(band: Band, spread: F64, angle: Angle, width: F64, height: F64) -> Bool {
+  shown = whole_band(band, Hold { half_twists: F64(band.half_twists), spread })
+  tiles(shown, Camera(shown, angle, width, height)).all(tile => {
+    [tile.top_left, tile.bottom_left].all(
+      corner => 0.0 <= corner.x <= width and 0.0 <= corner.y <= height
+    )
+  })
+}
+
 test "the model stays inside its canvas" (
   band: Band,
   spread: Percent,
@@ -37,14 +46,13 @@ test "the model stays inside its canvas" (
   pitch: Percent,
   is_tall: Bool,
 ) {
-  shown = whole_band(band, Hold { half_twists: F64(band.half_twists), spread: share(spread) })
   (width, height) = if is_tall { (300.0, 500.0) } else { (800.0, 300.0) }
   angle = Angle { yaw: share(yaw) * 2.0 * pi, pitch: (share(pitch) - 0.5) * pi }
-  for tile in tiles(shown, Camera(shown, angle, width, height)) {
-    for corner in [tile.top_left, tile.bottom_left] {
-      expect 0.0 <= corner.x <= width and 0.0 <= corner.y <= height
-    }
-  }
+  expect fits(band, share(spread), angle, width, height)
+}
+
+test "the model fits when it's seen almost from the side, where its near wall is the top and the bottom" {
+  expect fits(Band { half_twists: 1, cuts: [1] }, 0.3, Angle { pitch: -0.01 * pi }, 800.0, 300.0)
 }
 
 test "the spot at the front is painted last, the right way up, on the face that was asked for" {
