@@ -1,6 +1,7 @@
 // Measures how much of the drawing each loop carries.
+import ./coverage
 import ./ink { Stroke }
-import ./paper { HalfTwists, row_count, row_height }
+import ./paper { HalfTwists, row_count }
 import ./pieces
 import ./work { Work }
 
@@ -16,7 +17,7 @@ pub fn shares(work: Work) -> List<Share> {
       if piece.has(row) { amount += in_row }
     }
 
-    Size(amount.ceil().to_int_clamped(0, 1 << 48))
+    Size(amount.round().to_int_clamped(0, 1 << 48))
   })
 
   rounded = percents(amounts)
@@ -51,7 +52,7 @@ fn percents(amounts: [Size]) -> List<Int> {
 fn ink_by_row(strokes: [Stroke], half_twists: HalfTwists) -> List<F64> {
   var total = List.filled(row_count, 0.0)
   for stroke in strokes {
-    as_drawn = ink_of(stroke)
+    as_drawn = coverage.area_by_row(stroke)
     for repeat in ink.repeats(stroke.pen, half_twists) {
       is_reversed = repeat.is_flipped != (stroke.face == :back)
       for row, amount in as_drawn {
@@ -61,33 +62,4 @@ fn ink_by_row(strokes: [Stroke], half_twists: HalfTwists) -> List<F64> {
   }
 
   total
-}
-
-fn ink_of(stroke: Stroke) -> List<F64> {
-  var rows = List.filled(row_count, 0.0)
-  radius = F64(stroke.pen.nib.radius)
-  dab(edit rows, F64(stroke.points[0].y), radius, radius)
-  for i in 1..stroke.points.size {
-    (from, to) = (stroke.points[i - 1], stroke.points[i])
-    (dx, dy) = (F64(to.x - from.x), F64(to.y - from.y))
-    steps = 1 + (to.y - from.y).abs() / 2
-    for step in 0..steps {
-      dab(
-        edit rows,
-        F64(from.y) + dy * (F64(step) + 0.5) / F64(steps),
-        radius,
-        dx.hypot(dy) / F64(steps),
-      )
-    }
-  }
-
-  rows
-}
-
-// Shares out a short, level stretch of line among the rows that it overlaps.
-fn dab(edit rows: List<F64>, y: F64, radius: F64, length: F64) {
-  for row, edit amount in rows {
-    top = F64(row * row_height)
-    amount += length * max(min(y + radius, top + F64(row_height)) - max(y - radius, top), 0.0)
-  }
 }

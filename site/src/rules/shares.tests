@@ -39,6 +39,28 @@ test "a line straight across is shared by width, and blank paper has no shares" 
   expect split(0, [6], []) == [0, 0]
 }
 
+fn upright(from: Int, to: Int) -> Stroke {
+  Stroke {
+    face: :front,
+    pen: Pen { nib: :broad },
+    points: [Point { x: 0, y: from }, Point { x: 0, y: to }],
+  }
+}
+
+test "a short stroke across a cut is shared evenly, whichever way it was drawn" {
+  expect split(0, [6], [upright(200, 280)]) == [50, 50]
+  expect split(0, [6], [upright(280, 200)]) == [50, 50]
+}
+
+test "a stroke whose very tip is over a cut leaves ink on the next loop" {
+  for (tip, is_over) in [(222, false), (223, true)] {
+    for stroke in [upright(100, tip), upright(tip, 100)] {
+      found = shares(Work { band: Band { half_twists: 0, cuts: [6] }, strokes: [stroke] })
+      expect found[1] == Share { percent: 0, has_ink: is_over }
+    }
+  }
+}
+
 type Height = Int where 20 <= it < 460
 type Distance = Int where -8000 <= it <= 8000
 

@@ -1,0 +1,94 @@
+import random
+import ./ink { Across, Nib, Pen }
+
+// These are near enough together that a plain model can look at every spot between them.
+type Nearby = Int where 0 <= it <= 120
+type Corners = List<(Nearby, Across)> where 1 <= it.size <= 5
+
+fn through(corners: [(Int, Int)], nib: Nib) -> Stroke {
+  Stroke { face: :front, pen: Pen { nib }, points: corners.map(((x, y)) => Point { x, y }) }
+}
+
+// Whether the nib passes over a spot on its way from one point to the next.
+pub fn is_swept(x: F64, y: F64, from: Point, to: Point, radius: Int) -> Bool {
+  (run, fall) = (F64(to.x - from.x), F64(to.y - from.y))
+  (right, down) = (x - F64(from.x), y - F64(from.y))
+  share = if from == to { 0.0 } else { (right * run + down * fall) / (run * run + fall * fall) }
+  nearest = share.clamp(0.0, 1.0)
+  (right - nearest * run).hypot(down - nearest * fall) <= F64(radius)
+}
+
+// The plain model tries one spot in each square unit, and counts those that have any ink. The spots
+// are staggered at random, since with any pattern, an edge of some slope would keep in step with
+// it.
+fn painted_by_row(stroke: Stroke) -> List<F64> {
+  radius = stroke.pen.nib.radius
+  bounds = ink.bounds_of(stroke.points)
+  var rows = List.filled(12, 0.0), chance = random.new(1)
+  for y in max(bounds.top - radius, 0)..min(bounds.bottom + radius, 480) {
+    stagger = chance.float()
+    for x in bounds.left - radius..bounds.right + radius {
+      var from = stroke.points[0], has_ink = false
+      for to in stroke.points {
+        has_ink = has_ink or is_swept(F64(x) + stagger, F64(y) + 0.5, from, to, radius)
+        from = to
+      }
+
+      if has_ink { rows[y / 40] += 1.0 }
+    }
+  }
+
+  rows
+}
+
+// How far out the model's count may be, from squares that are only partly covered.
+fn graininess(area: F64) -> F64 { 4.0 + 0.5 * area.sqrt() }
+
+fn matches_the_paint(stroke: Stroke) -> Bool {
+  measured = area_by_row(stroke)
+  for row, painted in painted_by_row(stroke) {
+    if (measured[row] - painted).abs() > graininess(painted) { return false }
+  }
+
+  true
+}
+
+test "a dot and a level line have the areas that a geometry book gives" {
+  expect area_by_row(through([(0, 100)], :broad))[2].is_near(pi * 324.0, 0.001)
+  expect area_by_row(through([(0, 0)], :medium)).sum().is_near(pi * 32.0, 0.001)
+  expect area_by_row(through([(0, 100), (500, 100)], :fine))[2].is_near(4000.0 + pi * 16.0, 0.001)
+}
+
+test "a straight stroke measures what it covers in each row" (
+  from: (Nearby, Across),
+  to: (Nearby, Across),
+  nib: Nib,
+) {
+  expect matches_the_paint(through([from, to], nib))
+}
+
+test "a curve and a corner measure what they cover in each row" {
+  wave =
+    List.filled_by(30, i => (Int(10 * i), 240 + (70.0 * (F64(i) / 5.0).sin()).to_int_clamped()))
+  expect matches_the_paint(through(wave, each(Nib.fine, :medium, :broad)))
+  expect matches_the_paint(through([(0, 150), (200, 230), (400, 150)], :broad))
+}
+
+test "any stroke measures at least what it covers, and the same from either end" (
+  corners: Corners,
+  nib: Nib,
+) {
+  stroke = through(corners.map(((x, y)) => (Int(x), Int(y))), nib)
+  measured = area_by_row(stroke)
+  backward = area_by_row(Stroke { ..stroke, points: stroke.points.reversed() })
+  for row, painted in painted_by_row(stroke) {
+    expect measured[row] >= painted - graininess(painted)
+    expect (measured[row] > 0.5) == (painted > 0.0)
+    expect measured[row].is_near(backward[row], 0.001)
+  }
+}
+
+test "a stroke that goes back over itself counts twice there" {
+  there_and_back = through([(0, 100), (500, 100), (0, 100)], :fine)
+  expect area_by_row(there_and_back)[2].is_near(8000.0 + pi * 16.0, 0.001)
+}
