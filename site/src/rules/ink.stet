@@ -105,10 +105,17 @@ pub fn repeats(pen: Pen, half_twists: HalfTwists) -> List<Repeat> {
   })
 }
 
+// The face that's `x` along the surface from the start of `first`. This says what real paper does,
+// without using the code: an odd twist makes one surface of the two faces, end to end.
+spec fn face_at(first: Face, half_twists: HalfTwists, x: Int) -> Face {
+  is_on_first = half_twists % 2 == 0 or x.floor_mod(2 * paper.length) < paper.length
+  if is_on_first == (first == :front) { :front } else { :back }
+}
+
 // One lap's worth of surface. Adding `shift` to an `x` in that lap gives its place on `face`.
 pub data Lap { face: Face, shift: Int }
 
-pub fn Lap.has(self, x: Int) -> Bool { 0 <= x + @shift < paper.length }
+spec fn Lap.has(self, x: Int) -> Bool { 0 <= x + @shift < paper.length }
 
 // The laps that lie under the surface from `left` to `right`.
 pub fn laps_under(face: Face, half_twists: HalfTwists, left: Int, right: Int) -> List<Lap> {
@@ -118,9 +125,7 @@ pub fn laps_under(face: Face, half_twists: HalfTwists, left: Int, right: Int) ->
   claim every x in left..=right { result.count(lap => lap.has(x)) == 1 }
   claim every lap in result {
     every x in left..=right {
-      if lap.has(x) {
-        lap.face == face.after_laps(half_twists, x.floor_div(paper.length))
-      }
+      if lap.has(x) { lap.face == face_at(face, half_twists, x) }
     }
   }
 
@@ -145,17 +150,110 @@ pub fn Placement.height_of(self, y: F64) -> F64 {
   if @is_flipped { F64(paper.width) - y } else { y }
 }
 
+// Where on the paper a copy of some ink is. `along` is measured from the tape.
+spec data Landing { face: Face, along: Int, is_flipped: Bool }
+
+// Where the placements put the ink that's at `x`, leaving out those that put it off the paper.
+spec fn landings(placements: [Placement], x: Int) -> [Landing] {
+  placements.filter(placement => 0 <= x + placement.shift < paper.length).map(placement => Landing {
+    face: placement.face,
+    along: x + placement.shift,
+    is_flipped: placement.is_flipped,
+  })
+}
+
+// Where real paper would have it.
+spec fn true_landing(face: Face, half_twists: HalfTwists, repeat: Repeat, x: Int) -> Landing {
+  Landing {
+    face: face_at(face, half_twists, x + repeat.shift),
+    along: (x + repeat.shift).floor_mod(paper.length),
+    is_flipped: repeat.is_flipped,
+  }
+}
+
+// Whether the nib goes over `x`, at any height.
+spec fn Stroke.spans(self, x: Int) -> Bool {
+  @points.any(point => point.x - @pen.nib.radius <= x)
+    and @points.any(point => x <= point.x + @pen.nib.radius)
+}
+
 pub fn Stroke.placements(self, half_twists: HalfTwists) -> List<Placement> {
+  // Every bit of the stroke is put down once for each copy, in the right place, and nowhere else.
+  claim every x: Int {
+    if @spans(x) {
+      landings(result, x)
+        == repeats(@pen, half_twists).map(repeat => true_landing(@face, half_twists, repeat, x))
+    }
+  }
+
   Bounds { left, right, .. } = bounds_of(@points)
   radius = @pen.nib.radius
-  repeats(@pen, half_twists).flat_map(repeat => {
-    laps_under(@face, half_twists, left - radius + repeat.shift, right + radius + repeat.shift)
-      .map(lap => Placement {
-        face: lap.face,
-        shift: lap.shift + repeat.shift,
-        is_flipped: repeat.is_flipped,
-      })
+  all = repeats(@pen, half_twists)
+  var placed = List<Placement>()
+  for i, repeat in all {
+    invariant every x in left - radius..=right + radius {
+      landings(placed, x) == all[..i].map(done => true_landing(@face, half_twists, done, x))
+    }
+
+    placed.append(place(@face, half_twists, repeat, left - radius, right + radius))
+  }
+
+  placed
+}
+
+// The placements for one copy of the ink that's between `left` and `right`.
+fn place(
+  face: Face,
+  half_twists: HalfTwists,
+  repeat: Repeat,
+  left: Int,
+  right: Int,
+) -> List<Placement> {
+  claim every x in left..=right {
+    landings(result, x) == [true_landing(face, half_twists, repeat, x)]
+  }
+
+  laps = laps_under(face, half_twists, left + repeat.shift, right + repeat.shift)
+  placed = laps.map(lap => Placement {
+    face: lap.face,
+    shift: lap.shift + repeat.shift,
+    is_flipped: repeat.is_flipped,
   })
+
+  prove every x in left..=right {
+    landings(placed, x) == [true_landing(face, half_twists, repeat, x)]
+  } by {
+    spec moved = x + repeat.shift
+    prove laps.count(lap => lap.has(moved)) == 1
+    lands_once_a_lap(laps, placed, x, moved)
+    prove landings(placed, x).size == 1
+    prove every lap in laps {
+      if lap.has(moved) {
+        lap.face == face_at(face, half_twists, moved)
+          and moved + lap.shift == moved.floor_mod(paper.length)
+      }
+    }
+
+    prove every i, placement in placed {
+      if laps[i].has(moved) {
+        placement.face == face_at(face, half_twists, moved)
+          and x + placement.shift == moved.floor_mod(paper.length)
+          and placement.is_flipped == repeat.is_flipped
+      }
+    }
+
+    prove landings(placed, x)[0] == true_landing(face, half_twists, repeat, x)
+  }
+
+  placed
+}
+
+proof fn lands_once_a_lap(laps: [Lap], placed: [Placement], x: Int, moved: Int) {
+  require placed.size == laps.size
+    and every i, lap in laps { x + placed[i].shift == moved + lap.shift }
+  claim landings(placed, x).size == laps.count(lap => lap.has(moved))
+
+  if laps.size > 0 { lands_once_a_lap(laps[1..], placed[1..], x, moved) }
 }
 
 // Adds a point to the end. A pen that's held still over moving paper makes one long segment.

@@ -37,17 +37,24 @@ pub fn turns_over(half_twists: HalfTwists) -> Bool {
 
 // The line that this one runs into, on the far side of the tape.
 pub fn line_past_tape(half_twists: HalfTwists, line: Line) -> Line {
+  claim if half_twists % 2 == 0 { result == line } else { result + line == row_count }
+
   if turns_over(half_twists) { row_count - line } else { line }
 }
 
 // The face that someone is on after walking this many laps, which are negative for going backward.
 pub fn Face.after_laps(self, half_twists: HalfTwists, laps: Int) -> Face {
+  // It's the same face just when they've been through an even number of half twists in all.
+  claim (result == self) == ((half_twists * laps) % 2 == 0)
+
   if turns_over(half_twists) and laps % 2 != 0 { @other() } else { self }
 }
 
 // Converts between a line's own number and its place from the top of this face, in either
 // direction.
 pub fn Face.sees_line(self, line: Line) -> Line {
+  claim if self == :front { result == line } else { result + line == row_count }
+
   if self == :front { line } else { row_count - line }
 }
 
