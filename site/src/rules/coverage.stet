@@ -1,12 +1,33 @@
 // Measures the area that one stroke covers in each row, with the round nib that it's painted with.
 import math { pi }
 import ./ink { Point, Stroke }
-import ./paper { row_count, row_height }
+import ./paper { Row, row_count, row_height }
 
-// The rows are counted from the top as the person saw it. The nib leaves a dot where it comes down,
+// Whether any of the stroke is in a row. Here, rows are counted from the top as the person saw it.
+pub spec fn touches(stroke: Stroke, row: Int) -> Bool {
+  stroke.points.any(point => point.y - stroke.pen.nib.radius < (row + 1) * row_height)
+    and stroke.points.any(point => point.y + stroke.pen.nib.radius > row * row_height)
+}
+
+// The areas to the nearest square unit, except that no ink is rounded away to nothing.
+pub fn whole_units_by_row(stroke: Stroke) -> List<Size> {
+  claim result.size == row_count
+  claim every row: Row { (result[row] > 0) == touches(stroke, row) }
+
+  bounds = ink.bounds_of(stroke.points)
+  (top, bottom) = (bounds.top - stroke.pen.nib.radius, bounds.bottom + stroke.pen.nib.radius)
+  areas = area_by_row(stroke)
+  List.filled_by(row_count, row => if top < (row + 1) * row_height and bottom > row * row_height {
+    Size(areas[row].round().to_int_clamped(1, Size.largest()))
+  } else {
+    0
+  })
+}
+
+// The nib leaves a dot where it comes down,
 // and each move adds the ground that wasn't under it as that move began. So a stroke that comes
 // back over itself counts twice there.
-pub fn area_by_row(stroke: Stroke) -> List<F64> {
+fn area_by_row(stroke: Stroke) -> List<F64> {
   radius = stroke.pen.nib.radius
   first = stroke.points[0]
   var rows = List.filled(row_count, 0.0)

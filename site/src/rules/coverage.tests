@@ -83,7 +83,8 @@ test "any stroke measures at least what it covers, and the same from either end"
   backward = area_by_row(Stroke { ..stroke, points: stroke.points.reversed() })
   for row, painted in painted_by_row(stroke) {
     expect measured[row] >= painted - graininess(painted)
-    expect (measured[row] > 0.5) == (painted > 0.0)
+    expect (whole_units_by_row(stroke)[row] > 0) == (painted > 0.0)
+    expect F64(whole_units_by_row(stroke)[row]).is_near(measured[row], 0.5)
     expect measured[row].is_near(backward[row], 0.001)
   }
 }

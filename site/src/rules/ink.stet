@@ -107,7 +107,7 @@ pub fn repeats(pen: Pen, half_twists: HalfTwists) -> List<Repeat> {
 
 // The face that's `x` along the surface from the start of `first`. This says what real paper does,
 // without using the code: an odd twist makes one surface of the two faces, end to end.
-spec fn face_at(first: Face, half_twists: HalfTwists, x: Int) -> Face {
+pub spec fn face_at(first: Face, half_twists: HalfTwists, x: Int) -> Face {
   is_on_first = half_twists % 2 == 0 or x.floor_mod(2 * paper.length) < paper.length
   if is_on_first == (first == :front) { :front } else { :back }
 }
@@ -241,8 +241,6 @@ fn place(
           and placement.is_flipped == repeat.is_flipped
       }
     }
-
-    prove landings(placed, x)[0] == true_landing(face, half_twists, repeat, x)
   }
 
   placed

@@ -1,8 +1,8 @@
 // Measures how much of the drawing each loop carries.
 import ./coverage
 import ./ink { Stroke }
-import ./paper { HalfTwists, row_count }
-import ./pieces
+import ./paper { Face, HalfTwists, Row, row_count }
+import ./pieces { Piece }
 import ./work { Work }
 
 // A loop that has ink may still have too little to make one percent.
@@ -10,18 +10,89 @@ pub data Share { percent: Int, has_ink: Bool }
 
 // One share for each of the band's pieces, in the same order.
 pub fn shares(work: Work) -> List<Share> {
-  by_row = ink_by_row(work.strokes, work.band.half_twists)
-  amounts = pieces.pieces(work.band).map(piece => {
-    var amount = 0.0
-    for row, in_row in by_row {
-      if piece.has(row) { amount += in_row }
-    }
+  spec loops = pieces.pieces(work.band)
+  spec measured = ink_by_row(work.strokes, work.band.half_twists)
+  claim result.size == loops.size
 
-    Size(amount.round().to_int_clamped(0, 1 << 48))
-  })
+  // A loop is said to have no ink just when no stroke or copy touches it.
+  claim every i, piece in loops {
+    result[i].has_ink == any row: Row {
+      piece.has(row) and is_inked(work.strokes, work.band.half_twists, row)
+    }
+  }
+
+  // Each percentage is less than 1 from the loop's part of all that was measured on the paper.
+  claim every i, piece in loops {
+    (result[i].percent * measured.sum() - 100 * ink_on(piece, measured, row_count)).abs()
+      < max(measured.sum(), 1)
+  }
+
+  claim result.sum(share => share.percent) == if measured.sum() == 0 { 0 } else { 100 }
+
+  by_row = ink_by_row(work.strokes, work.band.half_twists)
+  amounts = ink_by_loop(pieces.pieces(work.band), by_row)
+  prove every i, piece in loops {
+    (amounts[i] > 0) == any row: Row { piece.has(row) and by_row[row] > 0 }
+  }
 
   rounded = percents(amounts)
   List.filled_by(amounts.size, i => Share { percent: rounded[i], has_ink: amounts[i] > 0 })
+}
+
+// The ink that a loop has in the first `rows` rows.
+spec fn ink_on(piece: Piece, by_row: [Size], rows: Int) -> Int {
+  claim result >= 0
+  claim (result > 0) == any row in 0..rows { piece.has(row) and (by_row.get(row) else 0) > 0 }
+
+  range_list(0, rows).sum(row => if piece.has(row) { by_row.get(row) else 0 } else { 0 })
+}
+
+fn ink_by_loop(loops: [Piece], by_row: [Size]) -> List<Size> {
+  proved require every row in 0..by_row.size { loops.count(piece => piece.has(row)) == 1 }
+  claim result.size == loops.size
+    and every i, piece in loops { result[i] == ink_on(piece, by_row, by_row.size) }
+
+  // No ink is lost, and none is counted on two loops.
+  claim result.sum() == by_row.sum()
+
+  proof rows_are_counted_once(loops, by_row, by_row.size)
+  var amounts = List<Size>()
+  for i, piece in loops {
+    invariant amounts.size == i
+      and every done in 0..i { amounts[done] == ink_on(loops[done], by_row, by_row.size) }
+    invariant amounts.sum() == loops[..i].sum(done => ink_on(done, by_row, by_row.size))
+
+    var amount: Size = 0
+    for row, in_row in by_row {
+      invariant amount == ink_on(piece, by_row, row)
+
+      if piece.has(row) { amount += in_row }
+    }
+
+    amounts.push(amount)
+  }
+
+  amounts
+}
+
+proof fn rows_are_counted_once(loops: [Piece], by_row: [Size], rows: Int) {
+  require 0 <= rows <= by_row.size
+  require every row in 0..by_row.size { loops.count(piece => piece.has(row)) == 1 }
+  claim loops.sum(piece => ink_on(piece, by_row, rows)) == by_row[..rows].sum()
+
+  if rows > 0 {
+    rows_are_counted_once(loops, by_row, rows - 1)
+    row_counts_for_each_loop(loops, by_row, rows - 1)
+  }
+}
+
+proof fn row_counts_for_each_loop(loops: [Piece], by_row: [Size], row: Int) {
+  require 0 <= row < by_row.size
+  claim loops.sum(piece => ink_on(piece, by_row, row + 1))
+    == loops.sum(piece => ink_on(piece, by_row, row))
+      + loops.count(piece => piece.has(row)) * by_row[row]
+
+  if loops.size > 0 { row_counts_for_each_loop(loops[1..], by_row, row) }
 }
 
 // Rounds each amount to a percentage, and carries what's left over on to the next.
@@ -47,19 +118,58 @@ fn percents(amounts: [Size]) -> List<Int> {
   rounded
 }
 
+// The paper's own number for a row of a stroke. Looking at the back turns the rows upside down, and
+// so does flipping a copy.
+spec fn row_under(face: Face, is_flipped: Bool, seen: Int) -> Int {
+  on_face = if is_flipped { row_count - 1 - seen } else { seen }
+  if face == :front { on_face } else { row_count - 1 - on_face }
+}
+
+spec fn inks(stroke: Stroke, half_twists: HalfTwists, row: Int) -> Bool {
+  ink.repeats(stroke.pen, half_twists)
+    .any(repeat => coverage.touches(stroke, row_under(stroke.face, repeat.is_flipped, row)))
+}
+
+spec fn is_inked(strokes: [Stroke], half_twists: HalfTwists, row: Int) -> Bool {
+  strokes.any(stroke => inks(stroke, half_twists, row))
+}
+
+// Ink that's counted in the rows where its stroke began is on the same loop wherever it lands.
+pub proof fn laps_keep_ink_on_its_loop(
+  piece: Piece,
+  face: Face,
+  is_flipped: Bool,
+  seen: Row,
+  x: Int,
+) {
+  claim piece.has(row_under(ink.face_at(face, piece.half_twists, x), is_flipped, seen))
+    == piece.has(row_under(face, is_flipped, seen))
+}
+
 // The area of ink in each row, where ink that overlaps counts each time. A stroke that crosses the
 // tape is counted in the rows where it began, since those are on the same loops as where it went.
-fn ink_by_row(strokes: [Stroke], half_twists: HalfTwists) -> List<F64> {
-  var total = List.filled(row_count, 0.0)
+fn ink_by_row(strokes: [Stroke], half_twists: HalfTwists) -> List<Size> {
+  claim result.size == row_count
+  claim every row: Row { (result[row] > 0) == is_inked(strokes, half_twists, row) }
+
+  var total = List.filled(row_count, Size(0))
   for stroke in strokes {
-    as_drawn = coverage.area_by_row(stroke)
-    for repeat in ink.repeats(stroke.pen, half_twists) {
-      is_reversed = repeat.is_flipped != (stroke.face == :back)
-      for row, amount in as_drawn {
-        total[if is_reversed { row_count - 1 - row } else { row }] += amount
-      }
-    }
+    with_copies = ink_of(stroke, half_twists)
+    total = List.filled_by(row_count, row => total[row] + with_copies[row])
   }
 
   total
+}
+
+fn ink_of(stroke: Stroke, half_twists: HalfTwists) -> List<Size> {
+  claim result.size == row_count
+  claim every row: Row { (result[row] > 0) == inks(stroke, half_twists, row) }
+
+  as_drawn = coverage.whole_units_by_row(stroke)
+  all = ink.repeats(stroke.pen, half_twists)
+  reversed = all.count(repeat => repeat.is_flipped != (stroke.face == :back))
+  List.filled_by(
+    row_count,
+    row => (all.size - reversed) * as_drawn[row] + reversed * as_drawn[row_count - 1 - row],
+  )
 }

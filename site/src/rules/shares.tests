@@ -1,6 +1,5 @@
 import ./band { Band }
 import ./ink { Pen, Point }
-import ./paper { Face }
 
 fn level(y: Int, length: Int, face: Face = :front, pen: Pen = Pen {}) -> Stroke {
   Stroke { face, pen, points: [Point { x: 3000, y }, Point { x: 3000 + length, y }] }

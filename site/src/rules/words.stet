@@ -45,6 +45,8 @@ pub fn side_name(piece: Piece, number: Int) -> Str {
 }
 
 pub fn ink(share: Share) -> Text {
+  claim (result == "no ink") == not share.has_ink
+
   if not share.has_ink { return "no ink" }
   if share.percent == 0 { "under 1% of the ink" } else { "{share.percent}% of the ink" }
 }

@@ -67,3 +67,17 @@ test "three half twists cut down the middle make a trefoil" {
   expect facts(tab, "pink")
     == ["2 sides", "tied in a trefoil knot", "twice as long, 1/2 as wide", "no ink"]
 }
+
+test "a loop with one small dot doesn't say that it has no ink" {
+  tab = open_page()
+  tab.click("0 half twists")
+  tab.click("Fine")
+  draw(tab, [(0, 400)])
+  tab.click("Broad")
+  draw(tab, [(-600, 60), (600, 60)])
+  tab.click("Scissors")
+  tab.click("Cut at a third")
+  tab.click("Cut down the middle")
+  expect tab.texts(css(".loop .facts li:nth-child(4)"))
+    == ["100% of the ink", "no ink", "under 1% of the ink"]
+}
