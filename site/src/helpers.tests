@@ -1,7 +1,11 @@
 // Steps and questions that the page tests share.
-import test_tabs { BrowserTab, TestColor, css, open_blank_tab, wait }
+import json
+import test_tabs { BrowserTab, TestColor, becomes_true, css, open_blank_tab, wait }
+import ./rules/work { Work }
+import ./testing/png { Picture }
 
 pub const navy = "#1d2b53"
+pub const red = "#d6293e"
 pub const cream = "#fdf6e3"
 
 // A calm page has no animations.
@@ -22,6 +26,12 @@ pub fn open_page(
 
   settle()
   tab
+}
+
+// Gives the page some work, as if another tab had saved it.
+pub fn load(tab: BrowserTab, work: Work) {
+  tab.store(:local, "twisted-loop", json.encode(work))
+  settle()
 }
 
 // Gives the canvases time to be painted.
@@ -79,4 +89,20 @@ pub fn model_colors(tab: BrowserTab) -> List<TestColor> {
 // How many of the colors are red ink, in any light.
 pub fn ink_in(colors: [TestColor]) -> Int {
   colors.count(color => color.a == 255 and color.r > 2 * color.g)
+}
+
+pub fn download_strip(tab: BrowserTab) -> Picture {
+  earlier = tab.downloads().size
+  tab.click("Strip to print")
+  expect becomes_true(10s, () => tab.downloads().size > earlier)
+  png.decode(tab.downloads()[earlier].body)
+}
+
+// The strip to print has three pixels for every four units, and the paper's corner is this far in.
+pub const printed_left = 75
+pub const printed_top = 195
+
+// `down` is measured from the top of the front. The fold is at 480, and the back is below that.
+pub fn printed_color(picture: Picture, along: Int, down: Int) -> Text {
+  hex(picture.color_at(printed_left + along * 3 / 4, printed_top + down * 3 / 4))
 }

@@ -1,9 +1,7 @@
 import test_tabs { BrowserTab, css }
-import ../helpers { draw, hex, navy, open_page, scroll_to, settle }
+import ../helpers { draw, hex, navy, open_page, red, scroll_to, settle }
 
 with test_tabs
-
-const red = "#d6293e"
 
 fn facts(tab: BrowserTab, tint: Str) -> List<Text> { tab.texts(css(".loop.{tint} .facts li")) }
 
