@@ -39,17 +39,9 @@ task repaint {
   if hand.wet_ink is none and cutting.snip is none { @settled_edition = @edition }
 }
 
-// The usual change is one more stroke, and then the others needn't be painted again.
 fn bring_ink_up_to_date() {
-  strokes = desk.work.strokes
-  done = @inked.strokes.size
-  can_keep = @inked.band.half_twists == desk.half_twists
-    and 0 < done <= strokes.size
-    and strokes[..done] == @inked.strokes
-  brush = if can_keep { canvas.brush_of(@ink_only) } else { sheet.begin(@ink_only) }
-  for stroke in strokes[if can_keep { done } else { 0 }..] {
-    sheet.paint_stroke(brush, stroke, desk.half_twists)
-  }
-
+  kept = desk.work.strokes_kept_from(@inked)
+  brush = if kept > 0 { canvas.brush_of(@ink_only) } else { sheet.begin(@ink_only) }
+  for stroke in desk.work.strokes[kept..] { sheet.paint_stroke(brush, stroke, desk.half_twists) }
   @inked = desk.work
 }
