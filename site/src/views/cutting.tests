@@ -1,5 +1,5 @@
-import test_tabs { BrowserTab, css, wait }
-import ../helpers { cream, draw, open_page, strip_color }
+import test_tabs { BrowserTab, css, role, wait }
+import ../helpers { cream, draw, hex, open_page, scroll_to, settle, strip_color, strip_pixel }
 
 with test_tabs
 
@@ -35,6 +35,52 @@ test "a cut that's made from the back shows at the other edge of the front" {
   expect strip_color(tab, 0, 120) != slit and strip_color(tab, 0, 360) == slit
 }
 
+// The lines that "Cut elsewhere" won't offer.
+fn refused_lines(tab: BrowserTab) -> List<Text> {
+  tab.click("Cut elsewhere")
+  refused = tab.texts(role(:menuitem)).filter(item => tab.is_disabled(item))
+  tab.press("escape")
+  refused.map(item => Text(item.cut(' ').0))
+}
+
+// How far down each guide is, going by its dark label at the left of the strip.
+fn guides(tab: BrowserTab) -> List<Int> {
+  settle()
+  List.filled_by(11, i => Int(40 * (i + 1))).filter(down => {
+    hex(tab.color_at(css("#strip"), 14.0, strip_pixel(tab, 0, down + 8).1)) == "#12302f"
+  })
+}
+
+test "the menu and the guides leave out a slit where it is on the face that's showing" {
+  tab = open_page()
+  tab.click("2 half twists")
+  tab.click("Scissors")
+  expect refused_lines(tab).is_empty() and guides(tab) == [160, 240, 320]
+  tab.click("Cut at a third")
+  expect refused_lines(tab) == ["1/3"] and guides(tab) == [240, 320]
+  tab.click("Turn over")
+  expect refused_lines(tab) == ["2/3"] and guides(tab) == [160, 240]
+
+  // What the menu offers from the back can be cut, and is cut where it says.
+  tab.click("Cut elsewhere")
+  tab.click("1/12 of the way down")
+  expect refused_lines(tab) == ["1/12", "2/3"] and strip_color(tab, 0, 40) == slit
+  tab.click("Turn over")
+  expect refused_lines(tab) == ["1/3", "11/12"]
+}
+
+test "a cut that sets off beyond the tape is made on the line that was drawn" {
+  tab = open_page()
+  scroll_to(tab, 3600)
+  tab.click("Scissors")
+  draw(tab, [(600, 80), (1000, 80)])
+  expect refused_lines(tab) == ["1/6", "5/6"]
+
+  // That was the top of the back, which is the bottom of the front when the twist is taken out.
+  tab.click("0 half twists")
+  expect refused_lines(tab) == ["5/6"]
+}
+
 test "strokes that can't be cuts are explained, and cut nothing" {
   tab = open_page()
   tab.click("Scissors")
@@ -42,6 +88,8 @@ test "strokes that can't be cuts are explained, and cut nothing" {
   expect tab.is_visible("These scissors only cut lengthwise. Drag from side to side.")
   draw(tab, [(0, 100)])
   expect tab.is_visible("Drag a little further along the strip to make a cut.")
+  draw(tab, [(-400, -20), (400, -20)])
+  expect tab.is_visible("That missed the paper.")
   expect tab.is_disabled("Mend all cuts")
 }
 
