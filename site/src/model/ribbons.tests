@@ -1,4 +1,6 @@
-// These tests measure the model's curves, to check what the page says about twists and links.
+// These tests measure the model's curves, to check what the page says about twists, links and
+// knots.
+import vectors { vec2 }
 import ../rules/words
 
 // A closed curve along a loop, at `across` of the way from one edge to the other.
@@ -62,4 +64,68 @@ test "a loop by itself is closed, and twisted just as it was in the band" {
 
     if piece.sides().size == 2 { expect edge_windings(shown) == edge_windings(in_band(piece)) }
   }
+}
+
+test "on a twisted band, every loop winds round every other" {
+  band = Band { half_twists: each(1..=7), cuts: [2, 5, 9] }
+  curves = pieces.pieces(band).map(piece => curve(in_band(piece), 0.5))
+  expect words.headline(band) == "4 linked loops"
+  for i, first in curves {
+    for second in curves[..i] { expect linking_number(first, second) != 0 }
+  }
+}
+
+// Where a curve's step passes over or under another of its steps.
+data Crossing { step: Int, other: Int, is_over: Bool }
+
+// The crossings in the order that they're met, seen from almost straight above.
+fn crossings(points: [Vector]) -> List<Crossing> {
+  flat = points.map(point => vec2(point.x + 0.013 * point.y, point.z + 0.007 * point.y))
+  var found = List<Crossing>()
+  for step, a in flat {
+    along_a = flat[(step + 1) % flat.size] - a
+    for other, b in flat {
+      if (step - other + 1).floor_mod(flat.size) <= 2 { continue }
+      along_b = flat[(other + 1) % flat.size] - b
+      shares = [along_b, along_a].map(along => (b - a).cross(along) / along_a.cross(along_b))
+      if shares.all(share => 0.0 <= share < 1.0) {
+        found.push(Crossing { step, other, is_over: points[step].y < points[other].y })
+      }
+    }
+  }
+
+  found
+}
+
+// A knot with n foils goes over and under in turn through n crossings, and then through the same
+// ones in the same order. With only one crossing, it isn't a knot.
+fn foils(points: [Vector]) -> Int {
+  met = crossings(points)
+  for i, crossing in met {
+    expect crossing.other == met[(i + met.size / 2) % met.size].step
+    expect crossing.is_over != met[(i + 1) % met.size].is_over
+  }
+
+  met.size / 2
+}
+
+test "a loop is named for the knot that's in the model" {
+  piece = pieces.pieces(Band { half_twists: each(0..=7), cuts: [each(2, 6)] })[0]
+  count = foils(curve(in_band(piece), 0.5))
+  if count <= 1 {
+    expect not words.form(piece).contains("knot")
+    return
+  }
+
+  name = Map.of_pairs([(3, "trefoil"), (5, "cinquefoil"), (7, "septafoil")]).get(count)
+    else panic("no knot has {count} foils")
+  expect words.form(piece) == "tied in a {name} knot"
+  expect foils(curve(alone(piece), 0.5)) == count
+}
+
+// A one-sided loop has one edge, which goes round twice and crosses itself at each half twist.
+test "a one-sided loop has as many half twists as it's said to" {
+  piece = pieces.pieces(Band { half_twists: each(1, 3, 5, 7), cuts: [4] })[1]
+  edge = curve(in_band(piece), 0.0) + curve(in_band(piece), 1.0)
+  expect words.form(piece) == foils(edge).with_noun("half twist", "half twists")
 }

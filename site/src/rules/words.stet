@@ -5,6 +5,8 @@ import ./pieces { Piece }
 import ./shares { Share }
 
 pub fn headline(band: Band) -> Text {
+  claim result.starts_with("{pieces.pieces(band).size} ")
+
   loops = pieces.pieces(band)
   if loops is [only] { return "1 loop with {sides(only)}" }
   if band.half_twists == 0 { "{loops.size} separate loops" } else { "{loops.size} linked loops" }
@@ -32,7 +34,11 @@ table about_cut_band(half_twists: paper.HalfTwists) -> Str {
   else        => "A cut that's off the middle goes round twice, and peels off a long loop that stays caught on the rest."
 }
 
-pub fn sides(piece: Piece) -> Text { piece.sides().size.with_noun("side", "sides") }
+pub fn sides(piece: Piece) -> Text {
+  claim result == if piece.sides().size == 1 { "1 side" } else { "2 sides" }
+
+  piece.sides().size.with_noun("side", "sides")
+}
 
 pub fn side_name(piece: Piece, number: Int) -> Str {
   if piece.sides().size == 1 {
