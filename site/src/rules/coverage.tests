@@ -1,4 +1,5 @@
 import random
+import ../testing/plain { is_swept }
 import ./ink { Across, Nib, Pen }
 
 // These are near enough together that a plain model can look at every spot between them.
@@ -7,15 +8,6 @@ type Corners = List<(Nearby, Across)> where 1 <= it.size <= 5
 
 fn through(corners: [(Int, Int)], nib: Nib) -> Stroke {
   Stroke { face: :front, pen: Pen { nib }, points: corners.map(((x, y)) => Point { x, y }) }
-}
-
-// Whether the nib passes over a spot on its way from one point to the next.
-pub fn is_swept(x: F64, y: F64, from: Point, to: Point, radius: Int) -> Bool {
-  (run, fall) = (F64(to.x - from.x), F64(to.y - from.y))
-  (right, down) = (x - F64(from.x), y - F64(from.y))
-  share = if from == to { 0.0 } else { (right * run + down * fall) / (run * run + fall * fall) }
-  nearest = share.clamp(0.0, 1.0)
-  (right - nearest * run).hypot(down - nearest * fall) <= F64(radius)
 }
 
 // The plain model tries one spot in each square unit, and counts those that have any ink. The spots

@@ -11,6 +11,11 @@ pub data Hit { index: Int, placement: Placement }
 
 // The uppermost stroke that's `down` from the top edge at this place.
 pub fn stroke_at(work: Work, place: Place, down: F64) -> Hit? {
+  // The eraser never takes a stroke that isn't there, or one that only shows through the paper.
+  claim if result is some(hit) {
+    0 <= hit.index < work.strokes.size and hit.placement.face == place.face
+  }
+
   for index, stroke in reverse work.strokes {
     for placement in stroke.placements(work.band.half_twists) {
       if placement.face != place.face { continue }
