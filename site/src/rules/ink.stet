@@ -256,6 +256,17 @@ proof fn lands_once_a_lap(laps: [Lap], placed: [Placement], x: Int, moved: Int) 
 
 // Adds a point to the end. A pen that's held still over moving paper makes one long segment.
 pub fn Stroke.extend(edit self, point: Point) {
+  spec earlier = old @points
+  spec end = earlier[earlier.size - 1]
+  claim @face == old @face and @pen == old @pen
+  claim @points[@points.size - 1] == point
+
+  // No ink is lost. The old end is only left out if it's on the way to the new one.
+  claim @points.starts_with(earlier)
+    or (earlier.size >= 2
+      and @points == earlier[..earlier.size - 1] + [point]
+      and is_on_level_line(end, earlier[earlier.size - 2], point))
+
   last = @points[@points.size - 1]
   if point == last { return }
   before = @points[max(@points.size - 2, 0)]
@@ -264,7 +275,16 @@ pub fn Stroke.extend(edit self, point: Point) {
   if goes_straight_on { @points[@points.size - 1] = point } else { @points.push(point) }
 }
 
+spec fn is_on_level_line(point: Point, from: Point, to: Point) -> Bool {
+  from.y == point.y and to.y == point.y and min(from.x, to.x) <= point.x <= max(from.x, to.x)
+}
+
 pub fn Stroke.marks_the_paper(self) -> Bool {
+  // A stroke is only thrown away if all of it is beyond the same edge.
+  claim result
+    == not (@points.all(point => point.y + @pen.nib.radius <= 0)
+      or @points.all(point => point.y - @pen.nib.radius >= paper.width))
+
   bounds = bounds_of(@points)
   bounds.bottom + @pen.nib.radius > 0 and bounds.top - @pen.nib.radius < paper.width
 }

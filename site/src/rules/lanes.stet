@@ -18,6 +18,12 @@ pub fn Lane.past_tape(self, half_twists: HalfTwists) -> Lane {
 
 // Whether the paper stops at this line, because it's an edge of the strip or a slit.
 pub fn is_edge(band: Band, line: Int) -> Bool {
+  claim result
+    == (not 0 < line < row_count
+      or band.cuts.any(
+        start => start == line or (band.half_twists % 2 == 1 and start + line == row_count)
+      ))
+
   line <= 0 or line >= row_count or band.is_slit(line)
 }
 
@@ -50,5 +56,9 @@ pub proof fn taped_lanes_match(band: Band, lane: Lane) {
 
 // Where the lane appears to someone who's looking at this face.
 pub fn Lane.seen_on(self, face: paper.Face) -> Lane {
+  claim every row: paper.Row {
+    result.has(row) == @has(if face == :front { row } else { row_count - 1 - row })
+  }
+
   if face == :front { self } else { @mirrored() }
 }

@@ -1,5 +1,6 @@
 // The loops that a band falls into when it's cut, and the paper that each of them is made of.
 import ./band { Band }
+import ./ink
 import ./lanes { Lane, is_edge, is_whole, lane_at }
 import ./paper { Face, HalfTwists, Row, middle_line, row_count }
 
@@ -130,6 +131,27 @@ pub proof fn sides_show_the_loop_once(band: Band, piece: Piece, face: Face, row:
   require is_piece_of(band, piece)
   claim piece.sides().sum(side => side.panels.count(panel => panel.covers(face, row)))
     == if piece.has(row) { 1 } else { 0 }
+
+  lanes.taped_lanes_match(band, piece.lane)
+}
+
+// Each panel of a side is taped to the next, and its last to its first.
+pub proof fn sides_carry_on_past_the_tape(band: Band, piece: Piece, face: Face, row: Row) {
+  require is_piece_of(band, piece)
+
+  spec next_face = ink.face_at(face, band.half_twists, paper.length)
+  claim every side in piece.sides() {
+    every i, panel in side.panels {
+      panel.covers(face, row)
+        == side.panels[(i + 1) % side.panels.size].covers(next_face, row_past_tape(band, row))
+    }
+  }
+}
+
+// A loop is twice as long just when it takes two laps to get back to the same stretch of paper.
+pub proof fn lengths_are_as_on_paper(band: Band, piece: Piece, row: Row) {
+  require is_piece_of(band, piece) and piece.has(row)
+  claim piece.laps() == if can_cross(band, row_past_tape(band, row), row) { 1 } else { 2 }
 
   lanes.taped_lanes_match(band, piece.lane)
 }

@@ -6,13 +6,14 @@ import ./ink { Stroke }
 pub data Work { band: Band = Band {}, strokes: List<Stroke> = [] }
 pub Work is Json
 
-// How many of the strokes needn't be painted again, given a picture of some earlier work. At 0, that
-// picture has to be wiped.
+// How many of the strokes needn't be painted again, given a picture of some earlier work. At 0,
+// that picture has to be wiped.
 pub fn Work.strokes_kept_from(self, earlier: Work) -> Int {
   // The picture is only kept if painting the rest of the strokes on it would give this work.
   claim 0 <= result <= @strokes.size
   claim if result > 0 {
-    earlier.strokes + @strokes[result..] == @strokes and earlier.band.half_twists == @band.half_twists
+    earlier.strokes + @strokes[result..] == @strokes
+      and earlier.band.half_twists == @band.half_twists
   }
 
   // It's always kept when strokes have only been added, which is the usual change.
