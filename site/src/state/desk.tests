@@ -1,5 +1,7 @@
+import json
 import test_tabs { BrowserTab, css, wait }
-import ../helpers { begin_stroke, cream, draw, navy, open_page, strip_color }
+import ../helpers { begin_stroke, cream, draw, load, navy, open_page, settle, strip_color }
+import ../rules/ink { stroke_through }
 
 with test_tabs
 
@@ -71,6 +73,39 @@ test "another tab's change shows here, and can't be undone from here" {
   other.click("4 half twists")
   expect strip_color(tab, 0, 100) == navy and headline(tab) == "1 loop with 2 sides"
   expect tab.is_disabled("Undo")
+}
+
+test "two tabs that draw and cut at the same time lose none of each other's work" {
+  set_time_limit(120s)
+  (tab, other) = (open_page(), open_page(is_calm: false))
+  begin_stroke(tab, [(-200, 100), (200, 100)])
+  draw(other, [(-200, 200), (200, 200)])
+  other.click("Scissors")
+  other.click("Cut at a third")
+  tab.pointer_up()
+  settle()
+  other.click("Skip")
+  for either in [tab, other] {
+    expect headline(either) == "2 linked loops"
+    expect strip_color(either, 0, 100) == navy and strip_color(either, 0, 200) == navy
+  }
+}
+
+test "Undo goes back 200 changes, and no further" {
+  set_time_limit(240s)
+  tab = open_page()
+  load(tab, Work { strokes: List.filled_by(201, i => stroke_through([(920 + 10 * i, 100)])) })
+
+  // One rub makes a change for each dot, which is much quicker than a click for each.
+  tab.click("Eraser")
+  draw(tab, [(-1100, 100), (1100, 100), (-1100, 100)])
+  expect strokes_saved(tab) == 0
+  for _ in 0..200 { tab.press("ctrl+z") }
+  expect strokes_saved(tab) == 200 and tab.is_disabled("Undo")
+}
+
+fn strokes_saved(tab: BrowserTab) -> Int {
+  json.decode<Work>(tab.stored(:local, "twisted-loop") else panic("nothing is saved")).strokes.size
 }
 
 test "drawing goes on when the browser's storage is full" {

@@ -119,6 +119,21 @@ test "the paper holds together until the scissors have been round twice" {
   expect hint(tab).starts_with("The cut met") and strip_color(tab, 600, 40) == "#ffcdd2"
 }
 
+test "the scissors leave a gash behind them, whichever way they were sent" {
+  set_time_limit(120s)
+  way = each(1, -1)
+  tab = open_page(is_calm: false)
+  tab.click("0 half twists")
+  tab.click("Scissors")
+  draw(tab, [(0, 120), (300 * way, 120)])
+
+  // The strip follows the scissors, which are now about halfway round.
+  wait(1500ms)
+  expect strip_color(tab, -600 * way, 120) == "#12302f"
+    and strip_color(tab, 600 * way, 120) == cream
+  expect strip_color(tab, -600 * way, 360) == cream
+}
+
 test "a cut that's interrupted is made all the same" {
   tab = open_page(is_calm: false)
   tab.click("Scissors")

@@ -16,6 +16,20 @@ test "a first visit opens on the sea, and a cut at a third leaves ink on both lo
   expect ink_shares(tab).size == 2 and not ink_shares(tab).has("no ink")
 }
 
+test "each example has the twist that it names, and leaves ink on every loop" {
+  (name, twist, loops) = each(
+    ("Hearts and stars, with a full twist", "2 half twists", 2),
+    ("A vine, with three half twists", "3 half twists", 1),
+  )
+
+  tab = open_page()
+  tab.click("Examples")
+  tab.click(name)
+  expect tab.attribute(twist, "aria-pressed") == "true"
+  tab.click("Cut down the middle")
+  expect ink_shares(tab).size == loops and not ink_shares(tab).has("no ink")
+}
+
 test "an example replaces the work, and Undo brings the work back" {
   tab = open_page()
   draw(tab, [(-200, 220), (200, 220)])
