@@ -1,5 +1,5 @@
 // These tests download the strip to print, and read its pixels.
-import test_tabs
+import test_tabs { BrowserTab }
 import ../helpers { download_strip, draw, load, navy, open_page, printed_color, red, scroll_to }
 import ../rules/work { Work }
 import ../testing/png { Picture }
@@ -61,4 +61,19 @@ test "the printed ink is on the face and at the place where it was drawn" {
   expect spots.map(along => printed_color(picture, along, 480 + 100)) == [navy, white, white]
   expect spots.map(along => printed_color(picture, along, 480 + 60)) == [white, red, white]
   for down in [60, 420, 900] { expect printed_color(picture, 1000, down) == white }
+}
+
+// The pixels along the middle of the second line of instructions.
+fn instruction(tab: BrowserTab, band: Band) -> List<Text> {
+  load(tab, Work { band })
+  picture = download_strip(tab)
+  List.filled_by(3840, along => printed_color(picture, along, -68))
+}
+
+test "the printed instructions change with the twists and the cuts" {
+  set_time_limit(120s)
+  tab = open_page()
+  plain = instruction(tab, Band { half_twists: 2 })
+  expect instruction(tab, Band { half_twists: 3 }) != plain
+  expect instruction(tab, Band { half_twists: 2, cuts: [6] }) != plain
 }

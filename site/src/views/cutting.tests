@@ -1,5 +1,5 @@
 import test_tabs { BrowserTab, css, role, wait }
-import ../helpers { cream, draw, hex, open_page, scroll_to, settle, strip_color, strip_pixel }
+import ../helpers { cream, draw, hex, navy, open_page, scroll_to, settle, strip_color, strip_pixel }
 
 with test_tabs
 
@@ -104,6 +104,17 @@ test "a line can't be cut twice, until it has been mended" {
   tab.click("Cut elsewhere")
   tab.click("1/6 of the way down")
   expect strip_color(tab, 0, 80) == slit and strip_color(tab, 0, 160) != slit
+}
+
+test "mending the cuts keeps the twists and the ink" {
+  tab = open_page()
+  tab.click("4 half twists")
+  draw(tab, [(0, 100)])
+  tab.click("Scissors")
+  tab.click("Cut at a third")
+  tab.click("Mend all cuts")
+  expect tab.texts(css(".loop .facts li")) == ["2 sides", "4 half twists"]
+  expect strip_color(tab, 0, 100) == navy
 }
 
 test "the paper holds together until the scissors have been round twice" {

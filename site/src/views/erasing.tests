@@ -1,5 +1,5 @@
 import test_tabs { css }
-import ../helpers { cream, draw, navy, open_page, strip_color }
+import ../helpers { cream, draw, navy, open_page, scroll_to, strip_color }
 
 with test_tabs
 
@@ -45,4 +45,15 @@ test "tapping a crosswise line with the scissors cuts nothing" {
   draw(tab, [(0, 200)])
   expect tab.is_visible("These scissors only cut lengthwise. Drag from side to side.")
   expect tab.is_disabled("Mend all cuts")
+}
+
+test "a line that's tapped beyond the tape is cut on the face where it was tapped" {
+  tab = open_page()
+  scroll_to(tab, 3600)
+  draw(tab, [(600, 120), (1000, 120)])
+  tab.click("Scissors")
+  draw(tab, [(800, 120)])
+  tab.click("0 half twists")
+  expect tab.texts(css(".loop .facts li:nth-child(3)"))
+    == ["same length, 3/4 as wide", "same length, 1/4 as wide"]
 }

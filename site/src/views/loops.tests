@@ -1,5 +1,7 @@
-import test_tabs { BrowserTab, css }
-import ../helpers { draw, hex, navy, open_page, red, scroll_to, settle }
+import test_tabs { BrowserTab, TestColor, css, wait }
+import ../helpers { draw, hex, ink_in, load, navy, open_page, red, scroll_to, settle }
+import ../rules/band { Band }
+import ../rules/ink { Pen, stroke_through }
 
 with test_tabs
 
@@ -78,4 +80,36 @@ test "a loop with one small dot doesn't say that it has no ink" {
   tab.click("Cut down the middle")
   expect tab.texts(css(".loop .facts li:nth-child(4)"))
     == ["100% of the ink", "no ink", "under 1% of the ink"]
+}
+
+// The colors in a line down the middle of a loop's portrait.
+fn portrait_colors(tab: BrowserTab, tint: Str) -> List<TestColor> {
+  portrait = css(".loop.{tint} .portrait")
+  box = tab.bounding_box(portrait)
+  List.filled_by(80, i => tab.color_at(portrait, box.width / 2.0, box.height * F64(i) / 80.0))
+}
+
+test "a line all the way round is in the portrait of its own loop, and no other" {
+  (half_twists, down, tint) = each((0, 80, "pink"), (0, 400, "yellow"), (1, 240, "blue"))
+  line = stroke_through([(0, down), (7680, down)], pen: Pen { color: :red, nib: :broad })
+  tab = open_page()
+  load(tab, Work { band: Band { half_twists, cuts: [4, 8] }, strokes: [line] })
+  for other in ["pink", "blue", "yellow"][..3 - half_twists] {
+    expect (ink_in(portrait_colors(tab, other)) > 0) == (other == tint)
+  }
+}
+
+test "the loops keep their shares of the ink until the scissors have finished" {
+  tab = open_page(is_calm: false)
+  load(tab, Work {
+    band: Band { half_twists: 0, cuts: [6] },
+    strokes: [stroke_through([(100, 400)])],
+  })
+
+  tab.click("Scissors")
+  tab.click("Cut at a third")
+  shares = css(".loop .facts li:nth-child(4)")
+  expect tab.texts(shares) == ["no ink", "100% of the ink"]
+  tab.click("Skip")
+  expect tab.texts(shares) == ["no ink", "no ink", "100% of the ink"]
 }

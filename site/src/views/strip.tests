@@ -1,6 +1,6 @@
 import test_tabs { css, wait }
 import ../helpers {
-  begin_stroke, cream, draw, navy, open_page, scroll_to, strip_color, strip_pixel,
+  begin_stroke, cream, draw, navy, open_page, scroll_to, settle, strip_color, strip_pixel,
 }
 
 with test_tabs
@@ -107,4 +107,28 @@ test "a second finger doesn't disturb a stroke, and a canceled touch leaves noth
   expect strip_color(tab, 0, 100) == navy
   tab.cancel_touch()
   expect strip_color(tab, 0, 100) == cream
+}
+
+test "the map shows the front and then the back, both in view and out of it" {
+  tab = open_page()
+  tab.click("Broad")
+  for down in [220, 240, 260] { draw(tab, [(-300, down), (300, down)]) }
+  map = css("#overview")
+  box = tab.bounding_box(map)
+  for _ in 0..2 {
+    front = tab.color_at(map, 0.25 * box.width, box.height / 2.0)
+    back = tab.color_at(map, 0.75 * box.width, box.height / 2.0)
+    expect front.r < 64 and back.r > 192
+    tab.click("Turn over")
+    settle()
+  }
+}
+
+test "a stroke is kept if the person leaves the window in the middle of it" {
+  tab = open_page()
+  begin_stroke(tab, [(-200, 100), (200, 100)])
+  expect tab.is_disabled("Undo")
+  tab.hide()
+  tab.show()
+  expect tab.is_enabled("Undo") and strip_color(tab, 0, 100) == navy
 }
