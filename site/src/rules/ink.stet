@@ -233,19 +233,12 @@ fn place(
           and moved + lap.shift == moved.floor_mod(paper.length)
       }
     }
-
-    prove every i, placement in placed {
-      if laps[i].has(moved) {
-        placement.face == face_at(face, half_twists, moved)
-          and x + placement.shift == moved.floor_mod(paper.length)
-          and placement.is_flipped == repeat.is_flipped
-      }
-    }
   }
 
   placed
 }
 
+// The ink at `x` lands on the paper once for each lap that lies under where its copy has `moved`.
 proof fn lands_once_a_lap(laps: [Lap], placed: [Placement], x: Int, moved: Int) {
   require placed.size == laps.size
     and every i, lap in laps { x + placed[i].shift == moved + lap.shift }

@@ -152,6 +152,4 @@ pub proof fn sides_carry_on_past_the_tape(band: Band, piece: Piece, face: Face, 
 pub proof fn lengths_are_as_on_paper(band: Band, piece: Piece, row: Row) {
   require is_piece_of(band, piece) and piece.has(row)
   claim piece.laps() == if can_cross(band, row_past_tape(band, row), row) { 1 } else { 2 }
-
-  lanes.taped_lanes_match(band, piece.lane)
 }

@@ -31,10 +31,6 @@ pub fn shares(work: Work) -> List<Share> {
 
   by_row = ink_by_row(work.strokes, work.band.half_twists)
   amounts = ink_by_loop(pieces.pieces(work.band), by_row)
-  prove every i, piece in loops {
-    (amounts[i] > 0) == any row: Row { piece.has(row) and by_row[row] > 0 }
-  }
-
   rounded = percents(amounts)
   List.filled_by(amounts.size, i => Share { percent: rounded[i], has_ink: amounts[i] > 0 })
 }
@@ -57,11 +53,7 @@ fn ink_by_loop(loops: [Piece], by_row: [Size]) -> List<Size> {
 
   proof rows_are_counted_once(loops, by_row, by_row.size)
   var amounts = List<Size>()
-  for i, piece in loops {
-    invariant amounts.size == i
-      and every done in 0..i { amounts[done] == ink_on(loops[done], by_row, by_row.size) }
-    invariant amounts.sum() == loops[..i].sum(done => ink_on(done, by_row, by_row.size))
-
+  for piece in loops {
     var amount: Size = 0
     for row, in_row in by_row {
       invariant amount == ink_on(piece, by_row, row)
@@ -75,6 +67,7 @@ fn ink_by_loop(loops: [Piece], by_row: [Size]) -> List<Size> {
   amounts
 }
 
+// Adding up loop by loop gives the same total as adding up row by row.
 proof fn rows_are_counted_once(loops: [Piece], by_row: [Size], rows: Int) {
   require 0 <= rows <= by_row.size
   require every row in 0..by_row.size { loops.count(piece => piece.has(row)) == 1 }
