@@ -34,6 +34,10 @@ pub fn load(tab: BrowserTab, work: Work) {
   settle()
 }
 
+pub fn saved_work(tab: BrowserTab) -> Work {
+  json.decode<Work>(tab.stored(:local, "twisted-loop") else panic("nothing is saved"))
+}
+
 // Gives the canvases time to be painted.
 pub fn settle() { wait(200ms) }
 

@@ -1,7 +1,9 @@
 import json
 import test_tabs { BrowserTab, css, wait }
-import ../helpers { begin_stroke, cream, draw, load, navy, open_page, settle, strip_color }
-import ../rules/ink { stroke_through }
+import ../helpers {
+  begin_stroke, cream, draw, load, navy, open_page, saved_work, settle, strip_color,
+}
+import ../rules/ink { Stroke, stroke_through }
 
 with test_tabs
 
@@ -91,6 +93,50 @@ test "two tabs that draw and cut at the same time lose none of each other's work
   }
 }
 
+// A tab that's frozen, or that Back returns to, hasn't heard what was saved in the meantime. This
+// leaves the tab with one dot, a cut, and something for both Undo and Redo.
+fn miss_a_change(tab: BrowserTab, missed: Stroke) {
+  load(tab, Work { band: Band { cuts: [4] } })
+  draw(tab, [(0, 100)])
+  tab.click("2 half twists")
+  tab.click("Undo")
+  seen = saved_work(tab)
+  newer = Work { ..seen, strokes: [missed].list() + seen.strokes }
+  tab.store(:local, "twisted-loop", json.encode(newer), is_heard: false)
+}
+
+test "a tab that missed another's stroke keeps it, whatever change it makes next" {
+  set_time_limit(120s)
+  tab = open_page()
+  missed = stroke_through([(500, 300)])
+  for button in ["3 half twists", "Cut down the middle", "Mend all cuts", "Undo", "Redo"] {
+    miss_a_change(tab, missed)
+    tab.click("Scissors")
+    tab.click(button)
+    expect saved_work(tab).strokes.has(missed) and strokes_saved(tab) == 2
+    tab.click("Pen")
+  }
+
+  miss_a_change(tab, missed)
+  draw(tab, [(0, 400)])
+  expect saved_work(tab).strokes.has(missed) and strokes_saved(tab) == 3
+
+  miss_a_change(tab, missed)
+  tab.click("Eraser")
+  draw(tab, [(0, 100)])
+  expect saved_work(tab).strokes == [missed]
+}
+
+test "Undo brings back a stroke that the tab had missed when it took new paper" {
+  tab = open_page()
+  missed = stroke_through([(500, 300)])
+  miss_a_change(tab, missed)
+  tab.click("New paper")
+  expect strokes_saved(tab) == 0
+  tab.click("Undo")
+  expect saved_work(tab).strokes.has(missed) and tab.is_disabled("Undo")
+}
+
 test "Undo goes back 200 changes, and no further" {
   set_time_limit(240s)
   tab = open_page()
@@ -104,9 +150,7 @@ test "Undo goes back 200 changes, and no further" {
   expect strokes_saved(tab) == 200 and tab.is_disabled("Undo")
 }
 
-fn strokes_saved(tab: BrowserTab) -> Int {
-  json.decode<Work>(tab.stored(:local, "twisted-loop") else panic("nothing is saved")).strokes.size
-}
+fn strokes_saved(tab: BrowserTab) -> Int { saved_work(tab).strokes.size }
 
 test "drawing goes on when the browser's storage is full" {
   tab = open_page()
