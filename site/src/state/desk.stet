@@ -18,47 +18,58 @@ pub live half_twists = @work.band.half_twists
 pub live can_undo = @history.can_undo()
 pub live can_redo = @history.can_redo()
 
-pub fn replace_with(changed: Work) {
-  if changed == @work { return }
-  @history.record(@work)
-  @saved.set(changed)
+// Changes the newest work that's saved. A tab that has been asleep may not be showing that yet.
+fn change(make_change: pure fn(edit Work)) {
+  before = @saved.change(newest => {
+    found = copy newest
+    make_change(edit newest)
+    found
+  })
+
+  if before != @work { @history.record(before) }
 }
 
-pub fn twist(count: HalfTwists) {
-  replace_with(Work { ..@work, band: Band { ..@work.band, half_twists: count } })
-}
+pub fn replace_with(other: Work) { change(it => it = other) }
 
-pub fn add_stroke(stroke: Stroke) {
-  replace_with(Work { ..@work, strokes: @work.strokes + [stroke] })
-}
+pub fn twist(count: HalfTwists) { change(it => it.band.half_twists = count) }
+
+pub fn add_stroke(stroke: Stroke) { change(it => it.strokes.push(stroke)) }
 
 pub fn erase(index: Int) {
-  replace_with(Work { ..@work, strokes: @work.strokes[..index] + @work.strokes[index + 1..] })
+  stroke = copy @work.strokes[index]
+  change(it => {
+    if it.strokes.find_last_where(other => other == stroke) is some(at) {
+      _ = it.strokes.remove(at)
+    }
+  })
 }
 
 // Returns false if the paper is already cut there.
 pub fn cut(line: Line) -> Bool {
-  var band = @work.band
-  if not band.cut(line) { return false }
-  replace_with(Work { ..@work, band })
+  if @work.band.is_slit(line) { return false }
+  change(it => { _ = it.band.cut(line) })
   true
 }
 
-pub fn mend() {
-  replace_with(Work { ..@work, band: Band { half_twists: @half_twists } })
-}
+pub fn mend() { change(it => it.band.cuts.clear()) }
 
 // Takes a blank, uncut strip, and gives it the same twists.
 pub fn start_afresh() {
-  replace_with(Work { band: Band { half_twists: @half_twists } })
+  change(it => it = Work { band: Band { half_twists: it.band.half_twists } })
 }
 
 pub fn step_back() {
   var earlier = copy @work
-  if @history.undo(edit earlier) { @saved.set(earlier) }
+  if @history.undo(edit earlier) { go_to(earlier) }
 }
 
 pub fn step_forward() {
   var later = copy @work
-  if @history.redo(edit later) { @saved.set(later) }
+  if @history.redo(edit later) { go_to(later) }
+}
+
+// The history only leads on from the work that's showing, so this leaves any newer work alone.
+fn go_to(version: Work) {
+  shown = copy @work
+  @saved.change(newest => if newest == shown { newest = version })
 }
