@@ -137,6 +137,18 @@ test "Undo brings back a stroke that the tab had missed when it took new paper" 
   expect saved_work(tab).strokes.has(missed) and tab.is_disabled("Undo")
 }
 
+test "Undo brings back all that one rub of the eraser took, even if that's over 200 strokes" {
+  tab = open_page()
+  dots = Work { strokes: List.filled_by(201, i => stroke_through([(920 + 10 * i, 100)])) }
+  load(tab, dots)
+  tab.click("Eraser")
+  draw(tab, [(-1100, 100), (1100, 100), (-1100, 100)])
+  expect strokes_saved(tab) == 0
+  tab.click("Undo")
+  expect strokes_saved(tab) == 201
+  expect saved_work(tab) == dots and tab.is_disabled("Undo")
+}
+
 test "Undo goes back 200 changes, and no further" {
   set_time_limit(240s)
   tab = open_page()
