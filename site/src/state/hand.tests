@@ -1,0 +1,36 @@
+import random
+import test_tabs
+import ../helpers { draw, load, open_page, saved_work }
+import ../rules/examples { Example }
+
+with test_tabs
+
+// A few spots on the paper, from left to right, which are level enough for the scissors.
+fn any_drag(edit chance: random.Rng) -> List<(Int, Int)> {
+  (left, top) = (chance.below(1000) - 1400, chance.below(380))
+  var spots = List<(Int, Int)>()
+  for step in 0..2 + chance.below(3) { spots.push((left + 500 * step, top + chance.below(100))) }
+  spots
+}
+
+test "whatever one drag of any tool changes, one Undo takes back and one Redo does again" {
+  set_time_limit(120s)
+  tab = open_page()
+  var chance = random.new(1)
+  for name in ["Pen", "Eraser", "Scissors"] {
+    load(tab, Example.sea.work())
+    tab.click(name)
+
+    // The second drag has to be a step of its own.
+    for _ in 0..2 {
+      before = saved_work(tab)
+      draw(tab, any_drag(edit chance))
+      after = saved_work(tab)
+      tab.click("Undo")
+      expect after != before and saved_work(tab).strokes.size == before.strokes.size
+      expect saved_work(tab) == before
+      tab.click("Redo")
+      expect saved_work(tab) == after
+    }
+  }
+}
