@@ -6,6 +6,11 @@ import ./ink { Stroke }
 pub data Work { band: Band = Band {}, strokes: List<Stroke> = [] }
 pub Work is Json
 
+// If the same stroke was drawn twice, this takes the upper one.
+pub fn Work.erase(edit self, stroke: Stroke) {
+  if @strokes.find_last_where(other => other == stroke) is some(at) { _ = @strokes.remove(at) }
+}
+
 // How many of the strokes needn't be painted again, given a picture of some earlier work. At 0,
 // that picture has to be wiped.
 pub fn Work.strokes_kept_from(self, earlier: Work) -> Int {

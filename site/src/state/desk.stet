@@ -1,5 +1,5 @@
 // The work that's on the desk, and every change that can be made to it. Each change is saved in the
-// browser at once, and is one step for Undo.
+// browser at once, and is one step for Undo unless it joins the last.
 import storage
 import extra/undo
 import ../rules/band { Band }
@@ -19,14 +19,16 @@ pub live can_undo = @history.can_undo()
 pub live can_redo = @history.can_redo()
 
 // Changes the newest work that's saved. A tab that has been asleep may not be showing that yet.
-fn change(make_change: pure fn(edit Work)) {
+fn change(make_change: pure fn(edit Work), joins_last_step: Bool = false) {
   before = @saved.change(newest => {
     found = copy newest
     make_change(edit newest)
     found
   })
 
-  if before != @work { @history.record(before) }
+  // There's no step to join if another tab's change has just cleared the history.
+  is_new_step = not (joins_last_step and @history.can_undo())
+  if is_new_step and before != @work { @history.record(before) }
 }
 
 pub fn replace_with(other: Work) { change(it => it = other) }
@@ -35,13 +37,9 @@ pub fn twist(count: HalfTwists) { change(it => it.band.half_twists = count) }
 
 pub fn add_stroke(stroke: Stroke) { change(it => it.strokes.push(stroke)) }
 
-pub fn erase(index: Int) {
+pub fn erase(index: Int, joins_last_step: Bool) {
   stroke = copy @work.strokes[index]
-  change(it => {
-    if it.strokes.find_last_where(other => other == stroke) is some(at) {
-      _ = it.strokes.remove(at)
-    }
-  })
+  change(it => it.erase(stroke), joins_last_step: joins_last_step)
 }
 
 // Returns false if the paper is already cut there.

@@ -150,16 +150,13 @@ test "Undo brings back all that one rub of the eraser took, even if that's over 
 }
 
 test "Undo goes back 200 changes, and no further" {
-  set_time_limit(240s)
+  set_time_limit(360s)
   tab = open_page()
-  load(tab, Work { strokes: List.filled_by(201, i => stroke_through([(920 + 10 * i, 100)])) })
-
-  // One rub makes a change for each dot, which is much quicker than a click for each.
-  tab.click("Eraser")
-  draw(tab, [(-1100, 100), (1100, 100), (-1100, 100)])
-  expect strokes_saved(tab) == 0
+  tab.resize(700, 500)  // Small canvases make the many changes quicker.
+  for _ in 0..201 { tab.click(css("#strip")) }
+  expect strokes_saved(tab) == 201
   for _ in 0..200 { tab.press("ctrl+z") }
-  expect strokes_saved(tab) == 200 and tab.is_disabled("Undo")
+  expect strokes_saved(tab) == 1 and tab.is_disabled("Undo")
 }
 
 fn strokes_saved(tab: BrowserTab) -> Int { saved_work(tab).strokes.size }

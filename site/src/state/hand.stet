@@ -27,6 +27,9 @@ fn Grip.tip(self) -> Tip { Tip { ahead: @frame.ahead(@x), down: @frame.across(@y
 
 var grip: Grip? = none
 
+// All that the eraser takes before it's lifted is one step for Undo.
+var has_erased = false
+
 // The stroke that's being drawn, which isn't part of the work until the pointer is lifted.
 var draft: Stroke? = none
 
@@ -110,6 +113,7 @@ pub fn lose(event: PointerEvent) {
 pub fn cancel() {
   @grip = none
   @draft = none
+  @has_erased = false
 }
 
 // Call this before anything that pulls the paper out from under the pen or the scissors.
@@ -155,7 +159,10 @@ fn rub(from: Tip, to: Tip) {
       down: from.down + (to.down - from.down) * share,
     }
 
-    if ink_under(spot) is some(hit) { desk.erase(hit.index) }
+    if ink_under(spot) is some(hit) {
+      desk.erase(hit.index, @has_erased)
+      @has_erased = true
+    }
   }
 }
 

@@ -1,7 +1,9 @@
 import random
 import test_tabs
-import ../helpers { draw, load, open_page, saved_work }
+import ../helpers { begin_stroke, draw, load, open_page, point_on_strip, saved_work }
 import ../rules/examples { Example }
+import ../rules/ink { stroke_through }
+import ../rules/work { Work }
 
 with test_tabs
 
@@ -33,4 +35,19 @@ test "whatever one drag of any tool changes, one Undo takes back and one Redo do
       expect saved_work(tab) == after
     }
   }
+}
+
+test "a rub that another tab's change comes in the middle of can be undone back to that change" {
+  tab = open_page()
+  (first, second, other) =
+    (stroke_through([(1920, 100)]), stroke_through([(2220, 100)]), stroke_through([(500, 300)]))
+  load(tab, Work { strokes: [first, second] })
+  tab.click("Eraser")
+  begin_stroke(tab, [(0, 100)])
+  load(tab, Work { strokes: [second, other] })
+  point_on_strip(tab, 300, 100)
+  tab.pointer_up()
+  expect saved_work(tab).strokes == [other]
+  tab.click("Undo")
+  expect saved_work(tab).strokes == [second, other] and tab.is_disabled("Undo")
 }
