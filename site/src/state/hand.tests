@@ -51,3 +51,22 @@ test "a rub that another tab's change comes in the middle of can be undone back 
   tab.click("Undo")
   expect saved_work(tab).strokes == [second, other] and tab.is_disabled("Undo")
 }
+
+test "a line that's being drawn is kept when the scissors are taken up by their key" {
+  tab = open_page()
+  begin_stroke(tab, [(-200, 100), (200, 100)])
+  tab.press("s")
+  tab.pointer_up()
+  expect saved_work(tab).strokes == [stroke_through([(1720, 100), (2120, 100)])]
+}
+
+test "Undo in the middle of a line takes back that line alone, and Redo restores it" {
+  tab = open_page()
+  draw(tab, [(0, 300)])
+  begin_stroke(tab, [(-200, 100), (200, 100)])
+  tab.press("ctrl+z")
+  tab.pointer_up()
+  expect saved_work(tab).strokes == [stroke_through([(1920, 300)])]
+  tab.click("Redo")
+  expect saved_work(tab).strokes[1..] == [stroke_through([(1720, 100), (2120, 100)])]
+}
