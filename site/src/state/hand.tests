@@ -1,9 +1,10 @@
 import random
-import test_tabs
+import test_tabs { BrowserTab }
 import ../helpers { begin_stroke, draw, load, open_page, point_on_strip, saved_work }
 import ../rules/examples { Example }
 import ../rules/ink { stroke_through }
 import ../rules/work { Work }
+import ../views/commands
 
 with test_tabs
 
@@ -69,4 +70,51 @@ test "Undo in the middle of a line takes back that line alone, and Redo restores
   expect saved_work(tab).strokes == [stroke_through([(1920, 300)])]
   tab.click("Redo")
   expect saved_work(tab).strokes[1..] == [stroke_through([(1720, 100), (2120, 100)])]
+}
+
+// Whether the line is in the work after `meddle`, or else is one press of Undo or Redo away.
+fn survives(tab: BrowserTab, meddle: fn()) -> Bool {
+  tab.reload()
+  load(tab, Work {})
+  begin_stroke(tab, [(-200, 100), (200, 100)])
+  meddle()
+  tab.pointer_up()
+  for keys in ["ctrl+shift+z", "ctrl+z"] {
+    if has_the_line(tab) { return true }
+    tab.press(keys)
+  }
+
+  has_the_line(tab)
+}
+
+fn has_the_line(tab: BrowserTab) -> Bool {
+  saved_work(tab).strokes.any(stroke => stroke.points[0].x == 1720 and stroke.points.size > 1)
+}
+
+test "no key but Escape loses a line that's being drawn" {
+  set_time_limit(240s)
+  tab = open_page()
+  var losers = List<Text>()
+  for command in commands.all {
+    if command.keys.is_empty() { continue }
+    if not survives(tab, () => tab.press(command.keys.replace("mod", "ctrl"))) {
+      losers.push(command.keys)
+    }
+  }
+
+  expect losers == ["escape"]
+}
+
+test "no control loses a line that's being drawn" {
+  set_time_limit(240s)
+  tab = open_page()
+  var losers = List<Text>()
+  for (control, key) in [
+    ("Eraser", "enter"), ("Red", "enter"), ("Copies", "down"), ("2 half twists", "enter"),
+    ("New paper", "enter"), ("Position along the paper", "right"), ("How it works", "enter"),
+  ] {
+    if not survives(tab, () => tab.press_in(control, key)) { losers.push(control) }
+  }
+
+  expect losers == []
 }
