@@ -61,7 +61,7 @@ fn on_screen(points: [Point]) -> List<Tip> {
 }
 
 pub fn choose(chosen: Tool) {
-  cancel()
+  let_go()
   @tool = chosen
 }
 
@@ -102,14 +102,18 @@ pub fn move(event: PointerEvent) {
 pub fn lift(event: PointerEvent) {
   if @grip?.pointer != event.id { return }
   follow()
-  finish()
+  if @tool == :scissors and @draft is some(stroke) and @grip is some(held) {
+    use_scissors(stroke.points, held.frame)
+  }
+
+  let_go()
 }
 
 pub fn lose(event: PointerEvent) {
   if @grip?.pointer == event.id { cancel() }
 }
 
-// Drops whatever the pointer was in the middle of.
+// Drops whatever the pointer was in the middle of, including the ink that it has just drawn.
 pub fn cancel() {
   @grip = none
   @draft = none
@@ -118,16 +122,13 @@ pub fn cancel() {
 
 // Call this before anything that pulls the paper out from under the pen or the scissors.
 pub fn interrupt() {
-  cancel()
+  let_go()
   cutting.skip()
 }
 
-fn finish() {
+// Takes the tool off the paper, and keeps any ink that it has drawn.
+fn let_go() {
   if @wet_ink is some(stroke) and stroke.marks_the_paper() { desk.add_stroke(stroke) }
-  if @tool == :scissors and @draft is some(stroke) and @grip is some(held) {
-    use_scissors(stroke.points, held.frame)
-  }
-
   cancel()
 }
 
@@ -181,7 +182,7 @@ fn follow() {
   point = point_under(held)
   if edit @draft is some(stroke) { stroke.extend(point) }
   if @tool == :pen and point.x.abs() > ink.farthest - paper.length {
-    finish()
+    let_go()
     start(held)
   }
 }
@@ -209,6 +210,6 @@ fn pull_paper(held: Grip, seconds: F64) {
 task let_go_on_leaving {
   loop {
     await Window.wait_for(["blur"])
-    if @tool == :pen { finish() } else { cancel() }
+    let_go()
   }
 }

@@ -25,6 +25,8 @@ pub const all: List<Command<Action>> = [
 ]
 
 pub fn run(chosen: Action) {
+  if chosen == :stop { hand.cancel() }
+
   // The paper can move under a pen that's down, but anything else takes the pen off it.
   if chosen is not :slide(_) | :roll { hand.interrupt() }
   match chosen {
