@@ -1,8 +1,11 @@
 // What becomes of the work when the twists are changed.
+import random
 import test_tabs { BrowserTab }
 import ../helpers {
-  begin_stroke, draw, navy, open_page, point_on_strip, saved_work, scroll_to, strip_color,
+  begin_stroke, draw, load, navy, open_page, point_on_strip, saved_work, scroll_to, strip_color,
 }
+import ../rules/band { Band }
+import ../rules/work { Work }
 
 with test_tabs
 
@@ -55,4 +58,34 @@ test "a cut that's begun on the back, at the very end of the strip, stays on tha
   tab.click("Scissors")
   draw(tab, [(1500, 120), (1200, 120)])
   expect untwisted_cut(tab) == 9
+}
+
+// Draws a line from `start` along the surface, taps it with the scissors, and drags another cut.
+// The strip is scrolled so that `start` is `ahead` of its middle.
+fn work_made(tab: BrowserTab, half_twists: Int, start: Int, ahead: Int) -> Work {
+  load(tab, Work { band: Band { half_twists } })
+  scroll_to(tab, (start - ahead).floor_mod(if half_twists % 2 == 1 { 7680 } else { 3840 }))
+  way = if ahead > 0 { -1 } else { 1 }
+  tab.press("p")
+  draw(tab, [(ahead, 120), (ahead + 600 * way, 120)])
+  tab.press("s")
+  draw(tab, [(ahead + 500 * way, 120)])
+  draw(tab, [(ahead, 400), (ahead + 600 * way, 400)])
+  saved_work(tab)
+}
+
+// Whatever is saved the same comes out the same on every band.
+test "what's saved goes by where a gesture began on the paper, wherever the strip was scrolled" {
+  set_time_limit(240s)
+  tab = open_page()
+  var chance = random.new(1)
+  for half_twists in [0, 1, 2, 3] {
+    for way in [-1, 1] {
+      // The gesture begins near the tape, and the second time it's far out along the strip.
+      start = 3840 + 40 * way * (1 + chance.below(12))
+      near = work_made(tab, half_twists, start, 40 * way)
+      far = work_made(tab, half_twists, start, 40 * way * (30 + chance.below(9)))
+      expect near.band.cuts.size == 2 and near == far
+    }
+  }
 }
