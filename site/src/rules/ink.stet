@@ -272,6 +272,22 @@ spec fn is_on_level_line(point: Point, from: Point, to: Point) -> Bool {
   from.y == point.y and to.y == point.y and min(from.x, to.x) <= point.x <= max(from.x, to.x)
 }
 
+// A new stroke that sets off from the end of this one, with room to go on in either direction.
+pub fn Stroke.sequel(self) -> Stroke {
+  spec last = @points[@points.size - 1]
+  claim result.pen == @pen and result.points.size == 1 and result.points[0].y == last.y
+  claim 0 <= result.points[0].x < 2 * paper.length
+
+  // The two are still joined, whatever the twists are changed to.
+  claim result.points[0].x.floor_mod(paper.length) == last.x.floor_mod(paper.length)
+  claim every half_twists: HalfTwists {
+    face_at(result.face, half_twists, result.points[0].x) == face_at(@face, half_twists, last.x)
+  }
+
+  end = @points[@points.size - 1]
+  Stroke { face: @face, pen: @pen, points: [Point { ..end, x: end.x.floor_mod(2 * paper.length) }] }
+}
+
 pub fn Stroke.marks_the_paper(self) -> Bool {
   // A stroke is only thrown away if all of it is beyond the same edge.
   claim result

@@ -21,7 +21,7 @@ pub data Snip {
 
 pub fn Snip.start(self) -> Place { @place.moved(@before.half_twists, @ahead) }
 
-// The paper's own number for the line that the cut begins on.
+// The paper's own number for the line that the scissors set off on.
 pub fn Snip.first_line(self) -> Line { @start().face.sees_line(@line) }
 
 pub fn Snip.laps(self) -> Int { band.route(@before.half_twists, @first_line()).size }

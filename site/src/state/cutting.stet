@@ -3,7 +3,7 @@
 import widgets/toasts
 import ../rules/band { Band }
 import ../rules/ink { Point }
-import ../rules/paper { Line }
+import ../rules/paper { Face, Line }
 import ../rules/picking { Hit }
 import ../rules/place { Tip }
 import ../rules/scissors { Refusal }
@@ -40,9 +40,10 @@ pub live tip: Tip? =
 // Whether there's a slit along a line of the strip as it's showing now.
 pub fn is_slit(line: Line) -> Bool { desk.work.band.is_slit(scroll.place.face.sees_line(line)) }
 
-// Cuts along a line of the strip as it's showing now. The scissors set off `ahead` of its middle,
-// and go the way that `sketch` was drawn.
-pub fn cut(line: Line, ahead: F64 = 0.0, sketch: List<Tip> = []) {
+// Cuts along a line of the strip as it's showing now, and stays with that line of `face` if the
+// twists are changed. The scissors set off `ahead` of the strip's middle, and go the way that
+// `sketch` was drawn.
+pub fn cut(face: Face, line: Line, ahead: F64 = 0.0, sketch: List<Tip> = []) {
   first = sketch.first()?.ahead else 0.0
   last = sketch.last()?.ahead else 0.0
   planned = Snip {
@@ -54,7 +55,7 @@ pub fn cut(line: Line, ahead: F64 = 0.0, sketch: List<Tip> = []) {
     sketch,
   }
 
-  if not desk.cut(planned.first_line()) {
+  if not desk.cut(face.sees_line(line)) {
     toasts.show("The paper is already cut along that line.")
     return
   }
@@ -66,24 +67,25 @@ pub fn cut(line: Line, ahead: F64 = 0.0, sketch: List<Tip> = []) {
 }
 
 // `sketch` is where those points are on the screen.
-pub fn cut_along(points: ink.Points, ahead: F64, sketch: List<Tip>) {
+pub fn cut_along(face: Face, points: ink.Points, ahead: F64, sketch: List<Tip>) {
   line = scissors.straighten(points) catch refusal {
     toasts.show(advice(refusal))
     return
   }
 
-  cut(line, ahead: ahead, sketch: sketch)
+  cut(face, line, ahead: ahead, sketch: sketch)
 }
 
 // Cuts along the stroke, or the copy of it, that was tapped at `tapped`.
 pub fn cut_along_ink(hit: Hit, tapped: Tip) {
-  points: ink.Points = desk.work.strokes[hit.index].points.map(point => Point {
+  stroke = desk.work.strokes[hit.index]
+  points: ink.Points = stroke.points.map(point => Point {
     x: point.x,
     y: if hit.placement.is_flipped { paper.width - point.y } else { point.y },
   })
 
   tapped_x = scroll.place.moved(desk.half_twists, tapped.ahead).along - F64(hit.placement.shift)
-  cut_along(points, tapped.ahead, points.map(point => Tip {
+  cut_along(stroke.face, points, tapped.ahead, points.map(point => Tip {
     ahead: tapped.ahead + F64(point.x) - tapped_x,
     down: F64(point.y),
   }))

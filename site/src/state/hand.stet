@@ -75,15 +75,16 @@ pub fn press(event: PointerEvent) {
   if event.button != 0 or @grip is not none { return }
   cutting.skip()
   frame = Frame { width: event.width, height: event.height }
-  start(Grip { pointer: event.id, frame, x: event.x, y: event.y, origin: 0.0 })
-}
 
-fn start(held: Grip) {
-  fresh = Grip { ..held, origin: scroll.place.along - scroll.travelled }
-  @grip = fresh
-  if @tool == :eraser { rub(fresh.tip(), fresh.tip()) }
+  // A stroke belongs to the face where it begins, and the tape may be between that and the middle.
+  ahead = frame.ahead(event.x)
+  start = scroll.place.moved(desk.half_twists, ahead)
+  origin = start.along - ahead - scroll.travelled
+  held = Grip { pointer: event.id, frame, x: event.x, y: event.y, origin }
+  @grip = held
+  if @tool == :eraser { rub(held.tip(), held.tip()) }
   if @tool is :pen | :scissors {
-    @draft = Stroke { face: scroll.place.face, pen: @pen, points: [point_under(fresh)] }
+    @draft = Stroke { face: start.face, pen: @pen, points: [point_under(held)] }
   }
 }
 
@@ -103,7 +104,7 @@ pub fn lift(event: PointerEvent) {
   if @grip?.pointer != event.id { return }
   follow()
   if @tool == :scissors and @draft is some(stroke) and @grip is some(held) {
-    use_scissors(stroke.points, held.frame)
+    use_scissors(stroke, held.frame)
   }
 
   let_go()
@@ -133,15 +134,15 @@ fn let_go() {
 }
 
 // A tap on a line of ink turns that line into the cut.
-fn use_scissors(points: ink.Points, frame: Frame) {
-  drawn = on_screen(points)
+fn use_scissors(stroke: Stroke, frame: Frame) {
+  drawn = on_screen(stroke.points)
   is_tap = drawn.all(spot => spot.distance_to(drawn[0]) <= picking.reach)
   if is_tap and ink_under(drawn[0]) is some(hit) {
     cutting.cut_along_ink(hit, drawn[0])
   } else {
     // The stroke's start may have been scrolled out of sight.
     reach = 0.8 * frame.ahead(frame.width)
-    cutting.cut_along(points, drawn[0].ahead.clamp(-reach, reach), drawn)
+    cutting.cut_along(stroke.face, stroke.points, drawn[0].ahead.clamp(-reach, reach), drawn)
   }
 }
 
@@ -181,9 +182,11 @@ fn follow() {
   held = @grip else return
   point = point_under(held)
   if edit @draft is some(stroke) { stroke.extend(point) }
-  if @tool == :pen and point.x.abs() > ink.farthest - paper.length {
+  if point.x.abs() > ink.farthest - paper.length and @wet_ink is some(stroke) {
+    sequel = stroke.sequel()
     let_go()
-    start(held)
+    @grip = Grip { ..held, origin: held.origin + F64(sequel.points[0].x - point.x) }
+    @draft = sequel
   }
 }
 

@@ -6,6 +6,7 @@ import ../rules/paper { Line }
 import ../state/cutting
 import ../state/desk
 import ../state/hand { Tool }
+import ../state/scroll
 import ./commands
 
 pub view Toolbar() {
@@ -101,7 +102,7 @@ view PenSettings() {
 
 fn cut(line: Line) {
   hand.interrupt()
-  cutting.cut(line)
+  cutting.cut(scroll.place.face, line)
 }
 
 // These make the same cuts as a stroke does, without needing a pointer.
