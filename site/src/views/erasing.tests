@@ -1,5 +1,5 @@
 import test_tabs { css }
-import ../helpers { cream, draw, navy, open_page, scroll_to, strip_color }
+import ../helpers { cream, draw, navy, open_page, saved_work, scroll_to, strip_color }
 
 with test_tabs
 
@@ -56,4 +56,18 @@ test "a line that's tapped beyond the tape is cut on the face where it was tappe
   tab.click("0 half twists")
   expect tab.texts(css(".loop .facts li:nth-child(3)"))
     == ["same length, 3/4 as wide", "same length, 1/4 as wide"]
+}
+
+test "the eraser and the scissors take the line that they're on, and not a later one beside it" {
+  tab = open_page()
+  tab.click("0 half twists")
+  draw(tab, [(-400, 130), (400, 130)])
+  draw(tab, [(-400, 152), (400, 152)])
+  tab.click("Eraser")
+  draw(tab, [(0, 130)])
+  expect [130, 152].map(down => strip_color(tab, 0, down)) == [cream, navy]
+  tab.click("Undo")
+  tab.click("Scissors")
+  draw(tab, [(0, 130)])
+  expect saved_work(tab).band.cuts == [3]
 }
