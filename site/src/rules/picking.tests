@@ -1,6 +1,6 @@
 import ../testing/plain { Spot }
 import ./band { Band }
-import ./ink { Pen, stroke_through }
+import ./ink { Pen, Point, stroke_through }
 import ./paper { Face, HalfTwists }
 
 type Offset = Int where -40 <= it <= 40
@@ -30,6 +30,29 @@ test "the stroke that's picked is near the spot, and no ink that's on the spot i
   for index, stroke in work.strokes {
     if index == picked { expect plain.covers(stroke, half_twists, spot, extra: 16) }
     if index > picked { expect not plain.covers(stroke, half_twists, spot) }
+  }
+}
+
+test "no ink is nearer to the spot than the stroke that's picked, and none in reach is missed" (
+  half_twists: HalfTwists,
+  lower: Stroke,
+  pen: Pen,
+  apart: Offset,
+  right: Offset,
+  down: Offset,
+) {
+  // Two strokes that are drawn blindly would seldom be in reach together, so these run side by
+  // side.
+  points = lower.points.map(point => Point { ..point, y: (point.y + apart).clamp(-80, 560) })
+  work = Work { band: Band { half_twists }, strokes: [lower, Stroke { ..lower, pen, points }] }
+  aim = lower.points[0]
+  place = Place { face: lower.face, along: 0.25 }.moved(half_twists, F64(aim.x + right))
+  spot = Spot { face: place.face, along: place.along, down: F64(aim.y + down) + 0.25 }
+  picked = stroke_at(work, place, spot.down)
+  for extra in 0..=16 {
+    expect work.strokes.any(stroke => plain.covers(stroke, half_twists, spot, extra: extra))
+      == (picked is some(hit)
+        and plain.covers(work.strokes[hit.index], half_twists, spot, extra: extra))
   }
 }
 
