@@ -177,7 +177,8 @@ spec fn Stroke.spans(self, x: Int) -> Bool {
     and @points.any(point => x <= point.x + @pen.nib.radius)
 }
 
-pub fn Stroke.placements(self, half_twists: HalfTwists) -> List<Placement> {
+// With a `reach`, there's also a placement for any lap that the ink comes that near to.
+pub fn Stroke.placements(self, half_twists: HalfTwists, reach: u8 = 0) -> List<Placement> {
   // Every bit of the stroke is put down once for each copy, in the right place, and nowhere else.
   claim every x: Int {
     if @spans(x) {
@@ -187,7 +188,7 @@ pub fn Stroke.placements(self, half_twists: HalfTwists) -> List<Placement> {
   }
 
   Bounds { left, right, .. } = bounds_of(@points)
-  radius = @pen.nib.radius
+  radius = @pen.nib.radius + Int(reach)
   all = repeats(@pen, half_twists)
   var placed = List<Placement>()
   for i, repeat in all {

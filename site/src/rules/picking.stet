@@ -5,38 +5,44 @@ import ./place { Place }
 import ./work { Work }
 
 // How far from the ink still counts as on it, in units of paper.
-pub const reach = 16.0
+pub const reach: u8 = 16
 
 pub data Hit { index: Int, placement: Placement }
 
-// The uppermost stroke that's `down` from the top edge at this place.
+// The uppermost stroke that's `down` from the top edge at this place, or else the nearest in reach.
 pub fn stroke_at(work: Work, place: Place, down: F64) -> Hit? {
   // The eraser never takes a stroke that isn't there, or one that only shows through the paper.
   claim if result is some(hit) {
     0 <= hit.index < work.strokes.size and hit.placement.face == place.face
   }
 
+  var nearest: Hit? = none, least_gap = F64(reach)
   for index, stroke in reverse work.strokes {
-    for placement in stroke.placements(work.band.half_twists) {
+    for placement in stroke.placements(work.band.half_twists, reach: reach) {
       if placement.face != place.face { continue }
       spot = vec2(place.along - F64(placement.shift), placement.height_of(down))
-      if passes_near(stroke, spot) { return Hit { index, placement } }
+      gap = distance_to_line(stroke, spot) - F64(stroke.pen.nib.radius)
+      if gap <= 0.0 { return Hit { index, placement } }
+      if gap < least_gap or (gap == least_gap and nearest is none) {
+        (nearest, least_gap) = (Hit { index, placement }, gap)
+      }
     }
   }
 
-  none
+  nearest
 }
 
-fn passes_near(stroke: Stroke, spot: Vec2<F64>) -> Bool {
-  limit = reach + F64(stroke.pen.nib.radius)
+// How far the spot is from the path that the middle of the nib took.
+fn distance_to_line(stroke: Stroke, spot: Vec2<F64>) -> F64 {
   var from = vec2(F64(stroke.points[0].x), F64(stroke.points[0].y))
+  var least = (spot - from).length()
   for point in stroke.points {
     to = vec2(F64(point.x), F64(point.y))
-    if distance_to_segment(spot, from, to) <= limit { return true }
+    least = min(least, distance_to_segment(spot, from, to))
     from = to
   }
 
-  false
+  least
 }
 
 fn distance_to_segment(spot: Vec2<F64>, from: Vec2<F64>, to: Vec2<F64>) -> F64 {

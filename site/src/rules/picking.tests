@@ -75,3 +75,10 @@ test "a stroke is picked from a little way off, and where it has spilled over th
     and picked_at(work, :front, 3835.0, 235.0) is none
   expect picked_at(work, :back, 5.0, 200.0) == 0 and picked_at(work, :front, 5.0, 200.0) is none
 }
+
+test "a stroke that stops just short of the tape is in reach from the other side of it" {
+  work = Work { strokes: [stroke_through([(8, 200)])] }
+  expect picked_at(work, :back, 3830.0, 200.0) == 0
+  expect picked_at(work, :back, 3820.0, 200.0) is none
+    and picked_at(work, :front, 3830.0, 200.0) is none
+}

@@ -136,7 +136,7 @@ fn let_go() {
 // A tap on a line of ink turns that line into the cut.
 fn use_scissors(stroke: Stroke, frame: Frame) {
   drawn = on_screen(stroke.points)
-  is_tap = drawn.all(spot => spot.distance_to(drawn[0]) <= picking.reach)
+  is_tap = drawn.all(spot => spot.distance_to(drawn[0]) <= F64(picking.reach))
   if is_tap and ink_under(drawn[0]) is some(hit) {
     cutting.cut_along_ink(hit, drawn[0])
   } else {
@@ -153,7 +153,7 @@ fn ink_under(spot: Tip) -> Hit? {
 
 // A quick hand jumps a long way between events, so this tries all along the jump.
 fn rub(from: Tip, to: Tip) {
-  steps = (from.distance_to(to) / picking.reach).ceil().to_int_clamped(1, 500)
+  steps = (from.distance_to(to) / F64(picking.reach)).ceil().to_int_clamped(1, 500)
   for step in 1..=steps {
     share = F64(step) / F64(steps)
     spot = Tip {
