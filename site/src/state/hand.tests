@@ -1,6 +1,6 @@
 import random
-import test_tabs { BrowserTab }
-import ../helpers { begin_stroke, draw, load, open_page, point_on_strip, saved_work }
+import test_tabs { BrowserTab, css, wait }
+import ../helpers { begin_stroke, draw, load, open_page, point_on_strip, saved_work, strip_pixel }
 import ../rules/examples { Example }
 import ../rules/ink { stroke_through }
 import ../rules/work { Work }
@@ -117,4 +117,29 @@ test "no control loses a line that's being drawn" {
   }
 
   expect losers == []
+}
+
+test "a line can be tapped with the scissors while the paper is still rolling" {
+  tab = open_page()
+  draw(tab, [(-1200, 120), (1500, 120)])
+  tab.click("Roll")
+  tab.click("Scissors")
+  point_on_strip(tab, 0, 120)
+  tab.pointer_down()
+  wait(120ms)
+  tab.pointer_up()
+  expect saved_work(tab).band.cuts == [3]
+}
+
+test "a line can be tapped near the edge of a phone, by a finger that slips a pixel" {
+  tab = open_page(has_touch: true)
+  tab.resize(390, 800)
+  load(tab, Work { strokes: [stroke_through([(1000, 120), (2900, 120)])] })
+  tab.click("Scissors")
+  y = strip_pixel(tab, 0, 120).1
+  tab.finger_down(css("#strip"), 372.0, y)
+  tab.finger_move(css("#strip"), 373.0, y)
+  wait(200ms)
+  tab.finger_up()
+  expect saved_work(tab).band.cuts == [3]
 }
