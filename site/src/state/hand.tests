@@ -143,3 +143,35 @@ test "a line can be tapped near the edge of a phone, by a finger that slips a pi
   tab.finger_up()
   expect saved_work(tab).band.cuts == [3]
 }
+
+// Taps the upper of two lines that lie one on the other, and slips down by two pixels.
+fn work_after_tap(tab: BrowserTab, ahead: Int) -> Work {
+  line = stroke_through([(0, 120), (3840, 120)])
+  load(tab, Work { strokes: [line, line] })
+  (x, y) = strip_pixel(tab, ahead, 120)
+  tab.point_at(css("#strip"), x, y)
+  tab.pointer_down()
+  tab.point_at(css("#strip"), x, y + 2.0)
+  wait(200ms)
+  tab.pointer_up()
+  saved_work(tab)
+}
+
+test "with any tool, and anywhere on the strip, a tap that slips a little is still a tap" {
+  set_time_limit(120s)
+  tab = open_page()
+  var wrong = List<Text>()
+  for (tool_name, strokes, cuts) in [("Pen", 3, 0), ("Eraser", 1, 0), ("Scissors", 2, 1)] {
+    for ahead in [-1640, 0, 1640] {
+      tab.reload()
+      tab.click(tool_name)
+      work = work_after_tap(tab, ahead)
+      is_right = work.strokes.size == strokes
+        and work.band.cuts.size == cuts
+        and tab.value("Position along the paper") == "1920"
+      if not is_right { wrong.push("{tool_name} at {ahead}") }
+    }
+  }
+
+  expect wrong == []
+}
