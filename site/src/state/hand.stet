@@ -20,8 +20,17 @@ pub var tool = Tool.pen
 pub var pen = Pen {}
 
 // The pointer that's down, and its pixel in the frame. Adding `origin` to `scroll.travelled` gives
-// the `x` that the middle of the strip has in the draft.
-data Grip { pointer: Int, frame: Frame, x: F64, y: F64, origin: F64, has_moved: Bool = false }
+// the `x` that the middle of the strip has in the draft. It's only a tap until the pointer strays
+// from where it `landed` on the screen, however the paper moves.
+data Grip {
+  pointer: Int,
+  frame: Frame,
+  x: F64,
+  y: F64,
+  origin: F64,
+  landed: Tip,
+  is_drag: Bool = false,
+}
 
 fn Grip.tip(self) -> Tip { Tip { ahead: @frame.ahead(@x), down: @frame.across(@y) } }
 
@@ -77,12 +86,12 @@ pub fn press(event: PointerEvent) {
   frame = Frame { width: event.width, height: event.height }
 
   // A stroke belongs to the face where it begins, and the tape may be between that and the middle.
-  ahead = frame.ahead(event.x)
-  start = scroll.place.moved(desk.half_twists, ahead)
-  origin = start.along - ahead - scroll.travelled
-  held = Grip { pointer: event.id, frame, x: event.x, y: event.y, origin }
+  landed = Tip { ahead: frame.ahead(event.x), down: frame.across(event.y) }
+  start = scroll.place.moved(desk.half_twists, landed.ahead)
+  origin = start.along - landed.ahead - scroll.travelled
+  held = Grip { pointer: event.id, frame, x: event.x, y: event.y, origin, landed }
   @grip = held
-  if @tool == :eraser { rub(held.tip(), held.tip()) }
+  if @tool == :eraser { rub(landed, landed) }
   if @tool is :pen | :scissors {
     @draft = Stroke { face: start.face, pen: @pen, points: [point_under(held)] }
   }
@@ -91,11 +100,12 @@ pub fn press(event: PointerEvent) {
 pub fn move(event: PointerEvent) {
   held = @grip else return
   if event.id != held.pointer { return }
-  moved = Grip { ..held, x: event.x, y: event.y, has_moved: true }
+  var moved = Grip { ..held, x: event.x, y: event.y }
+  if moved.tip().distance_to(held.landed) > F64(picking.reach) { moved.is_drag = true }
   @grip = moved
   match @tool {
     :pen | :scissors => follow()
-    :eraser => rub(held.tip(), moved.tip())
+    :eraser => if moved.is_drag { rub(held.tip(), moved.tip()) }
     :move => scroll.move(held.tip().ahead - moved.tip().ahead)
   }
 }
@@ -104,7 +114,7 @@ pub fn lift(event: PointerEvent) {
   if @grip?.pointer != event.id { return }
   follow()
   if @tool == :scissors and @draft is some(stroke) and @grip is some(held) {
-    use_scissors(stroke, held.frame)
+    use_scissors(stroke, held)
   }
 
   let_go()
@@ -133,15 +143,16 @@ fn let_go() {
   cancel()
 }
 
-// A tap on a line of ink turns that line into the cut.
-fn use_scissors(stroke: Stroke, frame: Frame) {
+// A tap on a line of ink turns that line into the cut. Scissors that are held still on rolling
+// paper make a stroke of their own, once it's long enough.
+fn use_scissors(stroke: Stroke, held: Grip) {
   drawn = on_screen(stroke.points)
-  is_tap = drawn.all(spot => spot.distance_to(drawn[0]) <= F64(picking.reach))
+  is_tap = not held.is_drag and @aimed_line is none
   if is_tap and ink_under(drawn[0]) is some(hit) {
     cutting.cut_along_ink(hit, drawn[0])
   } else {
     // The stroke's start may have been scrolled out of sight.
-    reach = 0.8 * frame.ahead(frame.width)
+    reach = 0.8 * held.frame.ahead(held.frame.width)
     cutting.cut_along(stroke.face, stroke.points, drawn[0].ahead.clamp(-reach, reach), drawn)
   }
 }
@@ -197,7 +208,7 @@ task keep_up {
   var last: F64? = none
   loop {
     seconds = await motion.next_frame(edit last)
-    if @grip is some(held) and held.has_moved { pull_paper(held, seconds) }
+    if @grip is some(held) and held.is_drag { pull_paper(held, seconds) }
     follow()
   }
 }

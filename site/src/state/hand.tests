@@ -175,3 +175,14 @@ test "with any tool, and anywhere on the strip, a tap that slips a little is sti
 
   expect wrong == []
 }
+
+test "scissors that are held still on rolling paper cut there, even if they came down on a dot" {
+  tab = open_page()
+  draw(tab, [(0, 120)])
+  tab.click("Scissors")
+  begin_stroke(tab, [(0, 120)])
+  tab.press("r")
+  wait(1s)
+  tab.pointer_up()
+  expect saved_work(tab).band.cuts == [3]
+}
