@@ -13,3 +13,21 @@ test "the arrow keys scroll a loop's sides, when they're too long for the window
   tab.press("right")
   expect becomes_true(5s, () => tab.bounding_box(side).x < left)
 }
+
+test "nothing that the arrow keys can work loses them to the flat strip" {
+  tab = open_page()
+  tab.click("Scissors")
+  tab.click("Cut down the middle")
+  tab.click("Pen")
+  tab.click("Look closer")
+  var robbed = List<Text>()
+  for target in ["Pull apart", "Copies", css("#model"), css(".sides")] {
+    for key in ["left", "right"] {
+      before = tab.value("Position along the paper")
+      tab.press_in(target, key)
+      if tab.value("Position along the paper") != before { robbed.push("{key} in {target}") }
+    }
+  }
+
+  expect robbed == []
+}
