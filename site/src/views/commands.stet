@@ -41,7 +41,8 @@ pub fn run(chosen: Action) {
   }
 }
 
-// A slider or a list calls this, so that its arrow keys don't slide the strip instead.
+// A slider, a list or anything that scrolls calls this, so that its arrow keys don't slide the
+// strip instead.
 pub fn keep_arrows(event: KeyEvent) {
   if event.key is "ArrowLeft" | "ArrowRight" { event.stop_propagation() }
 }

@@ -13,6 +13,7 @@ import ../rules/work { Work }
 import ../state/cutting
 import ../state/desk
 import ../state/picture
+import ./commands
 import ./surface { Easel, Surface }
 
 pub view Loops() {
@@ -61,7 +62,7 @@ view Loop(piece: Piece, tint: Tint, share: Share, longest: F64) {
         }
       </ul>
     </div>
-    <div class="sides">
+    <div class="sides" on.keydown={commands.keep_arrows(event)}>
       for number, side in piece.sides() key number {
         <figure>
           <figcaption>{words.side_name(piece, number)}</figcaption>
