@@ -8,6 +8,15 @@ pub Work is Json
 
 // If the same stroke was drawn twice, this takes the upper one.
 pub fn Work.erase(edit self, stroke: Stroke) {
+  // That one stroke goes, if it's there, and nothing else changes.
+  spec before = old @strokes
+  claim @band == old @band
+  claim if before.has(stroke) {
+    any at in 0..before.size { before[at] == stroke and @strokes == before[..at] + before[at + 1..] }
+  } else {
+    @strokes == before
+  }
+
   if @strokes.find_last_where(other => other == stroke) is some(at) { _ = @strokes.remove(at) }
 }
 

@@ -168,3 +168,16 @@ test "drawing goes on when the browser's storage is full" {
   draw(tab, [(-200, 300), (200, 300)])
   expect strip_color(tab, 0, 100) == navy and strip_color(tab, 0, 300) == navy
 }
+
+test "Undo and Redo work while the storage is full, and everything is saved once there's room" {
+  tab = open_page()
+  draw(tab, [(0, 100)])
+  tab.set_storage_full(true)
+  for down in [200, 300] { draw(tab, [(0, down)]) }
+  tab.click("Undo")
+  expect [100, 200, 300].map(down => strip_color(tab, 0, down)) == [navy, navy, cream]
+  tab.click("Redo")
+  tab.set_storage_full(false)
+  draw(tab, [(0, 400)])
+  expect saved_work(tab).strokes.map(stroke => stroke.points[0].y) == [100, 200, 300, 400]
+}
