@@ -12,7 +12,9 @@ pub fn Work.erase(edit self, stroke: Stroke) {
   spec before = old @strokes
   claim @band == old @band
   claim if before.has(stroke) {
-    any at in 0..before.size { before[at] == stroke and @strokes == before[..at] + before[at + 1..] }
+    any at in 0..before.size {
+      before[at] == stroke and @strokes == before[..at] + before[at + 1..]
+    }
   } else {
     @strokes == before
   }
