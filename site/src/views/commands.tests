@@ -1,4 +1,4 @@
-import test_tabs { becomes_true, css }
+import test_tabs { BrowserTab, becomes_true, css }
 import ../helpers { open_page }
 
 with test_tabs
@@ -30,4 +30,18 @@ test "nothing that the arrow keys can work loses them to the flat strip" {
   }
 
   expect robbed == []
+}
+
+fn hold(tab: BrowserTab, key: Str, repeats: Int) {
+  tab.key_down(key)
+  for _ in 0..repeats { tab.key_repeat(key) }
+  tab.key_up(key)
+}
+
+test "holding T turns the paper over once, and holding R starts it rolling" {
+  tab = open_page()
+  hold(tab, "t", 3)
+  expect tab.value("Position along the paper") == "5760"
+  hold(tab, "r", 3)
+  expect tab.attribute("Roll", "aria-pressed") == "true"
 }
