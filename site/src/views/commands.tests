@@ -1,5 +1,6 @@
 import test_tabs { BrowserTab, becomes_true, css }
-import ../helpers { open_page }
+import ../helpers { begin_stroke, draw, load, open_page, point_on_strip, saved_work }
+import ../rules/work { Work }
 
 with test_tabs
 
@@ -44,4 +45,48 @@ test "holding T turns the paper over once, and holding R starts it rolling" {
   expect tab.value("Position along the paper") == "5760"
   hold(tab, "r", 3)
   expect tab.attribute("Roll", "aria-pressed") == "true"
+}
+
+// Draws a line while the key is down, and says what has become of the page.
+fn after_holding(tab: BrowserTab, key: Str, repeats: Int) -> (Work, Text, Text?) {
+  tab.reload()
+  load(tab, Work {})
+  tab.key_down(key)
+  begin_stroke(tab, [(-200, 120), (0, 120)])
+  for _ in 0..repeats { tab.key_repeat(key) }
+  point_on_strip(tab, 200, 120)
+  tab.pointer_up()
+  tab.key_up(key)
+  (
+    saved_work(tab),
+    tab.attribute(css("#strip"), "aria-label") else "",
+    tab.attribute("Roll", "aria-pressed"),
+  )
+}
+
+test "a key's repeats change nothing, unless it's an arrow, Undo or Redo" {
+  set_time_limit(240s)
+  tab = open_page()
+  var repeaters = List<Text>()
+  for command in all {
+    if command.keys.is_empty() or command.id is :undo | :redo { continue }
+    if after_holding(tab, command.keys, 1) != after_holding(tab, command.keys, 0) {
+      repeaters.push(command.keys)
+    }
+  }
+
+  expect repeaters == ["left", "right"]
+}
+
+test "a held arrow, Undo or Redo acts again at each repeat" {
+  tab = open_page()
+  for down in [100, 200, 300, 400] { draw(tab, [(0, down)]) }
+  hold(tab, "right", 3)
+  expect tab.value("Position along the paper") == "2880"
+  tab.key_down("ctrl")
+  hold(tab, "z", 3)
+  expect saved_work(tab).strokes.size == 0
+  tab.key_down("shift")
+  hold(tab, "z", 2)
+  expect saved_work(tab).strokes.size == 3
 }
