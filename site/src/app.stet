@@ -15,7 +15,9 @@ view Page() {
 
   <div
     class="page dark"
-    on.keydown={if @listener.press(event, commands.all) is some(chosen) { commands.run(chosen) }}
+    on.keydown={
+      if @listener.press(event, commands.all) is some(chosen) { commands.press(chosen, event) }
+    }
   >
     <main>
       <section class="stage" aria-label="The band">

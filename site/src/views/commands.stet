@@ -24,6 +24,11 @@ pub const all: List<Command<Action>> = [
   Command { id: :stop, label: "Drop a stroke, or skip to the end of a cut", keys: "escape" },
 ]
 
+// A key that's held down acts once, unless it takes a step that someone may want many of.
+pub fn press(chosen: Action, event: KeyEvent) {
+  if not event.repeat or chosen is :slide(_) | :undo | :redo { run(chosen) }
+}
+
 pub fn run(chosen: Action) {
   if chosen == :stop { hand.cancel() }
 
