@@ -1,6 +1,6 @@
 // Compares each loop's share of the ink with the ink that the browser really paints.
 import test_tabs { BrowserTab, css }
-import ../helpers { download_strip, draw, load, open_page, printed_left, printed_top }
+import ../helpers { download_strip, draw, load, open_page, printed_left, printed_top, scroll_to }
 import ../rules/band { Band }
 import ../rules/ink { Pen, stroke_through }
 import ../rules/pieces
@@ -70,4 +70,64 @@ test "each loop's percentage is its part of the painted ink, where no ink overla
     percent = said[i].cut('%').0.to_float() else panic("it says {said[i]}")
     expect percent.is_near(100.0 * F64(on_loop) / F64(painted.sum()), 1.0)
   }
+}
+
+fn broad_pen_on(half_twists: Str) -> BrowserTab {
+  tab = open_page()
+  tab.click(half_twists)
+  tab.click("Broad")
+  tab
+}
+
+fn draw_level(tab: BrowserTab, down: Int) { draw(tab, [(-400, down), (400, down)]) }
+
+fn shares_after(tab: BrowserTab, cut: Str) -> List<Text> {
+  tab.click("Scissors")
+  tab.click(cut)
+  shares_said(tab)
+}
+
+test "a line that's drawn in three colors has the same share as one that's drawn once" {
+  tab = broad_pen_on("0 half twists")
+  for color in ["Navy", "Red", "Green"] {
+    tab.click(color)
+    draw_level(tab, 120)
+  }
+
+  draw_level(tab, 360)
+  expect shares_after(tab, "Cut down the middle") == ["50% of the ink", "50% of the ink"]
+}
+
+test "a stroke that goes there, back and there again has the same share as one that goes there" {
+  tab = broad_pen_on("0 half twists")
+  draw(tab, [(-400, 120), (400, 120), (-400, 120), (400, 120)])
+  draw_level(tab, 360)
+  expect shares_after(tab, "Cut down the middle") == ["50% of the ink", "50% of the ink"]
+}
+
+test "copies that run into each other count as one line all the way round" {
+  tab = broad_pen_on("0 half twists")
+  draw_level(tab, 360)
+  tab.type("Copies", "12 a lap")
+  draw_level(tab, 120)
+  expect shares_after(tab, "Cut down the middle") == ["82% of the ink", "18% of the ink"]
+}
+
+test "going over the part of a line that's past the tape adds nothing" {
+  tab = broad_pen_on("1 half twist")
+  draw_level(tab, 60)
+  scroll_to(tab, 3600)
+  draw(tab, [(-160, 240), (640, 240)])
+  scroll_to(tab, 3840 + 200)
+  draw(tab, [(-200, 240), (200, 240)])
+  expect shares_after(tab, "Cut at a third") == ["50% of the ink", "50% of the ink"]
+}
+
+test "a line that's right behind another counts as well" {
+  tab = broad_pen_on("1 half twist")
+  draw_level(tab, 60)
+  draw_level(tab, 240)
+  tab.click("Turn over")
+  draw_level(tab, 240)
+  expect shares_after(tab, "Cut at a third") == ["33% of the ink", "67% of the ink"]
 }
