@@ -1,5 +1,7 @@
+import random
+import ../testing/plain
 import ./band { Band }
-import ./ink { Pen, Point }
+import ./ink { Copies, Nib, Pen, Point, stroke_through }
 
 fn level(y: Int, length: Int, face: Face = :front, pen: Pen = Pen {}) -> Stroke {
   Stroke { face, pen, points: [Point { x: 3000, y }, Point { x: 3000 + length, y }] }
@@ -81,4 +83,74 @@ test "a dot is counted on the loop where it's painted, however many laps along i
 
   painted = pieces.pieces(band).map(piece => painted_rows.any(row => piece.has(row)))
   expect shares(Work { band, strokes: [dot] }).map(share => share.has_ink) == painted
+}
+
+// A few small strokes that crowd round the tape, where they and their copies run over each other,
+// and over the paper's edges.
+pub fn huddle(edit chance: random.Rng) -> List<Stroke> {
+  top = chance.below(500) - 50
+  var strokes = List<Stroke>()
+  for _ in 0..2 + chance.below(3) {
+    left = 1920 * (chance.below(9) - 4) - 40
+    var corners = List<(Int, Int)>()
+    for _ in 0..=chance.below(4) {
+      corners.push((left + chance.below(80), top + chance.below(80)))
+    }
+
+    pen = Pen {
+      nib: Nib.all[chance.below(3)],
+      copies: Copies.all[chance.below(3)],
+      flips_copies: chance.below(2) == 0,
+    }
+
+    strokes.push(stroke_through(corners, face: Face.all[chance.below(2)], pen: pen))
+  }
+
+  strokes
+}
+
+const every_line: List<paper.Line> = [1, 2, 3, 4, 5, 6, 7, 8, 9, 10, 11]
+
+test "each percentage is the loop's part of the paper that ink covers" {
+  set_time_limit(120s)
+  var chance = random.new(each(0..40))
+  band = Band { half_twists: chance.below(8), cuts: every_line.filter(_ => chance.below(3) > 0) }
+  strokes = huddle(edit chance)
+  inked = plain.inked_by_row(strokes, band.half_twists)
+  said = split(band.half_twists, band.cuts, strokes)
+  for i, piece in pieces.pieces(band) {
+    on_loop = List.filled_by(12, row => if piece.has(row) { inked[row] } else { 0.0 }).sum()
+    expect F64(said[i]).is_near(100.0 * on_loop / max(inked.sum(), 1.0), 1.5)
+  }
+}
+
+// Other strokes that keep to the paper which this one has inked.
+fn retracings(stroke: Stroke, half_twists: HalfTwists) -> List<Stroke> {
+  next_lap = stroke.points.map(point => Point { ..point, x: point.x - 3840 })
+  [
+    Stroke { ..stroke, pen: Pen { ..stroke.pen, color: :red } },
+    Stroke { ..stroke, pen: Pen { ..stroke.pen, nib: :fine } },
+    Stroke { ..stroke, pen: Pen { ..stroke.pen, copies: :off } },
+    Stroke { ..stroke, points: stroke.points.reversed() + stroke.points },
+    Stroke { ..stroke, points: stroke.points.last_items(1).list() },
+    Stroke { ..stroke, face: stroke.face.after_laps(half_twists, 1), points: next_lap },
+  ]
+}
+
+test "going over paper that's already inked never changes a share" (
+  seed: u32,
+  half_twists: HalfTwists,
+) {
+  var chance = random.new(seed)
+  strokes = huddle(edit chance)
+  before = split(half_twists, every_line, strokes)
+  for again in retracings(strokes[0], half_twists) {
+    expect split(half_twists, every_line, strokes + [again]) == before
+  }
+}
+
+test "a slow diagonal, which a mouse draws in tiny steps, has about the share of a quick one" {
+  slow = stroke_through(List.filled_by(321, i => (Int((i + 1) / 2), 40 + i / 2)))
+  quick = stroke_through([(0, 280), (160, 440)])
+  expect split(0, [6], [slow, quick]) == [51, 49]
 }
