@@ -1,92 +1,193 @@
-// Measures the area that one stroke covers in each row, with the round nib that it's painted with.
-import math { pi }
-import ./ink { Point, Stroke }
-import ./paper { Row, row_count, row_height }
+// Which spots of the paper have ink, however many strokes, copies or laps have put it there.
+import ./band { Band }
+import ./ink { Stroke }
+import ./nib { spots_a_unit }
+import ./paper { Face, HalfTwists, Row, row_count, row_height, turns_over }
+import ./track { Run, Track }
+import ./work { Work }
 
-// Whether any of the stroke is in a row. Here, rows are counted from the top as the person saw it.
-pub spec fn touches(stroke: Stroke, row: Int) -> Bool {
-  stroke.points.any(point => point.y - stroke.pen.nib.radius < (row + 1) * row_height)
-    and stroke.points.any(point => point.y + stroke.pen.nib.radius > row * row_height)
+// Each track goes right round its side of the band. The front's come first, and then the back's.
+// On a one-sided band, the front's carry on along the back, and the rest stay bare.
+pub type Coverage { pub readonly work: Work, tracks: List<Track> }
+  claim @tracks.size == 2 * paper.width
+  claim every number, track in @tracks {
+    track.runs.is_empty()
+      != @work.strokes.any(stroke => marks(stroke, @work.band.half_twists, number))
+  }
+
+pub fn Coverage.new(half_twists: HalfTwists) -> Coverage {
+  Coverage {
+    work: Work { band: Band { half_twists } },
+    tracks: List.filled(2 * paper.width, Track()),
+  }
 }
 
-// The areas to the nearest square unit, except that no ink is rounded away to nothing.
-pub fn whole_units_by_row(stroke: Stroke) -> List<Size> {
+pub spec fn Coverage.is_of(self, work: Work) -> Bool {
+  @work.strokes == work.strokes and @work.band.half_twists == work.band.half_twists
+}
+
+// Adds up to `most` of the work's strokes, and returns whether it now has them all. It starts again
+// from bare paper, unless strokes have only been added since the last time.
+pub fn Coverage.catch_up(edit self, work: Work, most: Size) -> Bool {
+  claim result == @is_of(work)
+  claim if most >= work.strokes.size { result }
+
+  kept = work.strokes_kept_from(@work)
+  if kept == 0 { self = Coverage(work.band.half_twists) }
+  for stroke in work.strokes[kept..].first_items(most) { @add(stroke) }
+  @work.strokes.size == work.strokes.size
+}
+
+fn Coverage.add(edit self, stroke: Stroke) {
+  add_stroke(edit @tracks, stroke, @work.band.half_twists)
+  @work.strokes.push(stroke)
+}
+
+// The number of the top track that a stroke on `face` can be on.
+fn first_track(face: Face, half_twists: HalfTwists) -> Int {
+  if face == :back and not turns_over(half_twists) { paper.width } else { 0 }
+}
+
+// Whether the stroke, or a flipped copy of it, is on the track that's `down` from the top.
+spec fn is_on(stroke: Stroke, is_flipped: Bool, down: Int) -> Bool {
+  y = if is_flipped { paper.width - 1 - down } else { down }
+  0 <= down < paper.width and nib.reaches(stroke, y, y + 1)
+}
+
+spec fn marks(stroke: Stroke, half_twists: HalfTwists, number: Int) -> Bool {
+  down = number - first_track(stroke.face, half_twists)
+  ink.repeats(stroke.pen, half_twists).any(repeat => is_on(stroke, repeat.is_flipped, down))
+}
+
+fn add_stroke(edit tracks: List<Track>, stroke: Stroke, half_twists: HalfTwists) {
+  proved require tracks.size == 2 * paper.width
+  claim tracks.size == 2 * paper.width
+  claim every number, track in tracks {
+    track.runs.is_empty()
+      == ((old tracks)[number].runs.is_empty() and not marks(stroke, half_twists, number))
+  }
+
+  around = paper.laps_round(half_twists) * paper.length * spots_a_unit
+  start = if stroke.face == :back { paper.length } else { 0 }
+  first = first_track(stroke.face, half_twists)
+  repeats = ink.repeats(stroke.pen, half_twists)
+  drawn = nib.tracks_of(stroke)
+  for i, repeat in repeats {
+    invariant tracks.size == 2 * paper.width and every number, track in tracks {
+      track.runs.is_empty()
+        == ((old tracks)[number].runs.is_empty()
+          and not repeats[..i].any(done => is_on(stroke, done.is_flipped, number - first)))
+    }
+
+    spec before = tracks
+    shift = (start + repeat.shift) * spots_a_unit
+    for down in 0..paper.width {
+      invariant tracks.size == 2 * paper.width and every number, track in tracks {
+        track.runs.is_empty()
+          == (before[number].runs.is_empty()
+            and not (number < first + down and is_on(stroke, repeat.is_flipped, number - first)))
+      }
+
+      y = if repeat.is_flipped { paper.width - 1 - down } else { down }
+      wind(edit tracks[first + down], drawn[y], shift, around)
+    }
+  }
+}
+
+// Adds the runs of `drawn`, each `shift` further on, to a track that's a ring of `around` spots.
+fn wind(edit ring: Track, drawn: Track, shift: Int, around: Int) {
+  claim ring.runs.is_empty() == ((old ring).runs.is_empty() and drawn.runs.is_empty())
+
+  for run in drawn.runs {
+    left = (run.left + shift).floor_mod(around)
+    right = left + min(run.right - run.left, around)
+    ring.add(Run { left, right: min(right, around) })
+    if right > around { ring.add(Run { left: 0, right: right - around }) }
+  }
+}
+
+// How many spots have ink in each row, on both faces. On a one-sided band, those on the back are
+// counted in the row that they're taped to, which is on the same loop.
+pub fn Coverage.by_row(self) -> List<Size> {
   claim result.size == row_count
-  claim every row: Row { (result[row] > 0) == touches(stroke, row) }
-
-  bounds = ink.bounds_of(stroke.points)
-  (top, bottom) = (bounds.top - stroke.pen.nib.radius, bounds.bottom + stroke.pen.nib.radius)
-  areas = area_by_row(stroke)
-  List.filled_by(row_count, row => if top < (row + 1) * row_height and bottom > row * row_height {
-    Size(areas[row].round().to_int_clamped(1, Size.largest()))
-  } else {
-    0
-  })
-}
-
-// The nib leaves a dot where it comes down,
-// and each move adds the ground that wasn't under it as that move began. So a stroke that comes
-// back over itself counts twice there.
-fn area_by_row(stroke: Stroke) -> List<F64> {
-  radius = stroke.pen.nib.radius
-  first = stroke.points[0]
-  var rows = List.filled(row_count, 0.0)
-  share_out(edit rows, first.y - radius, first.y + radius, y => dot_above(y, first, radius))
-  for i in 1..stroke.points.size {
-    (from, to) = (stroke.points[i - 1], stroke.points[i])
-    share_out(
-      edit rows,
-      min(from.y, to.y) - radius,
-      max(from.y, to.y) + radius,
-      y => line_above(y, from, to, radius) - dot_above(y, from, radius),
-    )
+  claim every row: Row {
+    (result[row] > 0)
+      == @work.strokes.any(stroke => is_counted_in(stroke, @work.band.half_twists, row))
   }
 
-  rows
+  List.filled_by(row_count, row => @in_row(row))
 }
 
-// Adds to each row its part of a shape that lies between the heights `top` and `bottom`.
-fn share_out(edit rows: List<F64>, top: Int, bottom: Int, area_above: fn(Int) -> F64) {
-  first = max(top, 0) / row_height
-  var done = if top >= 0 { 0.0 } else { area_above(0) }
-  for row in first..min(bottom.ceil_div(row_height), row_count) {
-    so_far = area_above((row + 1) * row_height)
-    rows[row] += so_far - done
-    done = so_far
+fn Coverage.in_row(self, row: Row) -> Size {
+  spec half_twists = @work.band.half_twists
+  claim (result > 0) == @work.strokes.any(stroke => is_counted_in(stroke, half_twists, row))
+
+  (front, back) = (row * row_height, 2 * paper.width - (row + 1) * row_height)
+  prove every stroke in @work.strokes {
+    is_counted_in(stroke, half_twists, row)
+      == (marks_row(stroke, half_twists, front) or marks_row(stroke, half_twists, back))
+  } by {
+    rows_are_their_tracks(stroke, half_twists, row)
   }
+
+  @inked_from(front) + @inked_from(back)
 }
 
-// The area of a dot that's above the height `y`.
-fn dot_above(y: Int, center: Point, radius: Int) -> F64 {
-  2.0 * half_disc_above(F64(y - center.y), F64(radius))
+// The spots with ink in one row's worth of tracks.
+fn Coverage.inked_from(self, first: Int) -> Size {
+  proved require 0 <= first <= 2 * paper.width - row_height
+  claim (result > 0)
+    == @work.strokes.any(stroke => marks_row(stroke, @work.band.half_twists, first))
+
+  var total: Size = 0
+  for number in first..first + row_height {
+    invariant (total > 0) == any done in first..number { not @tracks[done].runs.is_empty() }
+
+    total += @tracks[number].inked()
+  }
+
+  total
 }
 
-// The area of a straight line with round ends that's above the height `y`.
-fn line_above(y: Int, from: Point, to: Point, radius: Int) -> F64 {
-  depth = F64(y - min(from.y, to.y))
-  (run, fall) = (F64(to.x - from.x), F64((to.y - from.y).abs()))
-  flank_above(depth, run, fall, F64(radius)) + flank_above(depth, -run, fall, F64(radius))
+spec fn marks_row(stroke: Stroke, half_twists: HalfTwists, first: Int) -> Bool {
+  any number in first..first + row_height { marks(stroke, half_twists, number) }
 }
 
-// The area between a line's right edge and a plumb line from its upper end, down to `depth` below
-// that end. The edge goes round the upper end as far as `shoulder`, then straight, and then round
-// the lower end, which is `run` to the right and `fall` further down.
-fn flank_above(depth: F64, run: F64, fall: F64, radius: F64) -> F64 {
-  length = max((run * run + fall * fall).sqrt(), 1.0)
-  shoulder = -radius * run / length
-  straight = (depth - shoulder).clamp(0.0, fall)
-  lower = (depth - fall).clamp(shoulder, radius)
+proof fn rows_are_their_tracks(stroke: Stroke, half_twists: HalfTwists, row: Row) {
+  claim is_counted_in(stroke, half_twists, row)
+    == (marks_row(stroke, half_twists, row * row_height)
+      or marks_row(stroke, half_twists, 2 * paper.width - (row + 1) * row_height))
 
-  // The two round parts fit together into one half disc.
-  half_disc_above(if depth < shoulder { depth } else { lower }, radius)
-    + straight * (radius * fall / length + straight * run / (2.0 * max(fall, 1.0)))
-    + (lower - shoulder) * run
+  // A stroke that's in a row is on the track of that row that's nearest to its first point.
+  spec first = first_track(stroke.face, half_twists)
+  spec seen = if first == 0 { row } else { row_count - 1 - row }
+  spec (top, bottom) = (seen * row_height, (seen + 1) * row_height - 1)
+  spec y = stroke.points[0].y
+  prove is_counted_in(stroke, half_twists, row)
+    == (marks(stroke, half_twists, first + min(max(y, top), bottom))
+      or marks(stroke, half_twists, first + min(max(paper.width - 1 - y, top), bottom)))
 }
 
-// The area of a disc's right half, down to `depth` below its center.
-fn half_disc_above(depth: F64, radius: F64) -> F64 {
-  if depth <= -radius { return 0.0 }
-  if depth >= radius { return pi * radius * radius / 2.0 }
-  (depth * (radius * radius - depth * depth).sqrt() + radius * radius * (-depth / radius).acos())
-    / 2.0
+pub spec fn is_counted_in(stroke: Stroke, half_twists: HalfTwists, row: Int) -> Bool {
+  inks(
+    stroke,
+    half_twists,
+    if stroke.face == :back and turns_over(half_twists) { row_count - 1 - row } else { row },
+  )
+}
+
+// The paper's own number for a row of a stroke. Looking at the back turns the rows upside down, and
+// so does flipping a copy.
+pub spec fn row_under(face: Face, is_flipped: Bool, seen: Int) -> Int {
+  on_face = if is_flipped { row_count - 1 - seen } else { seen }
+  if face == :front { on_face } else { row_count - 1 - on_face }
+}
+
+spec fn touches(stroke: Stroke, row: Int) -> Bool {
+  nib.reaches(stroke, row * row_height, (row + 1) * row_height)
+}
+
+pub spec fn inks(stroke: Stroke, half_twists: HalfTwists, row: Int) -> Bool {
+  ink.repeats(stroke.pen, half_twists)
+    .any(repeat => touches(stroke, row_under(stroke.face, repeat.is_flipped, row)))
 }

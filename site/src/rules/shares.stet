@@ -1,5 +1,5 @@
 // Measures how much of the drawing each loop carries.
-import ./coverage
+import ./coverage { Coverage, inks, row_under }
 import ./ink { Stroke }
 import ./paper { Face, HalfTwists, Row, row_count }
 import ./pieces { Piece }
@@ -8,11 +8,11 @@ import ./work { Work }
 // A loop that has ink may still have too little to make one percent.
 pub data Share { percent: Int, has_ink: Bool }
 
-// One share for each of the band's pieces, in the same order.
-pub fn shares(work: Work) -> List<Share> {
+// One share for each of the band's pieces, in the same order. `covered` may be that of any earlier
+// work, and is brought up to date.
+pub fn shares(work: Work, edit covered: Coverage) -> List<Share> {
   spec loops = pieces.pieces(work.band)
-  spec measured = ink_by_row(work.strokes, work.band.half_twists)
-  claim result.size == loops.size
+  claim result.size == loops.size and covered.is_of(work)
 
   // A loop is said to have no ink just when no stroke or copy touches it.
   claim every i, piece in loops {
@@ -23,13 +23,23 @@ pub fn shares(work: Work) -> List<Share> {
 
   // Each percentage is less than 1 from the loop's part of all that was measured on the paper.
   claim every i, piece in loops {
-    (result[i].percent * measured.sum() - 100 * ink_on(piece, measured, row_count)).abs()
-      < max(measured.sum(), 1)
+    (
+      result[i].percent * covered.by_row().sum() - 100 * ink_on(piece, covered.by_row(), row_count)
+    ).abs() < max(covered.by_row().sum(), 1)
   }
 
-  claim result.sum(share => share.percent) == if measured.sum() == 0 { 0 } else { 100 }
+  claim result.sum(share => share.percent) == if covered.by_row().sum() == 0 { 0 } else { 100 }
 
-  by_row = ink_by_row(work.strokes, work.band.half_twists)
+  _ = covered.catch_up(work, work.strokes.size)
+  by_row = covered.by_row()
+  prove every piece in loops {
+    (any row: Row { piece.has(row) and by_row[row] > 0 }) == any row: Row {
+      piece.has(row) and is_inked(work.strokes, work.band.half_twists, row)
+    }
+  } by {
+    ink_is_counted_on_its_loop(piece, work.strokes, by_row)
+  }
+
   amounts = ink_by_loop(pieces.pieces(work.band), by_row)
   rounded = percents(amounts)
   List.filled_by(amounts.size, i => Share { percent: rounded[i], has_ink: amounts[i] > 0 })
@@ -111,20 +121,40 @@ fn percents(amounts: [Size]) -> List<Int> {
   rounded
 }
 
-// The paper's own number for a row of a stroke. Looking at the back turns the rows upside down, and
-// so does flipping a copy.
-spec fn row_under(face: Face, is_flipped: Bool, seen: Int) -> Int {
-  on_face = if is_flipped { row_count - 1 - seen } else { seen }
-  if face == :front { on_face } else { row_count - 1 - on_face }
-}
-
-spec fn inks(stroke: Stroke, half_twists: HalfTwists, row: Int) -> Bool {
-  ink.repeats(stroke.pen, half_twists)
-    .any(repeat => coverage.touches(stroke, row_under(stroke.face, repeat.is_flipped, row)))
-}
-
 spec fn is_inked(strokes: [Stroke], half_twists: HalfTwists, row: Int) -> Bool {
   strokes.any(stroke => inks(stroke, half_twists, row))
+}
+
+proof fn ink_is_counted_on_its_loop(piece: Piece, strokes: [Stroke], by_row: [Size]) {
+  require by_row.size == row_count and every row: Row {
+    (by_row[row] > 0)
+      == strokes.any(stroke => coverage.is_counted_in(stroke, piece.half_twists, row))
+  }
+
+  claim (any row: Row { piece.has(row) and by_row[row] > 0 })
+    == any row: Row { piece.has(row) and is_inked(strokes, piece.half_twists, row) }
+
+  prove every row: Row {
+    if piece.has(row) and piece.half_twists % 2 == 1 { piece.has(row_count - 1 - row) }
+  }
+
+  prove every row: Row {
+    if is_inked(strokes, piece.half_twists, row) {
+      by_row[row] > 0 or (piece.half_twists % 2 == 1 and by_row[row_count - 1 - row] > 0)
+    }
+  } by {
+    spec mirrored = row_count - 1 - row
+    prove every stroke in strokes {
+      if inks(stroke, piece.half_twists, row) {
+        coverage.is_counted_in(stroke, piece.half_twists, row)
+          or (piece.half_twists % 2 == 1
+            and coverage.is_counted_in(stroke, piece.half_twists, mirrored))
+      }
+    }
+
+    prove (by_row[mirrored] > 0)
+      == strokes.any(stroke => coverage.is_counted_in(stroke, piece.half_twists, mirrored))
+  }
 }
 
 // Ink that's counted in the rows where its stroke began is on the same loop wherever it lands.
@@ -137,32 +167,4 @@ pub proof fn laps_keep_ink_on_its_loop(
 ) {
   claim piece.has(row_under(ink.face_at(face, piece.half_twists, x), is_flipped, seen))
     == piece.has(row_under(face, is_flipped, seen))
-}
-
-// The area of ink in each row, where ink that overlaps counts each time. A stroke that crosses the
-// tape is counted in the rows where it began, since those are on the same loops as where it went.
-fn ink_by_row(strokes: [Stroke], half_twists: HalfTwists) -> List<Size> {
-  claim result.size == row_count
-  claim every row: Row { (result[row] > 0) == is_inked(strokes, half_twists, row) }
-
-  var total = List.filled(row_count, Size(0))
-  for stroke in strokes {
-    with_copies = ink_of(stroke, half_twists)
-    total = List.filled_by(row_count, row => total[row] + with_copies[row])
-  }
-
-  total
-}
-
-fn ink_of(stroke: Stroke, half_twists: HalfTwists) -> List<Size> {
-  claim result.size == row_count
-  claim every row: Row { (result[row] > 0) == inks(stroke, half_twists, row) }
-
-  as_drawn = coverage.whole_units_by_row(stroke)
-  all = ink.repeats(stroke.pen, half_twists)
-  reversed = all.count(repeat => repeat.is_flipped != (stroke.face == :back))
-  List.filled_by(
-    row_count,
-    row => (all.size - reversed) * as_drawn[row] + reversed * as_drawn[row_count - 1 - row],
-  )
 }

@@ -7,8 +7,13 @@ fn level(y: Int, length: Int, face: Face = :front, pen: Pen = Pen {}) -> Stroke 
   Stroke { face, pen, points: [Point { x: 3000, y }, Point { x: 3000 + length, y }] }
 }
 
+fn shares_of(work: Work) -> List<Share> {
+  var covered = Coverage(1)
+  shares(work, edit covered)
+}
+
 fn split(half_twists: HalfTwists, cuts: List<paper.Line>, strokes: List<Stroke>) -> List<Int> {
-  shares(Work { band: Band { half_twists, cuts }, strokes }).map(share => share.percent)
+  shares_of(Work { band: Band { half_twists, cuts }, strokes }).map(share => share.percent)
 }
 
 test "ink is shared by length, and goes with the row that it's in" {
@@ -26,7 +31,7 @@ test "a line that's cut along its length is on both loops" {
 
 test "copies count, and flipped ones count on the other edge" {
   flipping = Pen { copies: :four, flips_copies: true }
-  expect split(0, [6], [level(100, 1000, pen: flipping), level(100, 1000)]) == [60, 40]
+  expect split(0, [6], [level(100, 1000, pen: flipping), level(140, 1000)]) == [60, 40]
 }
 
 test "a line straight across is shared by width, and blank paper has no shares" {
@@ -56,7 +61,7 @@ test "a short stroke across a cut is shared evenly, whichever way it was drawn" 
 test "a stroke whose very tip is over a cut leaves ink on the next loop" {
   for (tip, is_over) in [(222, false), (223, true)] {
     for stroke in [upright(100, tip), upright(tip, 100)] {
-      found = shares(Work { band: Band { half_twists: 0, cuts: [6] }, strokes: [stroke] })
+      found = shares_of(Work { band: Band { half_twists: 0, cuts: [6] }, strokes: [stroke] })
       expect found[1] == Share { percent: 0, has_ink: is_over }
     }
   }
@@ -82,12 +87,12 @@ test "a dot is counted on the loop where it's painted, however many laps along i
   }
 
   painted = pieces.pieces(band).map(piece => painted_rows.any(row => piece.has(row)))
-  expect shares(Work { band, strokes: [dot] }).map(share => share.has_ink) == painted
+  expect shares_of(Work { band, strokes: [dot] }).map(share => share.has_ink) == painted
 }
 
 // A few small strokes that crowd round the tape, where they and their copies run over each other,
 // and over the paper's edges.
-pub fn huddle(edit chance: random.Rng) -> List<Stroke> {
+fn huddle(edit chance: random.Rng) -> List<Stroke> {
   top = chance.below(500) - 50
   var strokes = List<Stroke>()
   for _ in 0..2 + chance.below(3) {
@@ -153,4 +158,30 @@ test "a slow diagonal, which a mouse draws in tiny steps, has about the share of
   slow = stroke_through(List.filled_by(321, i => (Int((i + 1) / 2), 40 + i / 2)))
   quick = stroke_through([(0, 280), (160, 440)])
   expect split(0, [6], [slow, quick]) == [51, 49]
+}
+
+test "the shares don't depend on what was measured before" (
+  seed: u32,
+  bands: (Band, Band),
+  kept: u8,
+) {
+  var chance = random.new(seed)
+  earlier = Work { band: bands.0, strokes: huddle(edit chance) }
+  later = Work {
+    band: bands.1,
+    strokes: earlier.strokes.first_items(kept).list() + huddle(edit chance),
+  }
+
+  var covered = Coverage(1)
+  for work in [earlier, later, Work { ..earlier, band: later.band }, later, Work {}] {
+    expect shares(work, edit covered) == shares_of(work)
+  }
+}
+
+test "a line that goes round and round covers its surface once" {
+  for (half_twists, expected) in [(0, [50, 50, 0]), (1, [67, 33])] {
+    laps = stroke_through([(-15360, 60), (15360, 60)])
+    once = stroke_through([(0, 240), (3840, 240)])
+    expect split(half_twists, [4, 8], [laps, once]) == expected
+  }
 }

@@ -54,7 +54,10 @@ pub fn inked_by_row(strokes: [Stroke], half_twists: Int) -> List<F64> {
   }
 
   var rows = List.filled(12, 0.0)
-  for (face, _, down) in inked { rows[(if face == :front { down } else { 479 - down }) / 40] += 0.25 }
+  for (face, _, down) in inked {
+    rows[(if face == :front { down } else { 479 - down }) / 40] += 0.25
+  }
+
   rows
 }
 

@@ -9,17 +9,15 @@ import ../rules/pieces { Piece, Side }
 import ../rules/shares { Share }
 import ../rules/tints { Tint }
 import ../rules/words
-import ../rules/work { Work }
 import ../state/cutting
-import ../state/desk
 import ../state/picture
+import ../state/tally
 import ./commands
 import ./surface { Easel, Surface }
 
 pub view Loops() {
   var is_close = false
   live loops = pieces.pieces(cutting.band)
-  live ink = shares.shares(Work { ..desk.work, band: cutting.band })
 
   // Every side is drawn to the same scale, at which the longest just fits.
   live longest = @loops.flat_map(piece => piece.sides().map(sides.length)).max() else 1.0
@@ -39,14 +37,14 @@ pub view Loops() {
       <Loop
         piece={piece}
         tint={tints.tint_of(cutting.band, index)}
-        share={@ink[index]}
+        share={tally.ink.get(index)}
         longest={@longest}
       />
     }
   </section>
 }
 
-view Loop(piece: Piece, tint: Tint, share: Share, longest: F64) {
+view Loop(piece: Piece, tint: Tint, share: Share?, longest: F64) {
   live name = if tint == :plain { "The whole band" } else { "{tint.label} loop" }
 
   <article class="loop {tint.name}">
@@ -56,10 +54,8 @@ view Loop(piece: Piece, tint: Tint, share: Share, longest: F64) {
       <ul class="facts">
         <li>{words.sides(piece)}</li>
         <li>{words.form(piece)}</li>
-        if tint != :plain {
-          <li>{words.size(piece)}</li>
-          <li>{words.ink(share)}</li>
-        }
+        if tint != :plain { <li>{words.size(piece)}</li> }
+        if share is some(part) { <li>{words.ink(part)}</li> }
       </ul>
     </div>
     <div class="sides" on.keydown={commands.keep_arrows(event)}>

@@ -2,6 +2,7 @@ import test_tabs { BrowserTab, TestColor, css, wait }
 import ../helpers { draw, hex, ink_in, load, navy, open_page, red, scroll_to, settle }
 import ../rules/band { Band }
 import ../rules/ink { Pen, stroke_through }
+import ../rules/work { Work }
 
 with test_tabs
 

@@ -1,6 +1,8 @@
 // Compares each loop's share of the ink with the ink that the browser really paints.
 import test_tabs { BrowserTab, css }
-import ../helpers { download_strip, draw, load, open_page, printed_left, printed_top, scroll_to }
+import ../helpers {
+  download_strip, draw, load, open_page, printed_left, printed_top, scroll_to, settle,
+}
 import ../rules/band { Band }
 import ../rules/ink { Pen, stroke_through }
 import ../rules/pieces
@@ -36,7 +38,7 @@ test "a short, broad stroke across the middle is shared evenly, whichever way it
   expect shares_said(tab) == ["50% of the ink", "50% of the ink"]
 }
 
-test "each loop's percentage is its part of the painted ink, where no ink overlaps" {
+test "each loop's percentage is its part of the painted ink" {
   set_time_limit(120s)
   band = each(Band { half_twists: 0, cuts: [2, 5, 6, 9] }, Band { half_twists: 1, cuts: [2, 5] })
   broad = Pen { color: :red, nib: :broad }
@@ -51,6 +53,9 @@ test "each loop's percentage is its part of the painted ink, where no ink overla
       copies: :four,
       flips_copies: true,
     }),
+    // These go over the others, and over themselves.
+    stroke_through([(270, 170), (330, 260), (270, 230), (330, 180)], pen: broad),
+    stroke_through([(0, 76), (420, 90)], pen: Pen { color: :red, copies: :twelve }),
   ]
 
   // The picture is taken before the cuts, whose dashes would hide some ink.
@@ -130,4 +135,25 @@ test "a line that's right behind another counts as well" {
   tab.click("Turn over")
   draw_level(tab, 240)
   expect shares_after(tab, "Cut at a third") == ["33% of the ink", "67% of the ink"]
+}
+
+test "the shares follow a drawing of 500 strokes with copies, as it's drawn on, rubbed and undone" {
+  set_time_limit(120s)
+  pen = Pen { nib: :broad, copies: :twelve }
+  upper = List.filled_by(499, i => stroke_through([(i, 120), (i + 40, 120)], pen: pen))
+  tab = broad_pen_on("0 half twists")
+  load(tab, Work {
+    band: Band { half_twists: 0, cuts: [6] },
+    strokes: upper + [stroke_through([(0, 420), (400, 420)], pen: pen)],
+  })
+
+  expect shares_said(tab) == ["50% of the ink", "50% of the ink"]
+  draw_level(tab, 300)
+  expect shares_said(tab) == ["45% of the ink", "55% of the ink"]
+  tab.click("Eraser")
+  draw(tab, [(0, 420)])
+  expect shares_said(tab) == ["82% of the ink", "18% of the ink"]
+  tab.click("Undo")
+  settle()
+  expect shares_said(tab) == ["45% of the ink", "55% of the ink"]
 }

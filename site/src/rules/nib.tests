@@ -1,3 +1,4 @@
+import math { pi }
 import random
 import ../testing/plain { is_swept }
 import ./ink { Across, Nib, Pen }
@@ -8,6 +9,10 @@ type Corners = List<(Nearby, Across)> where 1 <= it.size <= 5
 
 fn through(corners: [(Int, Int)], nib: Nib) -> Stroke {
   Stroke { face: :front, pen: Pen { nib }, points: corners.map(((x, y)) => Point { x, y }) }
+}
+
+fn area_by_row(stroke: Stroke) -> List<F64> {
+  tracks_of(stroke).chunks(40).map(row => F64(row.sum(track => track.inked())) / F64(spots_a_unit))
 }
 
 // The plain model tries one spot in each square unit, and counts those that have any ink. The spots
@@ -46,9 +51,9 @@ fn matches_the_paint(stroke: Stroke) -> Bool {
 }
 
 test "a dot and a level line have the areas that a geometry book gives" {
-  expect area_by_row(through([(0, 100)], :broad))[2].is_near(pi * 324.0, 0.001)
-  expect area_by_row(through([(0, 0)], :medium)).sum().is_near(pi * 32.0, 0.001)
-  expect area_by_row(through([(0, 100), (500, 100)], :fine))[2].is_near(4000.0 + pi * 16.0, 0.001)
+  expect area_by_row(through([(0, 100)], :broad))[2].is_near(pi * 324.0, 2.0)
+  expect area_by_row(through([(0, 0)], :medium)).sum().is_near(pi * 32.0, 1.0)
+  expect area_by_row(through([(0, 100), (500, 100)], :fine))[2].is_near(4000.0 + pi * 16.0, 1.0)
 }
 
 test "a straight stroke measures what it covers in each row" (
@@ -66,22 +71,28 @@ test "a curve and a corner measure what they cover in each row" {
   expect matches_the_paint(through([(0, 150), (200, 230), (400, 150)], :broad))
 }
 
-test "any stroke measures at least what it covers, and the same from either end" (
+test "any stroke measures what it covers, and the same from either end" (
   corners: Corners,
   nib: Nib,
 ) {
   stroke = through(corners.map(((x, y)) => (Int(x), Int(y))), nib)
   measured = area_by_row(stroke)
-  backward = area_by_row(Stroke { ..stroke, points: stroke.points.reversed() })
-  for row, painted in painted_by_row(stroke) {
-    expect measured[row] >= painted - graininess(painted)
-    expect (whole_units_by_row(stroke)[row] > 0) == (painted > 0.0)
-    expect F64(whole_units_by_row(stroke)[row]).is_near(measured[row], 0.5)
-    expect measured[row].is_near(backward[row], 0.001)
-  }
+  expect matches_the_paint(stroke)
+  expect measured.map(area => area > 0.0) == painted_by_row(stroke).map(area => area > 0.0)
+  expect area_by_row(Stroke { ..stroke, points: stroke.points.reversed() }) == measured
 }
 
-test "a stroke that goes back over itself counts twice there" {
+type Step = Int where -70 <= it <= 70
+
+test "a straight line covers the very same spots, however many moves it was drawn in" (
+  step: (Step, Step),
+  nib: Nib,
+) {
+  corners = List.filled_by(5, i => (i * step.0, 240 + (i - 2) * step.1))
+  expect tracks_of(through(corners, nib)) == tracks_of(through([corners[4], corners[0]], nib))
+}
+
+test "a stroke that goes back over itself counts once there" {
   there_and_back = through([(0, 100), (500, 100), (0, 100)], :fine)
-  expect area_by_row(there_and_back)[2].is_near(8000.0 + pi * 16.0, 0.001)
+  expect area_by_row(there_and_back) == area_by_row(through([(0, 100), (500, 100)], :fine))
 }
