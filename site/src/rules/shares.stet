@@ -135,10 +135,6 @@ proof fn ink_is_counted_on_its_loop(piece: Piece, strokes: [Stroke], by_row: [Si
     == any row: Row { piece.has(row) and is_inked(strokes, piece.half_twists, row) }
 
   prove every row: Row {
-    if piece.has(row) and piece.half_twists % 2 == 1 { piece.has(row_count - 1 - row) }
-  }
-
-  prove every row: Row {
     if is_inked(strokes, piece.half_twists, row) {
       by_row[row] > 0 or (piece.half_twists % 2 == 1 and by_row[row_count - 1 - row] > 0)
     }
@@ -151,9 +147,6 @@ proof fn ink_is_counted_on_its_loop(piece: Piece, strokes: [Stroke], by_row: [Si
             and coverage.is_counted_in(stroke, piece.half_twists, mirrored))
       }
     }
-
-    prove (by_row[mirrored] > 0)
-      == strokes.any(stroke => coverage.is_counted_in(stroke, piece.half_twists, mirrored))
   }
 }
 
