@@ -1,0 +1,77 @@
+// What becomes of a drawing that New paper or an example replaces.
+import test_tabs { BrowserTab, css, role }
+import ../helpers { cream, draw, open_page, red, saved_work, strip_color }
+import ../rules/band { Band }
+import ../rules/examples { Example }
+import ../rules/ink { Color }
+import ../rules/work { Work }
+
+with test_tabs
+
+const last_drawing = "My last drawing"
+
+fn choose(tab: BrowserTab, item: Str) {
+  tab.click("Examples")
+  tab.click(item)
+}
+
+fn is_offered(tab: BrowserTab) -> Bool {
+  tab.click("Examples")
+  items = tab.texts(role(:menuitem))
+  tab.press("escape")
+  items.has(last_drawing)
+}
+
+fn draw_line(tab: BrowserTab, color: Color) {
+  tab.click("Pen")
+  tab.click(color.label)
+  draw(tab, [(-400, 120), (400, 120)])
+}
+
+fn colors(tab: BrowserTab) -> List<Color> {
+  saved_work(tab).strokes.map(stroke => stroke.pen.color)
+}
+
+test "my drawing, its twists and its cuts outlast new paper, the examples and a reload" {
+  set_time_limit(120s)
+  tab = open_page()
+  expect not is_offered(tab)
+  tab.click("3 half twists")
+  draw_line(tab, :red)
+  tab.click("Scissors")
+  tab.click("Cut down the middle")
+  tab.click("New paper")
+  choose(tab, Example.sea.label)
+  tab.click("Cut at a third")
+  choose(tab, Example.vine.label)
+  tab.click("New paper")
+  tab.reload()
+  expect is_offered(tab)
+  choose(tab, last_drawing)
+  expect strip_color(tab, 0, 120) == red and colors(tab) == [:red]
+  expect saved_work(tab).band == Band { half_twists: 3, cuts: [6] }
+  expect tab.texts(css(".headline")) == ["1 loop with 2 sides"]
+  tab.click("Undo")
+  expect strip_color(tab, 0, 120) == cream and colors(tab) == []
+}
+
+test "my last drawing swaps with one of my own, and an example that I've added to is my own" {
+  set_time_limit(120s)
+  tab = open_page()
+  draw_line(tab, :red)
+  tab.click("New paper")
+  draw_line(tab, :green)
+  choose(tab, last_drawing)
+  expect colors(tab) == [:red]
+  tab.reload()
+  choose(tab, last_drawing)
+  expect colors(tab) == [:green]
+  choose(tab, Example.sea.label)
+  tab.click("Pen")
+  draw(tab, [(0, 310)])
+  with_dot = saved_work(tab)
+  expect with_dot.strokes.size == Example.sea.work().strokes.size + 1
+  tab.click("New paper")
+  choose(tab, last_drawing)
+  expect saved_work(tab) == with_dot
+}
