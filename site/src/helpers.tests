@@ -13,8 +13,9 @@ pub fn open_page(
   has_touch: Bool = false,
   is_calm: Bool = true,
   is_blank: Bool = true,
+  browser: Str = "tab",
 ) -> BrowserTab {
-  tab = open_blank_tab()
+  tab = open_blank_tab(browser: browser)
   tab.resize(1280, 800)
   tab.set_reduced_motion(is_calm)
   tab.set_frame_rate(10)

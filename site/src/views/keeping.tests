@@ -1,4 +1,5 @@
 // What becomes of a drawing that New paper or an example replaces.
+import random
 import test_tabs { BrowserTab, css, role }
 import ../helpers { cream, draw, open_page, red, saved_work, strip_color }
 import ../rules/band { Band }
@@ -74,4 +75,52 @@ test "my last drawing swaps with one of my own, and an example that I've added t
   tab.click("New paper")
   choose(tab, last_drawing)
   expect saved_work(tab) == with_dot
+}
+
+// The drawing that a reload would leave in the menu. Another browser is asked, so that asking
+// changes nothing here.
+fn kept_drawing(tab: BrowserTab, other: BrowserTab) -> Work? {
+  for key in other.stored_keys(:local) { other.store(:local, key, none) }
+  for key in tab.stored_keys(:local) { other.store(:local, key, tab.stored(:local, key)) }
+  if not is_offered(other) { return none }
+  choose(other, last_drawing)
+  saved_work(other)
+}
+
+type Step = dot | twist | cut | new_paper | example | last | reload
+
+test "whatever I do, the kept drawing is the last one of my own that was replaced" {
+  set_time_limit(240s)
+  var chance = random.new(each(1, 2))
+  (tab, other) = (open_page(), open_page(browser: "other"))
+  var expected: Work? = none, is_mine = false
+  for number in 0..24 {
+    step = if number % 6 == 0 { Step.dot } else { Step.all[chance.below(Step.all.size)] }
+    if step == :last and expected is none { continue }
+    before = saved_work(tab)
+    match step {
+      :dot => {
+        tab.press("p")
+        draw(tab, [(10 * number, 300)])
+      }
+      :twist => tab.click(chance.below(8).with_noun("half twist", "half twists"))
+      :cut => {
+        tab.press("s")
+        tab.click("Cut at a third")
+      }
+      :new_paper => tab.click("New paper")
+      :example => choose(tab, Example.all[chance.below(3)].label)
+      :last => choose(tab, last_drawing)
+      :reload => tab.reload()
+    }
+
+    if step == :last { expect saved_work(tab) == expected }
+    if step is :new_paper | :example | :last {
+      if is_mine { expected = before }
+      is_mine = step == :last
+      expect kept_drawing(tab, other) == expected
+    }
+
+    if step == :dot { is_mine = true }
+  }
 }
