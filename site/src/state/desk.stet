@@ -2,24 +2,41 @@
 // browser at once, and is one step for Undo unless it joins the last.
 import storage
 import extra/undo
+import widgets/toasts
 import ../rules/band { Band }
 import ../rules/examples { Example }
 import ../rules/ink { Stroke }
+import ../rules/keeping
 import ../rules/paper { HalfTwists, Line }
 import ../rules/work { Work }
 
-var history = undo.History<Work>.new(max_steps: 200)
+// Undo puts the kept drawing back too, or else undoing a swap would lose one of the two.
+data Version { work: Work, kept: Frozen<Work>? }
+
+var history = undo.History<Version>.new(max_steps: 200)
 
 // Undoing past another tab's change would throw that change away.
 live saved = storage.slot("twisted-loop", Example.sea.work(), on.outside_change: @history.clear())
 
+// The person's last drawing that something else has replaced.
+live shelf = storage.slot<Work?>(
+  "twisted-loop-kept",
+  none,
+  shows_notice: false,
+  on.outside_change: @history.clear(),
+)
+
+live kept = @shelf.value.map(drawing => Frozen.of(drawing))
+
+pub live has_kept_drawing = @kept is not none
 pub live work = @saved.value
 pub live half_twists = @work.band.half_twists
 pub live can_undo = @history.can_undo()
 pub live can_redo = @history.can_redo()
 
-// Changes the newest work that's saved. A tab that has been asleep may not be showing that yet.
-fn change(make_change: pure fn(edit Work), joins_last_step: Bool = false) {
+// Changes the newest work that's saved, and returns it as it was. A tab that has been asleep may
+// not be showing that yet.
+fn change(make_change: pure fn(edit Work), joins_last_step: Bool = false) -> ignorable Work {
   before = @saved.change(newest => {
     found = copy newest
     make_change(edit newest)
@@ -28,10 +45,41 @@ fn change(make_change: pure fn(edit Work), joins_last_step: Bool = false) {
 
   // There's no step to join if another tab's change has just cleared the history.
   is_new_step = not (joins_last_step and @history.can_undo())
-  if is_new_step and before != @work { @history.record(before) }
+  if is_new_step and before != @work { @history.record(Version { work: before, kept: @kept }) }
+  before
 }
 
-pub fn replace_with(other: Work) { change(it => it = other) }
+// The new work is saved first, which may be what makes room to keep the old.
+fn replace(make_change: pure fn(edit Work)) {
+  @shelf.read_again()
+  keep(change(make_change))
+}
+
+// This is the only way onto the shelf.
+fn keep(drawing: Work) {
+  if not keeping.is_own(drawing) { return }
+  earlier = copy @shelf.value
+  @shelf.set(copy drawing)
+  if @shelf.has_failed {
+    @shelf.set(earlier)
+    toasts.show(
+      "This browser has no room to keep your drawing. Undo brings it back, until the page is reloaded.",
+      kind: :error,
+      duration: 0s,
+    )
+  } else if @saved.has_failed {
+    // In a swap, there may be no room for the larger drawing until it has left the shelf.
+    @saved.change(_ => {})
+  }
+}
+
+pub fn open_example(example: Example) { replace(it => it = example.work()) }
+
+pub fn open_kept_drawing() {
+  @shelf.read_again()
+  drawing = copy @shelf.value else return
+  replace(it => it = copy drawing)
+}
 
 pub fn twist(count: HalfTwists) { change(it => it.band.half_twists = count) }
 
@@ -53,21 +101,29 @@ pub fn mend() { change(it => it.band.cuts.clear()) }
 
 // Takes a blank, uncut strip, and gives it the same twists.
 pub fn start_afresh() {
-  change(it => it = Work { band: Band { half_twists: it.band.half_twists } })
+  replace(it => it = Work { band: Band { half_twists: it.band.half_twists } })
 }
 
 pub fn step_back() {
-  var earlier = copy @work
+  var earlier = showing()
   if @history.undo(edit earlier) { go_to(earlier) }
 }
 
 pub fn step_forward() {
-  var later = copy @work
+  var later = showing()
   if @history.redo(edit later) { go_to(later) }
 }
 
+fn showing() -> Version {
+  @shelf.read_again()
+  Version { work: @work, kept: @kept }
+}
+
 // The history only leads on from the work that's showing, so this leaves any newer work alone.
-fn go_to(version: Work) {
+fn go_to(version: Version) {
   shown = copy @work
-  @saved.change(newest => if newest == shown { newest = version })
+  @saved.change(newest => if newest == shown { newest = version.work })
+  if @work == version.work and version.kept != @kept and version.kept is some(drawing) {
+    keep(drawing)
+  }
 }

@@ -19,6 +19,9 @@ pub view Extras() {
       for example in Example.all {
         <menus.MenuItem on.click={open(example)}>{example.label}</menus.MenuItem>
       }
+      if desk.has_kept_drawing {
+        <menus.MenuItem on.click={open_kept_drawing()}>"My last drawing"</menus.MenuItem>
+      }
     </menus.Menu>
     <button class="ghost small" on.click={await download_template()}>
       <Icon name={icons.printer}/>"Strip to print"
@@ -33,8 +36,13 @@ pub view Extras() {
 fn open(example: Example) {
   hand.interrupt()
   hand.choose(:scissors)
-  desk.replace_with(example.work())
+  desk.open_example(example)
   toasts.show(example.suggestion, duration: 8s)
+}
+
+fn open_kept_drawing() {
+  hand.interrupt()
+  desk.open_kept_drawing()
 }
 
 fn download_template() {

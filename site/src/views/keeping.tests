@@ -1,14 +1,16 @@
 // What becomes of a drawing that New paper or an example replaces.
+import json
 import random
 import test_tabs { BrowserTab, css, role }
-import ../helpers { cream, draw, open_page, red, saved_work, strip_color }
+import ../helpers { begin_stroke, cream, draw, load, open_page, red, saved_work, strip_color }
 import ../rules/band { Band }
 import ../rules/examples { Example }
-import ../rules/ink { Color }
+import ../rules/ink { Color, Pen, stroke_through }
 import ../rules/work { Work }
 
 with test_tabs
 
+const green = "#12814f"
 const last_drawing = "My last drawing"
 
 fn choose(tab: BrowserTab, item: Str) {
@@ -123,4 +125,107 @@ test "whatever I do, the kept drawing is the last one of my own that was replace
 
     if step == :dot { is_mine = true }
   }
+}
+
+// Leaves a red line kept, and a green one on the desk.
+fn red_then_green() -> BrowserTab {
+  tab = open_page()
+  draw_line(tab, :red)
+  tab.click("New paper")
+  draw_line(tab, :green)
+  tab
+}
+
+fn colors_kept(tab: BrowserTab) -> List<Color> {
+  tab.reload()
+  choose(tab, last_drawing)
+  colors(tab)
+}
+
+test "Undo and Redo of a swap swap back, so that neither drawing is lost" {
+  (steps, on_desk, in_menu) = each((1, Color.green, Color.red), (2, Color.red, Color.green))
+  tab = red_then_green()
+  choose(tab, last_drawing)
+  for button in ["Undo", "Redo"][..steps] { tab.click(button) }
+  expect colors(tab) == [on_desk]
+  expect colors_kept(tab) == [in_menu]
+}
+
+test "Undo of New paper brings back the drawing that it pushed out, and never leaves none kept" {
+  tab = red_then_green()
+  tab.click("New paper")
+  for _ in 0..4 { tab.click("Undo") }
+  expect colors(tab) == [] and tab.is_disabled("Undo")
+  expect colors_kept(tab) == [:red]
+}
+
+test "a line that's still being drawn is part of the drawing that's kept" {
+  tab = open_page()
+  begin_stroke(tab, [(-200, 100), (200, 100)])
+  tab.press_in("New paper", "enter")
+  tab.pointer_up()
+  expect colors_kept(tab) == [:navy]
+}
+
+const no_room = "no room to keep your drawing"
+
+test "if there's no room to keep a drawing, the page says so, and Undo brings it back" {
+  way = each("New paper", Example.vine.label, last_drawing)
+  tab = red_then_green()
+  tab.set_storage_full(true)
+  expect not tab.has_text(css("body"), no_room)
+  if way == "New paper" { tab.click(way) } else { choose(tab, way) }
+  expect tab.has_text(css("body"), no_room) and strip_color(tab, -300, 120) != green
+  tab.press("ctrl+z")
+  expect strip_color(tab, -300, 120) == green
+  tab.set_storage_full(false)
+  expect colors_kept(tab) == [:red]
+}
+
+test "a drawing that's only kept in another tab is neither missed nor lost" {
+  tab = red_then_green()
+  blue = Work { strokes: [stroke_through([(0, 0)], pen: Pen { color: :blue })] }
+  tab.store(:local, "twisted-loop-kept", json.encode(blue), is_heard: false)
+  choose(tab, last_drawing)
+  expect colors(tab) == [:blue]
+  tab.click("Undo")
+  expect colors(tab) == [:green] and tab.is_disabled("Undo")
+
+  // Redo would have put the green line on the shelf.
+  tab.store(
+    :local,
+    "twisted-loop-kept",
+    json.encode(Work { ..blue, band: Band { cuts: [1] } }),
+    is_heard: false,
+  )
+  tab.click("Redo")
+  expect colors_kept(tab) == [:blue] and saved_work(tab).band.cuts == [1]
+}
+
+test "two tabs share the kept drawing" {
+  tab = red_then_green()
+  other = open_page()
+  other.click("New paper")
+  choose(tab, last_drawing)
+  expect colors(tab) == [:green]
+}
+
+// Fills the browser's storage with something else, until fewer than 1,000 letters more would fit.
+fn crowd(tab: BrowserTab) {
+  used = tab.stored_keys(:local).sum(key => key.size + (tab.stored(:local, key) else "").size)
+  tab.store(:local, "other", "x".repeat(5 * 1024 * 1024 - used - 1000))
+}
+
+test "a drawing that only fits in the browser once is kept, and swaps with a small one" {
+  set_time_limit(120s)
+  tab = open_page()
+  large = Work { strokes: [stroke_through(List.filled_by(400, i => (Int(i), 100 + i % 2)))] }
+  load(tab, large)
+  crowd(tab)
+  tab.click("New paper")
+  draw_line(tab, :red)
+  choose(tab, last_drawing)
+  expect not tab.has_text(css("body"), no_room)
+  expect saved_work(tab) == large
+  expect colors_kept(tab) == [:red]
 }

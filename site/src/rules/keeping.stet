@@ -1,0 +1,19 @@
+// Which drawings are worth keeping when something else takes their place.
+import ./band { Band }
+import ./examples { Example }
+import ./work { Work }
+
+// Twisting or cutting an example doesn't make it someone's own, but changing its strokes does.
+pub fn is_own(work: Work) -> Bool {
+  claim result
+    == (not work.strokes.is_empty()
+      and every example: Example { work.strokes != example.work().strokes })
+
+  not work.strokes.is_empty() and Example.all.all(example => work.strokes != example.work().strokes)
+}
+
+// Blank paper and the examples are never anyone's own, however they've been twisted and cut.
+pub proof fn only_new_ink_is_own(band: Band, example: Example) {
+  claim not is_own(Work { band })
+  claim if example.work() returns opened { not is_own(Work { ..opened, band }) }
+}
