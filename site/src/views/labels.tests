@@ -1,5 +1,5 @@
 // Reads the labels that are painted on the flat strip.
-import test_tabs { BrowserTab, css }
+import test_tabs { BrowserTab, css, role }
 import ../helpers { open_page, scroll_to, settle, strip_pixel }
 import ../testing/lettering { Patch }
 
@@ -58,4 +58,24 @@ test "a guide's label says how far down it would cut, on either face" {
     expect [160, 240, 320].map(down => guide_label(tab, down)) == ["1/3", "1/2", "2/3"]
     tab.click("Turn over")
   }
+}
+
+// How many pixels wide the lettering above the paper is, between two places along the strip.
+fn lettered_width(tab: BrowserTab, from: Int, to: Int) -> Int {
+  (left, y) = strip_pixel(tab, from, -20)
+  right = min(strip_pixel(tab, to, -20).0, tab.bounding_box(css("#strip")).width)
+  lit = List.filled_by(max((right - max(left, 0.0)).to_int_clamped(), 0), i => {
+    tab.color_at(css("#strip"), max(left, 0.0) + F64(i), y).a > 0
+  })
+
+  first = lit.find(true) else return 0
+  (lit.find_last(true) else first) + 1 - first
+}
+
+test "at 1366 by 768, the strip has no scraps of labels at its ends, and its face is named" {
+  tab = open_page()
+  tab.resize(1366, 768)
+  settle()
+  expect lettered_width(tab, -1920, -1700) == 0 and lettered_width(tab, 1700, 1920) == 0
+  expect tab.is_visible("Front")
 }
