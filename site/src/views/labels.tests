@@ -79,3 +79,56 @@ test "at 1366 by 768, the strip has no scraps of labels at its ends, and its fac
   expect lettered_width(tab, -1920, -1700) == 0 and lettered_width(tab, 1700, 1920) == 0
   expect tab.is_visible("Front")
 }
+
+test "as the tape slides off either end of the strip, each of its labels is whole or gone" {
+  set_time_limit(120s)
+  tab = open_tall_page()
+  scroll_to(tab, 3840)
+  settle()
+  whole = [lettered_width(tab, -170, 0), lettered_width(tab, 0, 170)]
+  var scraps = List<Text>(), shown = 0
+  for way in [-1, 1] {
+    // The strip ends 1000 from its middle.
+    for distance in 840..=1160 by 40 {
+      tape = way * distance
+      scroll_to(tab, 3840 - tape)
+      settle()
+      for i, from in [tape - 170, tape] {
+        width = lettered_width(tab, from, from + 170)
+        if width > 0 { shown += 1 }
+        if width > 0 and (width - whole[i]).abs() > 2 { scraps.push("{from}") }
+      }
+    }
+  }
+
+  expect scraps == []
+  expect shown >= 10
+}
+
+fn face_said(tab: BrowserTab) -> List<Text> {
+  tab.texts(role(:status)).filter(text => text is "Front" | "Back")
+}
+
+test "the face at the strip's middle is named, however the strip got there" {
+  tab = open_page()
+  scroll_to(tab, 3800)
+  expect face_said(tab) == ["Front"]
+  tab.press_in("Roll", "right")
+  expect face_said(tab) == ["Back"]
+  tab.click("Turn over")
+  expect face_said(tab) == ["Front"]
+  tab.click("2 half twists")
+  tab.press("left")
+  expect face_said(tab) == ["Front"]
+  scroll_to(tab, 5000)
+  expect face_said(tab) == ["Back"]
+}
+
+test "the face's name is beside the strip, and on the first screen" {
+  (width, height) = each((1366, 768), (360, 720))
+  tab = open_page()
+  tab.resize(width, height)
+  (name, strip) = (tab.bounding_box(css("*", text: "Front")), tab.bounding_box(css("#strip")))
+  expect name.y <= strip.y + strip.height and strip.y <= name.y + name.height
+  expect name.y + name.height <= F64(height)
+}
