@@ -67,6 +67,9 @@
 }
 #strip.tool-move { cursor: grab }
 
+/* The face's name is under the strip's middle, partly in the clear border of its canvas. */
+.face { margin: -10px 0 4px; font-size: 0.9rem; font-weight: 600; line-height: 18px; text-align: center; pointer-events: none }
+
 .toolbar, .scroller {
   display: flex;
   flex-wrap: wrap;
@@ -155,6 +158,7 @@
   /* The strip stays where it is when the tool, and so the words above it, change. */
   .bench { display: flex; flex-direction: column }
   #strip { order: -2; height: clamp(150px, 21vh, 260px) }
+  .face { order: -2; margin-bottom: 2px }
   .hint { order: -1; min-height: 3.4em; padding-top: 0; font-size: 0.82rem }
   .scroller { order: 1; flex-wrap: nowrap; gap: 8px; margin-top: 12px }
   .toolbar { gap: 8px }

@@ -37,7 +37,7 @@ pub fn paint(
     sheet.show(brush, whole, sheet.face_area(lap.face), 0.0, 0.0)
     paint_show_through(brush, lap, ink_only)
     paint_slits(brush, band, lap)
-    paint_labels(brush, band, lap)
+    paint_labels(brush, band, lap, place.along + F64(lap.shift), frame.ahead(frame.width))
     brush.restore()
   }
 }
@@ -59,12 +59,18 @@ fn paint_show_through(brush: Brush, lap: Lap, ink_only: HTMLCanvasElement) {
   brush.restore()
 }
 
-// Names the faces on either side of the tape at the start of a lap.
-fn paint_labels(brush: Brush, band: Band, lap: Lap) {
+// Names the faces on either side of the tape at the start of a lap. The strip shows `reach` to
+// either side of `middle`, and a label that doesn't all fit there is left out.
+fn paint_labels(brush: Brush, band: Band, lap: Lap, middle: F64, reach: F64) {
   brush.font = "600 27px system-ui, sans-serif"
   brush.fill_style = "#a9c7c1"
-  brush.text_align = :left
-  brush.fill_text("{lap.face.name} →", 14, -12)
-  brush.text_align = :right
-  brush.fill_text("← {lap.face.after_laps(band.half_twists, -1).name}", -14, -12)
+  brush.text_align = :center
+  for (label, side) in [
+    ("{lap.face.name} →", 1.0),
+    ("← {lap.face.after_laps(band.half_twists, -1).name}", -1.0),
+  ] {
+    half = brush.measure_text(label).width / 2.0
+    center = side * (14.0 + half)
+    if (center - middle).abs() + half <= reach { brush.fill_text(label, center, -12) }
+  }
 }

@@ -41,8 +41,9 @@ fn hold(tab: BrowserTab, key: Str, repeats: Int) {
 
 test "holding T turns the paper over once, and holding R starts it rolling" {
   tab = open_page()
+  expect tab.is_visible("Front")
   hold(tab, "t", 3)
-  expect tab.value("Position along the paper") == "5760"
+  expect tab.value("Position along the paper") == "5760" and tab.is_visible("Back")
   hold(tab, "r", 3)
   expect tab.attribute("Roll", "aria-pressed") == "true"
 }
