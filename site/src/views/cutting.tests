@@ -156,3 +156,27 @@ test "a cut that's interrupted is made all the same" {
   tab.click("Skip")
   expect strip_color(tab, 0, 160) == slit
 }
+
+// How red the strip is in each pixel, going up or down from a slit to 30 units away. The slit's own
+// pixels are left out.
+fn redness_from(tab: BrowserTab, down: Int, way: F64) -> List<F64> {
+  settle()
+  (x, y) = strip_pixel(tab, 0, down)
+  count = (strip_pixel(tab, 0, down + 30).1 - y).to_int_clamped()
+  List
+    .filled_by(count, i => tab.color_at(css("#strip"), x, y + way * F64(i)))
+    .filter(color => color.a >= 128)
+    .map(color => (F64(color.r - color.g) / F64(0xd6 - 0x29)))
+}
+
+test "a fine line that's tapped with the scissors shows just above the slit, and just below it" {
+  (width, height) = each((1366, 768), (1280, 800), (390, 800))
+  tab = open_page()
+  tab.resize(width, height)
+  for button in ["0 half twists", "Fine", "Red"] { tab.click(button) }
+  draw(tab, [(-400, 160), (400, 160)])
+  tab.click("Scissors")
+  draw(tab, [(0, 160)])
+  expect strip_color(tab, 0, 160) == slit
+  for way in [-1.0, 1.0] { expect redness_from(tab, 160, way)[0] > 0.7 }
+}
