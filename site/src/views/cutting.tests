@@ -1,5 +1,11 @@
 import test_tabs { BrowserTab, css, role, wait }
-import ../helpers { cream, draw, hex, navy, open_page, scroll_to, settle, strip_color, strip_pixel }
+import ../helpers {
+  cream, draw, hex, load, navy, open_page, scroll_to, settle, strip_color, strip_pixel,
+}
+import ../rules/band { Band }
+import ../rules/ink { Nib, Pen, stroke_through }
+import ../rules/paper { Face }
+import ../rules/work { Work }
 
 with test_tabs
 
@@ -179,4 +185,42 @@ test "a fine line that's tapped with the scissors shows just above the slit, and
   draw(tab, [(0, 160)])
   expect strip_color(tab, 0, 160) == slit
   for way in [-1.0, 1.0] { expect redness_from(tab, 160, way)[0] > 0.7 }
+}
+
+test "a slit hides no ink, whatever the nib, the face or the lanes beside it" {
+  set_time_limit(120s)
+  tab = open_page()
+  tab.resize(1000, 1100)  // The strip then has a pixel for every two units.
+  var hidden = List<Text>()
+  for face in Face.all {
+    for (nib, off_center, cuts) in [
+      (Nib.fine, 0, [3].list()),
+      (Nib.fine, 2, [2, 3, 4].list()),
+      (Nib.medium, -4, [3, 6].list()),
+      (Nib.broad, 14, [3].list()),
+    ] {
+      down = if face == :front { 120 } else { 360 }
+      line = stroke_through(
+        [(0, down + off_center), (3840, down + off_center)],
+        face: face,
+        pen: Pen { color: :red, nib },
+      )
+      load(tab, Work {
+        band: Band { half_twists: 2, cuts: cuts.map(cut => paper.Line(cut)) },
+        strokes: [line],
+      })
+
+      for way in [-1, 1] {
+        pixels = redness_from(tab, down, F64(way)).count(redness => redness > 0.6)
+        expected = min(nib.radius + way * off_center, 26) / 2
+        if pixels < max(expected - 1, 1) {
+          hidden.push("{face.name} {nib.name} {off_center} {way}")
+        }
+      }
+    }
+
+    tab.click("Turn over")
+  }
+
+  expect hidden == []
 }
