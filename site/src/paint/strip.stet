@@ -3,11 +3,13 @@ import browser
 import ../rules/band { Band }
 import ../rules/ink { Lap }
 import ../rules/paper
+import ../rules/pieces { Panel }
 import ../rules/place { Frame, Place }
 import ./canvas { Brush }
 import ./sheet
 
-const width = F64(paper.width)
+// Half the width of the gap that shows a slit, in units of paper.
+const half_slit = 4
 
 // Makes the brush measure in units of paper, from the top edge and the middle of the strip.
 pub fn enter(brush: Brush, frame: Frame) {
@@ -31,31 +33,34 @@ pub fn paint(
   whole: HTMLCanvasElement,
   ink_only: HTMLCanvasElement,
 ) {
+  panels = pieces.pieces(band).flat_map(piece => piece.sides()).flat_map(side => copy side.panels)
   for lap in laps_in_view(band, frame, place) {
     brush.save()
     brush.translate(-place.along - F64(lap.shift), 0)
-    sheet.show(brush, whole, sheet.face_area(lap.face), 0.0, 0.0)
-    paint_show_through(brush, lap, ink_only)
-    paint_slits(brush, band, lap)
+    for panel in panels {
+      if panel.face == lap.face { paint_panel(brush, panel, whole, ink_only) }
+    }
+
     paint_labels(brush, band, lap, place.along + F64(lap.shift), frame.ahead(frame.width))
     brush.restore()
   }
 }
 
-fn paint_slits(brush: Brush, band: Band, lap: Lap) {
-  for line in 1..paper.row_count {
-    if band.is_slit(lap.face.sees_line(line)) {
-      brush.clear_rect(0, line * paper.row_height - 4, paper.length, 8)
-    }
-  }
-}
-
-// Ink on the other face shows faintly through the paper, upside down.
-fn paint_show_through(brush: Brush, lap: Lap, ink_only: HTMLCanvasElement) {
+// A lane is squeezed back from each slit beside it, so that the gap hides none of its ink.
+fn paint_panel(brush: Brush, panel: Panel, whole: HTMLCanvasElement, ink_only: HTMLCanvasElement) {
+  lane = panel.lane.seen_on(panel.face)
+  top = lane.top * paper.row_height + if lane.top > 0 { half_slit } else { 0 }
+  bottom = lane.bottom * paper.row_height - if lane.bottom < paper.row_count { half_slit } else { 0 }
+  area = sheet.panel_area(panel)
   brush.save()
+  brush.translate(0, top)
+  brush.scale(1, F64(bottom - top) / area.height)
+  sheet.show(brush, whole, area, 0.0, 0.0)
+
+  // Ink on the other face shows faintly through the paper, upside down.
   brush.global_alpha = 0.09
-  brush.transform(1, 0, 0, -1, 0, width)
-  sheet.show(brush, ink_only, sheet.face_area(lap.face.other()), 0.0, 0.0)
+  brush.transform(1, 0, 0, -1, 0, area.height)
+  sheet.show(brush, ink_only, sheet.panel_area(Panel { ..panel, face: panel.face.other() }), 0.0, 0.0)
   brush.restore()
 }
 

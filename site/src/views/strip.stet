@@ -32,7 +32,9 @@ pub view Strip() {
     on.pointercancel={hand.lose(event)}
     on.wheel={turn_wheel(event)}
   />
-  <p class="face" role="status">if scroll.place.face == :front { "Front" } else { "Back" }</p>
+  <p class="face" role="status">
+    if scroll.place.face == :front { "Front" } else { "Back" }
+  </p>
 }
 
 fn paint_strip(brush: Brush, extent: Extent) {
