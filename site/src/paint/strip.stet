@@ -50,7 +50,8 @@ pub fn paint(
 fn paint_panel(brush: Brush, panel: Panel, whole: HTMLCanvasElement, ink_only: HTMLCanvasElement) {
   lane = panel.lane.seen_on(panel.face)
   top = lane.top * paper.row_height + if lane.top > 0 { half_slit } else { 0 }
-  bottom = lane.bottom * paper.row_height - if lane.bottom < paper.row_count { half_slit } else { 0 }
+  bottom = lane.bottom * paper.row_height
+    - if lane.bottom < paper.row_count { half_slit } else { 0 }
   area = sheet.panel_area(panel)
   brush.save()
   brush.translate(0, top)
@@ -60,7 +61,13 @@ fn paint_panel(brush: Brush, panel: Panel, whole: HTMLCanvasElement, ink_only: H
   // Ink on the other face shows faintly through the paper, upside down.
   brush.global_alpha = 0.09
   brush.transform(1, 0, 0, -1, 0, area.height)
-  sheet.show(brush, ink_only, sheet.panel_area(Panel { ..panel, face: panel.face.other() }), 0.0, 0.0)
+  sheet.show(
+    brush,
+    ink_only,
+    sheet.panel_area(Panel { ..panel, face: panel.face.other() }),
+    0.0,
+    0.0,
+  )
   brush.restore()
 }
 

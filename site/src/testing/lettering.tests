@@ -43,7 +43,9 @@ fn written(text: Str) -> Grid {
     var row = List<F64>()
     for letter in text.chars {
       shape = parts[letters.find(letter) else panic("there's no shape for {letter}")]
-      for mark in "{shape}.".bytes { row.push(if mark == '#' { 1.0 } else { 0.0 }) }
+      for mark in "{shape}.".bytes {
+        row.push(if mark == '#' { 1.0 } else { 0.0 })
+      }
     }
 
     row
@@ -59,15 +61,18 @@ fn trimmed(grid: Grid) -> Grid {
   rows.map(row => row[left..=right].list())
 }
 
-// How much the pixels differ from a model that's stretched over them. Fonts make letters and gaps of
-// different widths, so this takes the best way of pairing the columns off from left to right.
+// How much the pixels differ from a model that's stretched over them. Fonts make letters and gaps
+// of different widths, so this takes the best way of pairing the columns off from left to right.
 fn difference(seen: Grid, model: Grid) -> F64 {
   var least = List.filled_by(model[0].size + 1, i => if i == 0 { 0.0 } else { unreached })
   for x in 0..seen[0].size {
     var next: List<F64> = [unreached]
     for i in 0..model[0].size {
       var cost = 0.0
-      for y, row in seen { cost += (row[x] - model[(2 * y + 1) * model.size / (2 * seen.size)][i]).powi(2) }
+      for y, row in seen {
+        cost += (row[x] - model[(2 * y + 1) * model.size / (2 * seen.size)][i]).powi(2)
+      }
+
       next.push(cost + min(least[i], min(least[i + 1], next[i])))
     }
 
