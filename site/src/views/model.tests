@@ -76,3 +76,13 @@ test "the model turns by itself until it's told to hold still" {
   wait(1s)
   expect model_colors(tab) == stopped
 }
+
+test "seven half twists and a cut at a third make an open wreath, with nothing across its middle" {
+  tab = open_page()
+  tab.click("7 half twists")
+  tab.click("Scissors")
+  tab.click("Cut at a third")
+  colors = model_colors(tab)
+  expect runs_of_paper(colors[..14]) > 0 and runs_of_paper(colors[26..]) > 0
+  expect colors[14..26].all(color => color.a == 0)
+}
