@@ -68,3 +68,50 @@ test "the spot at the front is painted last, the right way up, on the face that 
     }
   }
 }
+
+// The most that any edge of the paper turns on the screen from one tile to the next, in degrees.
+fn sharpest_corner(shown: [Ribbon], camera: Camera) -> F64 {
+  var sharpest = 0.0
+  for ribbon in shown {
+    for line in [ribbon.lane.top, ribbon.lane.bottom] {
+      edge = List.filled_by(
+        130,
+        i => camera.see(ribbon.point(F64(i) * tile_length, F64(line * 40))).xy(),
+      )
+      for i in 2..edge.size {
+        (before, after) = (edge[i - 1] - edge[i - 2], edge[i] - edge[i - 1])
+        sharpest = max(sharpest, before.cross(after).atan2(before.dot(after)).abs() * 180.0 / pi)
+      }
+    }
+  }
+
+  sharpest
+}
+
+test "loops that coil round each other first appear without spikes, however the model turns" {
+  var spiky = List<Text>()
+  for half_twists in 3..=7 {
+    for cut in [1, 4, 6] {
+      shown = whole_band(
+        Band { half_twists, cuts: [cut] },
+        Hold { half_twists: F64(half_twists), spread: 0.6 },
+      )
+      pitch = Angle {}.pitch
+      sharpest = List
+          .filled_by(
+            24,
+            i => sharpest_corner(
+              shown,
+              Camera(shown, Angle { yaw: F64(i) * pi / 12.0, pitch }, 800.0, 400.0),
+            ),
+          )
+          .max()
+        else 0.0
+      if sharpest > 45.0 {
+        spiky.push("{half_twists} cut at {cut}: {sharpest.to_fixed(0)}")
+      }
+    }
+  }
+
+  expect spiky == []
+}
