@@ -8,6 +8,12 @@ const distance = 5.0
 // `yaw` turns the model about its upright axis, and a positive `pitch` looks down on it.
 pub data Angle { yaw: F64 = 0.0, pitch: F64 = 0.55 }
 
+// Loops that coil round each other are easiest to follow from above. From the side, each coil looks
+// like a spike.
+pub fn pitch_for_loops(half_twists: F64) -> F64 {
+  if ribbons.tightness(half_twists) > 0.0 { 1.2 } else { Angle {}.pitch }
+}
+
 pub type Camera {
   right: Vector,
   down: Vector,

@@ -27,8 +27,15 @@ pub data Hold {
   spread: F64 = 0.0,
 }
 
+// How tightly the twists would coil the lanes round each other, from 0 for up to a full twist,
+// to 1.
+pub fn tightness(half_twists: F64) -> F64 {
+  max(half_twists - 2.0, 0.0) / F64(paper.most_half_twists - 2)
+}
+
 // One lane, bent round `sweep` radians of a ring from the angle `start`. Its middle is `offset`
-// from the ring, and it turns about the ring as it goes.
+// from the ring, and it turns about the ring as it goes. At a `lean` of 0 it stands out from the
+// ring like a fin, and at a quarter turn it lies flat, like a ribbon round a pole.
 pub data Ribbon {
   lane: Lane,
   radius: F64,
@@ -37,6 +44,7 @@ pub data Ribbon {
   half_twists: F64,
   roll: F64,
   offset: F64,
+  lean: F64 = 0.0,
 }
 
 fn middle_of(lane: Lane) -> F64 { F64((lane.top + lane.bottom) * paper.row_height) / 2.0 }
@@ -48,25 +56,29 @@ pub fn Ribbon.point(self, along: F64, down: F64) -> Vector {
   // Real paper keeps its twist away from the hand that holds it.
   gathered = angle - angle.sin() * 0.7 / max(@half_twists, 1.0)
   tilt = @roll + @half_twists / 2.0 * gathered
-  from_ring = @offset + down - middle_of(@lane)
-  from_axis = @radius + from_ring * tilt.sin()
-  vec3(from_axis * angle.sin(), from_ring * tilt.cos(), from_axis * angle.cos())
+  across = down - middle_of(@lane)
+  from_axis = @radius + @offset * tilt.sin() + across * (tilt + @lean).sin()
+  height = @offset * tilt.cos() + across * (tilt + @lean).cos()
+  vec3(from_axis * angle.sin(), height, from_axis * angle.cos())
 }
 
 // The furthest that any of the ribbon is from its ring.
 pub fn Ribbon.reach(self) -> F64 { @offset.abs() + F64(@lane.rows() * paper.row_height) / 2.0 }
 
-// Pulling apart only widens the gaps between lanes. No paper passes through any other, so the knots
-// and links are the ones that scissors would leave.
+// Pulling apart widens the gaps between lanes. It also eases tight coils out over a larger ring,
+// and leans all their lanes alike, as the slats of a blind do. No paper passes through any other,
+// so the knots and links are the ones that scissors would leave.
 pub fn held(lane: Lane, hold: Hold) -> Ribbon {
+  easing = tightness(hold.half_twists) * hold.spread
   Ribbon {
     lane,
-    radius: band_radius * (1.0 + 0.15 * hold.spread),
+    radius: band_radius * (1.0 + 0.15 * hold.spread + 1.5 * easing),
     start: -tau * hold.front / lap,
     sweep: tau,
     half_twists: hold.half_twists,
     roll: hold.roll,
-    offset: (middle_of(lane) - F64(paper.width) / 2.0) * (1.0 + 1.2 * hold.spread),
+    offset: (middle_of(lane) - F64(paper.width) / 2.0) * (1.0 + 1.2 * hold.spread - 0.3 * easing),
+    lean: tau / 4.0 * min(3.0 * easing, 1.0),
   }
 }
 
@@ -87,6 +99,7 @@ pub fn alone(piece: Piece) -> List<Ribbon> {
       ..held(lane, hold),
       radius: knot_radius,
       offset: knot_offset.copysign(held(lane, hold).offset),
+      lean: 0.0,
     })
   }
 

@@ -96,7 +96,7 @@ test "loops that coil round each other first appear without spikes, however the 
         Band { half_twists, cuts: [cut] },
         Hold { half_twists: F64(half_twists), spread: 0.6 },
       )
-      pitch = Angle {}.pitch
+      pitch = camera.pitch_for_loops(F64(half_twists))
       sharpest = List
           .filled_by(
             24,

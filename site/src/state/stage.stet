@@ -23,6 +23,12 @@ var resting_for = 0.0
 pub var spread_percent = 60
 live is_apart = cutting.snip is none and not desk.work.band.cuts.is_empty()
 
+live best_pitch = if @is_apart {
+  camera.pitch_for_loops(F64(desk.half_twists))
+} else {
+  Angle {}.pitch
+}
+
 // `lead` is how far ahead of the strip's middle the front of the model is.
 data Pose {
   angle: Angle = Angle {},
@@ -33,7 +39,7 @@ data Pose {
 }
 
 // The model glides from `pose` to `aim`.
-var aimed_angle = Angle {}
+var aimed_angle = Angle { pitch: @best_pitch }
 var aimed_lead = 0.0
 
 live aim = Pose {
@@ -83,6 +89,12 @@ task face_the_tip {
   @resting_for = rest
 }
 
+task look_at_the_loops {
+  restart on @best_pitch
+
+  @aimed_angle.pitch = @best_pitch
+}
+
 task glide {
   run while @is_turning or @pose != @aim
 
@@ -97,7 +109,10 @@ task glide {
 
 fn Pose.toward(self, aim: Pose, share: F64) -> Pose {
   Pose {
-    angle: Angle { ..aim.angle, yaw: closer(@angle.yaw, aim.angle.yaw, share) },
+    angle: Angle {
+      yaw: closer(@angle.yaw, aim.angle.yaw, share),
+      pitch: closer(@angle.pitch, aim.angle.pitch, share),
+    },
     half_twists: closer(@half_twists, aim.half_twists, share),
     spread: closer(@spread, aim.spread, share),
     lead: closer(@lead, aim.lead, share),
