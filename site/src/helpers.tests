@@ -1,12 +1,15 @@
 // Steps and questions that the page tests share.
 import json
 import test_tabs { BrowserTab, TestColor, becomes_true, css, open_blank_tab, wait }
+import ./rules/ink { Color }
 import ./rules/work { Work }
 import ./testing/png { Picture }
 
 pub const navy = "#1d2b53"
 pub const red = "#d6293e"
+pub const green = "#12814f"
 pub const cream = "#fdf6e3"
+pub const last_drawing = "My last drawing"
 
 // A calm page has no animations.
 pub fn open_page(
@@ -14,13 +17,14 @@ pub fn open_page(
   is_calm: Bool = true,
   is_blank: Bool = true,
   browser: Str = "tab",
+  address: Str = "/",
 ) -> BrowserTab {
   tab = open_blank_tab(browser: browser)
   tab.resize(1280, 800)
   tab.set_reduced_motion(is_calm)
   tab.set_frame_rate(10)
   if has_touch { tab.add_touch_screen() }
-  tab.visit("/")
+  tab.visit(address)
   if is_blank and tab.stored(:local, "twisted-loop") is none {
     tab.store(:local, "twisted-loop", "\{}")
   }
@@ -69,6 +73,21 @@ pub fn draw(tab: BrowserTab, spots: [(Int, Int)]) {
   begin_stroke(tab, spots)
   tab.pointer_up()
   settle()
+}
+
+pub fn choose(tab: BrowserTab, item: Str) {
+  tab.click("Examples")
+  tab.click(item)
+}
+
+pub fn draw_line(tab: BrowserTab, color: Color) {
+  tab.click("Pen")
+  tab.click(color.label)
+  draw(tab, [(-400, 120), (400, 120)])
+}
+
+pub fn colors(tab: BrowserTab) -> List<Color> {
+  saved_work(tab).strokes.map(stroke => stroke.pen.color)
 }
 
 pub fn hex(color: TestColor) -> Text { "#{color.r.hex(2)}{color.g.hex(2)}{color.b.hex(2)}" }

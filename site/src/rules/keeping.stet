@@ -1,15 +1,18 @@
 // Which drawings are worth keeping when something else takes their place.
 import ./band { Band }
 import ./examples { Example }
+import ./link { Parcel }
 import ./work { Work }
 
-// Twisting or cutting an example doesn't make it someone's own, but changing its strokes does.
+// Twisting or cutting an example, or what came in a link, doesn't make it someone's own, but
+// changing its strokes does.
 pub fn is_own(work: Work) -> Bool {
   claim result
     == (not work.strokes.is_empty()
+      and work.strokes != work.received
       and every example: Example { work.strokes != example.work().strokes })
 
-  not work.strokes.is_empty() and Example.all.all(example => work.strokes != example.work().strokes)
+  not work.strokes.is_empty() and work.strokes != work.received and Example.all.all(example => work.strokes != example.work().strokes)
 }
 
 // Blank paper and the examples are never anyone's own, however they've been twisted and cut.
@@ -17,3 +20,6 @@ pub proof fn only_new_ink_is_own(band: Band, example: Example) {
   claim not is_own(Work { band })
   claim if example.work() returns opened { not is_own(Work { ..opened, band }) }
 }
+
+// No link, whatever it carries, opens as someone's own.
+pub proof fn a_link_is_not_own(parcel: Parcel) { claim not is_own(Work.received_in(parcel)) }

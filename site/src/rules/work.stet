@@ -1,16 +1,30 @@
 import json { Json }
 import ./band { Band }
 import ./ink { Stroke }
+import ./link { Parcel }
+import ./packing { Drawing }
 
 // Everything that someone has made. The loops aren't stored, since they follow from the band.
-pub data Work { band: Band = Band {}, strokes: List<Stroke> = [] }
+pub data Work {
+  band: Band = Band {},
+  strokes: List<Stroke> = [],
+  // The strokes that came in a link, if the work began as one.
+  received: List<Stroke> = [],
+}
+
 pub Work is Json
+
+// The work that a link opens.
+pub fn Work.received_in(parcel: Parcel) -> Work {
+  Drawing { band, strokes } = parcel.drawing
+  Work { band, strokes, received: strokes }
+}
 
 // If the same stroke was drawn twice, this takes the upper one.
 pub fn Work.erase(edit self, stroke: Stroke) {
   // That one stroke goes, if it's there, and nothing else changes.
   spec before = old @strokes
-  claim @band == old @band
+  claim self == Work { ..old self, strokes: @strokes }
   claim if before.has(stroke) {
     any at in 0..before.size {
       before[at] == stroke and @strokes == before[..at] + before[at + 1..]

@@ -7,6 +7,7 @@ import ../rules/band { Band }
 import ../rules/examples { Example }
 import ../rules/ink { Stroke }
 import ../rules/keeping
+import ../rules/link { Parcel }
 import ../rules/paper { HalfTwists, Line }
 import ../rules/work { Work }
 
@@ -74,6 +75,8 @@ fn keep(drawing: Work) {
 }
 
 pub fn open_example(example: Example) { replace(it => it = example.work()) }
+
+pub fn receive(parcel: Parcel) { replace(it => it = Work.received_in(parcel)) }
 
 pub fn open_kept_drawing() {
   @shelf.read_again()

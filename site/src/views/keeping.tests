@@ -2,7 +2,10 @@
 import json
 import random
 import test_tabs { BrowserTab, css, role }
-import ../helpers { begin_stroke, cream, draw, load, open_page, red, saved_work, strip_color }
+import ../helpers {
+  begin_stroke, choose, colors, cream, draw, draw_line, green, last_drawing, load, open_page, red,
+  saved_work, strip_color,
+}
 import ../rules/band { Band }
 import ../rules/examples { Example }
 import ../rules/ink { Color, Pen, stroke_through }
@@ -10,29 +13,11 @@ import ../rules/work { Work }
 
 with test_tabs
 
-const green = "#12814f"
-const last_drawing = "My last drawing"
-
-fn choose(tab: BrowserTab, item: Str) {
-  tab.click("Examples")
-  tab.click(item)
-}
-
 fn is_offered(tab: BrowserTab) -> Bool {
   tab.click("Examples")
   items = tab.texts(role(:menuitem))
   tab.press("escape")
   items.has(last_drawing)
-}
-
-fn draw_line(tab: BrowserTab, color: Color) {
-  tab.click("Pen")
-  tab.click(color.label)
-  draw(tab, [(-400, 120), (400, 120)])
-}
-
-fn colors(tab: BrowserTab) -> List<Color> {
-  saved_work(tab).strokes.map(stroke => stroke.pen.color)
 }
 
 test "my drawing, its twists and its cuts outlast new paper, the examples and a reload" {

@@ -10,6 +10,7 @@ import ../rules/shares { Share }
 import ../rules/tints { Tint }
 import ../rules/words
 import ../state/cutting
+import ../state/links
 import ../state/picture
 import ../state/tally
 import ./commands
@@ -22,7 +23,7 @@ pub view Loops() {
   // Every side is drawn to the same scale, at which the longest just fits.
   live longest = @loops.flat_map(piece => piece.sides().map(sides.length)).max() else 1.0
 
-  <section id="loops" class="loops" class.close={@is_close} aria-labelledby="loops-title">
+  <section id={links.loops_anchor} class="loops" class.close={@is_close} aria-labelledby="loops-title">
     <header>
       <hgroup>
         <h2 id="loops-title">"Where your picture ends up"</h2>

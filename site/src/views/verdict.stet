@@ -3,6 +3,7 @@ import ../rules/pieces
 import ../rules/tints
 import ../rules/words
 import ../state/cutting
+import ../state/links
 
 pub view Verdict() {
   <div class="verdict" role="status">
@@ -18,7 +19,7 @@ pub view Verdict() {
           </li>
         }
       </ul>
-      <a href="#loops">"See where your picture ends up ↓"</a>
+      <a href="#{links.loops_anchor}">"See where your picture ends up ↓"</a>
     }
   </div>
 }

@@ -1,0 +1,149 @@
+import test_tabs { BrowserTab, css }
+import ../helpers {
+  begin_stroke, choose, colors, draw, draw_line, green, last_drawing, open_page, saved_work,
+  strip_color,
+}
+import ../rules/band { Band }
+import ../rules/examples { Example }
+import ../rules/ink { Color, Pen, Stroke, stroke_through }
+import ../rules/link { Parcel }
+import ../rules/packing { Drawing }
+
+with test_tabs
+
+const damaged = "This link is damaged. Ask for it again."
+
+fn link_to(strokes: List<Stroke>) -> Text {
+  "/#{link.write(Parcel { kind: :drawing, drawing: Drawing { band: Band {}, strokes } })}"
+}
+
+fn line(color: Color, down: Int = 120) -> Stroke {
+  stroke_through([(1520, down), (2320, down)], pen: Pen { color })
+}
+
+fn add_dot(tab: BrowserTab) {
+  tab.click("Navy")
+  draw(tab, [(0, 300)])
+}
+
+test "friends' links don't push out my drawing, until I add to one" {
+  (adds_dot, kept) = each((false, [Color.red].list()), (true, [Color.blue, Color.navy].list()))
+  tab = open_page()
+  draw_line(tab, :red)
+  tab.visit(link_to([line(:green)]))
+  tab.reload()
+  expect colors(tab) == [:green]
+  tab.visit(link_to([line(:blue)]))
+  if adds_dot { add_dot(tab) }
+  tab.click("New paper")
+  choose(tab, last_drawing)
+  expect colors(tab) == kept
+}
+
+test "erasing a link's stroke makes it my own, but twisting, cutting or a dot that's gone doesn't" {
+  set_time_limit(120s)
+  (change, kept) = each(("erase", Color.blue), ("cut", Color.red), ("dot", Color.red))
+  tab = open_page()
+  draw_line(tab, :red)
+  tab.visit(link_to([line(:green), line(:blue, down: 400)]))
+  if change == "cut" {
+    for button in ["2 half twists", "Scissors", "Cut at a third"] { tab.click(button) }
+  } else {
+    if change == "dot" { add_dot(tab) }
+    tab.click("Eraser")
+    draw(tab, [(0, if change == "dot" { 300 } else { 120 })])
+  }
+
+  tab.click("New paper")
+  choose(tab, last_drawing)
+  expect colors(tab) == [kept]
+}
+
+test "a link opens once, and opening it again in that tab is one step for Undo" {
+  tab = open_page(address: link_to([line(:green)]))
+  expect strip_color(tab, 0, 120) == green and tab.address() == "/"
+  add_dot(tab)
+  tab.reload()
+  expect colors(tab) == [:green, :navy]
+  tab.visit(link_to([line(:green)]))
+  expect colors(tab) == [:green]
+  tab.click("Undo")
+  expect colors(tab) == [:green, :navy] and tab.is_disabled("Undo")
+}
+
+test "neither Back nor Forward opens a link again" {
+  tab = open_page()
+  tab.visit(link_to([line(:green)]))
+  add_dot(tab)
+  tab.back()
+  tab.forward()
+  expect colors(tab) == [:green, :navy]
+}
+
+test "a link that's opened in a new tab shows in the old one, and keeps my drawing" {
+  tab = open_page()
+  draw_line(tab, :red)
+  _ = open_page(address: link_to([line(:green)]))
+  expect strip_color(tab, 0, 120) == green
+  choose(tab, last_drawing)
+  expect colors(tab) == [:red]
+}
+
+test "a line that's still being drawn is kept, and isn't added to the link's drawing" {
+  tab = open_page()
+  begin_stroke(tab, [(-200, 100), (200, 100)])
+  tab.visit(link_to([line(:green)]))
+  tab.pointer_up()
+  expect colors(tab) == [:green]
+  choose(tab, last_drawing)
+  expect colors(tab) == [:navy]
+}
+
+test "a link that's cut short or altered changes nothing, and the page says so" {
+  set_time_limit(120s)
+  tab = open_page()
+  draw_line(tab, :red)
+  tab.click("New paper")
+  draw_line(tab, :green)
+  before = saved_work(tab)
+  sea = link_to(Example.sea.work().strokes).bytes.list()
+  middle = sea.size / 2
+  other = if sea[middle] == 'A' { "B" } else { "A" }
+  for broken in [
+    sea[..sea.size - 1].list(),
+    sea[..middle].list(),
+    concat([sea[..middle], other, sea[middle + 1..]]),
+    concat([sea[..middle], "%", sea[middle..]]),
+    sea[..5].list(),
+    concat(["/#x", sea[3..]]),
+  ] {
+    expect not tab.is_visible(damaged)
+    tab.visit(broken.utf8_lossy())
+    expect tab.is_visible(damaged) and strip_color(tab, 0, 120) == green
+    expect saved_work(tab) == before
+    tab.click("OK")
+  }
+
+  choose(tab, last_drawing)
+  expect colors(tab) == [:red]
+}
+
+test "a damaged link is reported in a new browser, until a good one is opened" {
+  good = link_to([line(:green)])
+  tab = open_page(is_blank: false, address: good.first_bytes(20))
+  expect tab.is_visible(damaged) and tab.stored_keys(:local).is_empty()
+  tab.visit(good.first_bytes(21))
+  expect tab.count(css(".toast")) == 1
+  tab.visit(good)
+  expect not tab.is_visible(damaged)
+}
+
+test "the page's own link to the loops isn't taken for a damaged one" {
+  tab = open_page()
+  for target in ["Scissors", "Cut at a third", "See where your picture ends up ↓"] {
+    tab.click(target)
+  }
+
+  tab.reload()
+  expect tab.address() == "/#loops" and not tab.is_visible(damaged)
+}
