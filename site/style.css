@@ -49,6 +49,7 @@
 .chips li { margin: 0; padding: 1px 8px; border-radius: 10px; font-size: 0.8rem; font-weight: 600; color: #1d2422 }
 
 .extras { position: absolute; inset: 14px var(--gutter) auto auto; display: grid; justify-items: end; gap: 2px }
+.extras .pair { display: flex }
 
 .model { position: relative; height: clamp(370px, 73vh - 156px, 680px) }
 #model { display: block; width: 100%; height: 100%; cursor: grab; touch-action: pan-y; border-radius: 12px }
@@ -135,6 +136,13 @@
 .help ol { display: grid; gap: 8px; margin: 0 0 12px; padding-inline-start: 1.3em }
 .help li { margin: 0 }
 
+.send { width: min(520px, 100vw - 24px); max-width: none }
+.offer { display: grid; grid-template-columns: minmax(0, 1fr) auto; align-items: center; gap: 4px 10px; margin-top: 10px }
+.offer :is(label, p) { grid-column: 1 / -1; margin: 0 }
+.offer label { font-weight: 600 }
+.offer p { min-height: 1lh; font-size: 0.88rem }
+.offer textarea { field-sizing: fixed; min-height: 0; padding-block: 0; resize: none; line-height: 1.7; font-family: ui-monospace, monospace; word-break: break-all }
+
 /* On a narrow screen, the model sits just above the strip, and the longer words go below both. */
 
 @media (max-width: 860px) {
@@ -167,6 +175,9 @@
 }
 
 @media (max-width: 480px) {
+  .extras { justify-content: space-between; gap: 0; margin-inline: calc(var(--gutter) - 4px) }
+  .extras .pair { display: contents }
+  .extras .ghost { gap: 4px; padding-inline: 4px }
   .tools { width: 100% }
   .tools button { flex: 1; padding-inline: 4px }
   .scroller { flex-wrap: wrap; justify-content: space-between }

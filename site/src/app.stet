@@ -5,10 +5,13 @@ import ./views/commands
 import ./views/extras { Extras }
 import ./views/loops { Loops }
 import ./views/model { Model }
+import ./views/send { BrowserCopier, Copier }
 import ./views/strip { Scroller, Strip }
 import ./views/toolbar { Hint, Toolbar }
 import ./views/twists { TwistPicker }
 import ./views/verdict { Verdict }
+
+with Copier = BrowserCopier {}
 
 view Page() {
   var listener = shortcuts.Listener()

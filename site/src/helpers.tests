@@ -1,7 +1,8 @@
 // Steps and questions that the page tests share.
 import json
-import test_tabs { BrowserTab, TestColor, becomes_true, css, open_blank_tab, wait }
+import test_tabs { BrowserTab, TestColor, becomes_true, css, open_blank_tab, role, wait }
 import ./rules/ink { Color }
+import ./rules/link { Kind }
 import ./rules/work { Work }
 import ./testing/png { Picture }
 
@@ -88,6 +89,20 @@ pub fn draw_line(tab: BrowserTab, color: Color) {
 
 pub fn colors(tab: BrowserTab) -> List<Color> {
   saved_work(tab).strokes.map(stroke => stroke.pen.color)
+}
+
+// The link that Send shows.
+pub fn sent_link(tab: BrowserTab, kind: Kind) -> Text {
+  tab.click("Send")
+  shown = tab.value(role(:field, kind.label))
+  tab.click("Back to the paper")
+  shown
+}
+
+// Opens a link in another browser, which has never seen the page.
+pub fn open_link(link: Str, is_calm: Bool = true) -> BrowserTab {
+  fragment = link.cut('#').1 else panic("the link carries nothing")
+  open_page(is_calm: is_calm, is_blank: false, browser: "friend", address: "/#{fragment}")
 }
 
 pub fn hex(color: TestColor) -> Text { "#{color.r.hex(2)}{color.g.hex(2)}{color.b.hex(2)}" }

@@ -12,7 +12,9 @@ pub fn is_own(work: Work) -> Bool {
       and work.strokes != work.received
       and every example: Example { work.strokes != example.work().strokes })
 
-  not work.strokes.is_empty() and work.strokes != work.received and Example.all.all(example => work.strokes != example.work().strokes)
+  not work.strokes.is_empty()
+    and work.strokes != work.received
+    and Example.all.all(example => work.strokes != example.work().strokes)
 }
 
 // Blank paper and the examples are never anyone's own, however they've been twisted and cut.

@@ -7,7 +7,7 @@ import ./paper { Face }
 const page = "https://teachers.example.org/"
 
 // Strokes with all kinds of pen, whose points are anywhere that a point can be.
-pub fn scattered(count: Size, points: Size) -> List<Stroke> {
+fn scattered(count: Size, points: Size) -> List<Stroke> {
   var chance = random.new(1)
   List.filled_by(
     count,

@@ -9,20 +9,27 @@ import ../state/desk
 import ../state/hand
 import ../state/picture
 import ./help { Help }
+import ./send { Send }
 
 pub view Extras() {
+  var shows_send = false
   var shows_help = false
 
   <div class="extras">
-    <menus.Menu class="ghost small">
-      view label() { <Icon name={icons.sparkles}/>"Examples" }
-      for example in Example.all {
-        <menus.MenuItem on.click={open(example)}>{example.label}</menus.MenuItem>
-      }
-      if desk.has_kept_drawing {
-        <menus.MenuItem on.click={open_kept_drawing()}>"My last drawing"</menus.MenuItem>
-      }
-    </menus.Menu>
+    <div class="pair">
+      <menus.Menu class="ghost small">
+        view label() { <Icon name={icons.sparkles}/>"Examples" }
+        for example in Example.all {
+          <menus.MenuItem on.click={open(example)}>{example.label}</menus.MenuItem>
+        }
+        if desk.has_kept_drawing {
+          <menus.MenuItem on.click={open_kept_drawing()}>"My last drawing"</menus.MenuItem>
+        }
+      </menus.Menu>
+      <button class="ghost small" on.click={@shows_send = true}>
+        <Icon name={icons.send}/>"Send"
+      </button>
+    </div>
     <button class="ghost small" on.click={await download_template()}>
       <Icon name={icons.printer}/>"Strip to print"
     </button>
@@ -30,6 +37,7 @@ pub view Extras() {
       <Icon name={icons.info}/>"How it works"
     </button>
   </div>
+  if @shows_send { <Send on.close={@shows_send = false}/> }
   if @shows_help { <Help on.close={@shows_help = false}/> }
 }
 

@@ -23,7 +23,12 @@ pub view Loops() {
   // Every side is drawn to the same scale, at which the longest just fits.
   live longest = @loops.flat_map(piece => piece.sides().map(sides.length)).max() else 1.0
 
-  <section id={links.loops_anchor} class="loops" class.close={@is_close} aria-labelledby="loops-title">
+  <section
+    id={links.loops_anchor}
+    class="loops"
+    class.close={@is_close}
+    aria-labelledby="loops-title"
+  >
     <header>
       <hgroup>
         <h2 id="loops-title">"Where your picture ends up"</h2>
