@@ -105,6 +105,36 @@ pub fn open_link(link: Str, is_calm: Bool = true) -> BrowserTab {
   open_page(is_calm: is_calm, is_blank: false, browser: "friend", address: "/#{fragment}")
 }
 
+// Opens the puzzle that Send makes of some work, in another browser.
+pub fn open_puzzle(work: Work, is_calm: Bool = true) -> BrowserTab {
+  sender = open_page(browser: "sender")
+  load(sender, work)
+  link = sent_link(sender, :puzzle)
+  sender.close()
+  open_link(link, is_calm: is_calm)
+}
+
+pub fn links_offered(tab: BrowserTab) -> List<Text> {
+  tab.click("Send")
+  labels = tab.texts(css(".offer label"))
+  tab.click("Back to the paper")
+  labels
+}
+
+// The lines that have dashes near the middle of the strip, counted from its top.
+pub fn dashed_lines(tab: BrowserTab) -> List<Int> {
+  settle()
+  List.filled_by(11, i => Int(i + 1)).filter(line => {
+    dark = [0, 15, 30, 45].count(ahead => {
+      (x, y) = strip_pixel(tab, ahead, 40 * line)
+      color = tab.color_at(css("#strip"), x, y)
+      color.a == 255 and max(color.r, max(color.g, color.b)) < 80
+    })
+
+    0 < dark < 4
+  })
+}
+
 pub fn hex(color: TestColor) -> Text { "#{color.r.hex(2)}{color.g.hex(2)}{color.b.hex(2)}" }
 
 pub fn strip_color(tab: BrowserTab, ahead: Int, down: Int) -> Text {

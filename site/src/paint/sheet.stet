@@ -75,6 +75,30 @@ pub fn paint_tape(brush: Brush) {
   for x in [0, paper.length] { brush.fill_rect(x - 2, 0, 4, 2 * paper.width) }
 }
 
+// Draws along each of the band's slits on both faces, in the brush's own style.
+pub fn trace_slits(brush: Brush, band: Band) {
+  for face in Face.all {
+    for line in 1..paper.row_count {
+      y = face_area(face).y + F64(line * paper.row_height)
+      if band.is_slit(face.sees_line(line)) { canvas.line(brush, 0.0, y, F64(paper.length), y) }
+    }
+  }
+}
+
+// Marks where the band will be cut. A pale edge makes the dashes show on dark ink too.
+pub fn paint_dashes(brush: Brush, planned: Band) {
+  brush.save()
+  brush.line_cap = :butt
+  brush.set_line_dash([36, 24])
+  for (color, width) in [("white", 10), ("#222", 6)] {
+    brush.stroke_style = color
+    brush.line_width = width
+    trace_slits(brush, planned)
+  }
+
+  brush.restore()
+}
+
 pub fn paint_gashes(brush: Brush, gashes: [Gash]) {
   brush.fill_style = "#12302f"
   for gash in gashes {

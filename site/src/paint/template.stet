@@ -60,12 +60,7 @@ fn paint_lines(brush: Brush, band: Band) {
   brush.stroke_style = "#222"
   brush.stroke_rect(0, 0, length, 2 * paper.width)
   brush.set_line_dash([24, 16])
-  for face in Face.all {
-    for line in 1..paper.row_count {
-      y = sheet.face_area(face).y + F64(line * paper.row_height)
-      if band.is_slit(face.sees_line(line)) { canvas.line(brush, 0.0, y, length, y) }
-    }
-  }
+  sheet.trace_slits(brush, band)
 }
 
 expect steps(Band { half_twists: 0 })[1] == "Without twisting it, tape the ends together."

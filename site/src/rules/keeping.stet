@@ -20,7 +20,7 @@ pub fn is_own(work: Work) -> Bool {
 // Blank paper and the examples are never anyone's own, however they've been twisted and cut.
 pub proof fn only_new_ink_is_own(band: Band, example: Example) {
   claim not is_own(Work { band })
-  claim if example.work() returns opened { not is_own(Work { ..opened, band }) }
+  claim if example.work() returns opened { not is_own(Work { band, strokes: opened.strokes }) }
 }
 
 // No link, whatever it carries, opens as someone's own.

@@ -3,6 +3,7 @@ import ./band { Band }
 import ./ink { Stroke }
 import ./link { Parcel }
 import ./packing { Drawing }
+import ./paper { Line }
 
 // Everything that someone has made. The loops aren't stored, since they follow from the band.
 pub data Work {
@@ -10,14 +11,42 @@ pub data Work {
   strokes: List<Stroke> = [],
   // The strokes that came in a link, if the work began as one.
   received: List<Stroke> = [],
-}
+  // A waiting puzzle's cuts are held back here, in the order that the sender made them. Its band is
+  // uncut, so nothing that's worked out from that can give the answer away.
+  cuts_to_come: List<Line> = [],
+} where cuts_to_come.is_empty() or band.cuts.is_empty()
 
 pub Work is Json
 
+pub fn Work.is_waiting(self) -> Bool { not @cuts_to_come.is_empty() }
+
+// The band with any cuts that a puzzle is holding back.
+pub fn Work.planned_band(self) -> Band {
+  if @is_waiting() { Band { ..@band, cuts: @cuts_to_come } } else { @band }
+}
+
 // The work that a link opens.
 pub fn Work.received_in(parcel: Parcel) -> Work {
+  claim result.strokes == parcel.drawing.strokes and result.planned_band() == parcel.drawing.band
+  claim if parcel.kind == :puzzle { result.band.cuts.is_empty() } else { not result.is_waiting() }
+
   Drawing { band, strokes } = parcel.drawing
-  Work { band, strokes, received: strokes }
+  match parcel.kind {
+    :drawing => Work { band, strokes, received: strokes }
+    :puzzle => Work {
+      band: Band { ..band, cuts: [] },
+      strokes,
+      received: strokes,
+      cuts_to_come: band.cuts,
+    }
+  }
+}
+
+// Twisting, cutting and mending all go through here, and do nothing to a waiting puzzle.
+pub fn Work.set_band(edit self, band: Band) {
+  claim if (old self).is_waiting() { self == old self } else { self == Work { ..old self, band } }
+
+  if not @is_waiting() { @band = band }
 }
 
 // If the same stroke was drawn twice, this takes the upper one.

@@ -60,6 +60,8 @@ pub fn cut(face: Face, line: Line, ahead: F64 = 0.0, sketch: List<Tip> = []) {
     return
   }
 
+  // A tab that has been asleep may only now have found that there's a puzzle.
+  if desk.is_waiting { return }
   @outcome = Outcome { band: desk.work.band, laps: planned.laps() }
   @travelled_at_start = scroll.travelled
   scroll.stop_rolling()

@@ -32,6 +32,7 @@ live kept = @shelf.value.map(drawing => Frozen.of(drawing))
 pub live has_kept_drawing = @kept is not none
 pub live work = @saved.value
 pub live half_twists = @work.band.half_twists
+pub live is_waiting = @work.is_waiting()
 pub live can_undo = @history.can_undo()
 pub live can_redo = @history.can_redo()
 
@@ -84,7 +85,15 @@ pub fn open_kept_drawing() {
   replace(it => it = copy drawing)
 }
 
-pub fn twist(count: HalfTwists) { change(it => it.band.half_twists = count) }
+fn change_band(make_change: pure fn(edit Band)) {
+  change(it => {
+    var band = copy it.band
+    make_change(edit band)
+    it.set_band(band)
+  })
+}
+
+pub fn twist(count: HalfTwists) { change_band(it => it.half_twists = count) }
 
 pub fn add_stroke(stroke: Stroke) { change(it => it.strokes.push(stroke)) }
 
@@ -96,11 +105,11 @@ pub fn erase(index: Int, joins_last_step: Bool) {
 // Returns false if the paper is already cut there.
 pub fn cut(line: Line) -> Bool {
   if @work.band.is_slit(line) { return false }
-  change(it => { _ = it.band.cut(line) })
+  change_band(it => { _ = it.cut(line) })
   true
 }
 
-pub fn mend() { change(it => it.band.cuts.clear()) }
+pub fn mend() { change_band(it => it.cuts.clear()) }
 
 // Takes a blank, uncut strip, and gives it the same twists.
 pub fn start_afresh() {

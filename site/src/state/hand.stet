@@ -69,9 +69,19 @@ fn on_screen(points: [Point]) -> List<Tip> {
   points.map(point => Tip { ahead: F64(point.x) - middle, down: F64(point.y) })
 }
 
+pub fn can_choose(chosen: Tool) -> Bool { chosen != :scissors or not desk.is_waiting }
+
 pub fn choose(chosen: Tool) {
+  if not can_choose(chosen) { return }
   let_go()
   @tool = chosen
+}
+
+// A puzzle may come by a link, by Undo or from another tab, while the scissors are in hand.
+task put_down_the_scissors {
+  restart on desk.is_waiting
+
+  if not can_choose(@tool) { choose(:pen) }
 }
 
 // Changing the pen picks it up too.

@@ -19,7 +19,7 @@ task measure {
 
   @ink = []
   if cutting.band.cuts.is_empty() { return }
-  work = Work { ..desk.work, band: cutting.band }
+  work = Work { band: cutting.band, strokes: desk.work.strokes }
   while not @covered.catch_up(work, strokes_at_once) { await sleep(1ms) }
   @ink = shares.shares(work, edit @covered)
 }

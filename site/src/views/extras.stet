@@ -43,8 +43,8 @@ pub view Extras() {
 
 fn open(example: Example) {
   hand.interrupt()
-  hand.choose(:scissors)
   desk.open_example(example)
+  hand.choose(:scissors)
   toasts.show(example.suggestion, duration: 8s)
 }
 
@@ -54,7 +54,8 @@ fn open_kept_drawing() {
 }
 
 fn download_template() {
-  if await template.paint(desk.work.band, picture.ink_only).blob("image/png") is some(image) {
+  if await template.paint(desk.work.planned_band(), picture.ink_only).blob("image/png")
+      is some(image) {
     Files.download(File([image], "twisted-loop.png"))
   } else {
     toasts.show("This browser couldn't make the picture.", kind: :error)

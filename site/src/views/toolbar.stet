@@ -49,7 +49,13 @@ view History() {
 }
 
 view ToolButton(tool: Tool, children: view()) {
-  <button aria-pressed={hand.tool == tool} on.click={hand.choose(tool)}>children()</button>
+  <button
+    aria-pressed={hand.tool == tool}
+    disabled={not hand.can_choose(tool)}
+    on.click={hand.choose(tool)}
+  >
+    children()
+  </button>
 }
 
 view PenSettings() {

@@ -10,6 +10,7 @@ pub view TwistPicker() {
         <button
           aria-label={count.with_noun("half twist", "half twists")}
           aria-pressed={count == desk.half_twists}
+          disabled={desk.is_waiting}
           on.click={
             hand.interrupt()
             desk.twist(count)

@@ -1,0 +1,124 @@
+// A puzzle that hasn't been answered yet.
+import json
+import test_tabs { BrowserTab, css }
+import ../helpers {
+  begin_stroke, choose, colors, dashed_lines, download_strip, draw, draw_line, last_drawing,
+  links_offered, load, model_colors, open_link, open_page, open_puzzle, saved_work, sent_link,
+  settle,
+}
+import ../rules/band { Band }
+import ../rules/examples { Example }
+import ../rules/ink { Pen, stroke_through }
+import ../rules/work { Work }
+
+with test_tabs
+
+const two_cuts = Work { band: Band { half_twists: 1, cuts: [3, 4] } }
+const only_the_puzzle: List<Text> = ["Link to a puzzle"]
+
+test "Send offers a puzzle once there's a cut, and it opens uncut, with dashes" {
+  tab = open_page(is_blank: false)
+  expect links_offered(tab) == ["Link to the drawing"]
+  for button in ["Scissors", "Cut down the middle"] { tab.click(button) }
+  expect links_offered(tab) == ["Link to the drawing", "Link to a puzzle"]
+  friend = open_link(sent_link(tab, :puzzle))
+  expect friend.texts(css(".headline")) == ["1 loop with 1 side"]
+  expect friend.texts(css(".loop h3, .facts li")) == ["The whole band", "1 side", "1 half twist"]
+  expect dashed_lines(friend) == [6] and links_offered(friend) == only_the_puzzle
+
+  // The tests give each browser an origin of its own.
+  expect sent_link(friend, :puzzle).cut('#').1 == sent_link(tab, :puzzle).cut('#').1
+}
+
+test "dashes mark every line that will be cut, on either face, and show on dark ink" {
+  tab = open_puzzle(two_cuts)
+  expect dashed_lines(tab) == [3, 4, 8, 9]
+  load(tab, Work { band: Band { half_twists: 2 }, cuts_to_come: [1, 4] })
+  expect dashed_lines(tab) == [1, 4]
+  tab.click("Turn over")
+  for button in ["Broad", "Navy"] { tab.click(button) }
+  draw(tab, [(-200, 320), (200, 320)])
+  expect dashed_lines(tab) == [8, 11]
+}
+
+fn dark_spots_on_model(tab: BrowserTab) -> Int {
+  settle()
+  box = tab.bounding_box(css("#model"))
+  var dark = 0
+  for i in 0..200 {
+    (x, y) = (box.width / 2.0 + 5.0 * F64(i % 2), box.height * (0.6 + 0.001 * F64(i)))
+    color = tab.color_at(css("#model"), x, y)
+    if color.a == 255 and color.r < 120 { dark += 1 }
+  }
+
+  dark
+}
+
+test "the model has the dashes too" {
+  set_time_limit(120s)
+  tab = open_page()
+  ring = Band { half_twists: 0 }
+  load(tab, Work { band: ring })
+  expect dark_spots_on_model(tab) == 0
+  load(tab, Work { band: ring, cuts_to_come: [6] })
+  expect dark_spots_on_model(tab) > 0
+}
+
+test "a puzzle's strip to print is the same as the sender's" {
+  set_time_limit(120s)
+  sender = open_page()
+  load(sender, two_cuts)
+  expect download_strip(open_puzzle(two_cuts)) == download_strip(sender)
+}
+
+test "a waiting puzzle can't be twisted or cut, and waits after a reload and as my last drawing" {
+  set_time_limit(120s)
+  tab = open_puzzle(Work { band: Band { half_twists: 2, cuts: [3, 4, 9] } })
+  tab.press("s")
+  expect tab.attribute("Pen", "aria-pressed") == "true" and tab.is_disabled("Scissors")
+  for count in 0..=7 {
+    expect tab.is_disabled(count.with_noun("half twist", "half twists"))
+  }
+
+  draw_line(tab, :red)
+  tab.reload()
+  expect dashed_lines(tab) == [3, 4, 9]
+  tab.click("New paper")
+  expect dashed_lines(tab) == [] and tab.is_enabled("Scissors") and tab.is_enabled("0 half twists")
+  choose(tab, last_drawing)
+  expect colors(tab) == [:red] and tab.texts(css(".headline")) == ["1 loop with 2 sides"]
+  expect links_offered(tab) == only_the_puzzle and dashed_lines(tab) == [3, 4, 9]
+}
+
+test "an example leaves a puzzle and takes the scissors, and Undo puts them down again" {
+  tab = open_puzzle(two_cuts)
+  choose(tab, Example.vine.label)
+  expect tab.attribute("Scissors", "aria-pressed") == "true" and dashed_lines(tab) == []
+  tab.click("Undo")
+  expect tab.attribute("Pen", "aria-pressed") == "true" and not tab.is_visible("Mend all cuts")
+}
+
+test "a puzzle waits in a second tab, even one whose scissors were on the paper" {
+  other = open_page(browser: "friend")
+  other.click("Scissors")
+  begin_stroke(other, [(-400, 240), (400, 240)])
+  tab = open_puzzle(two_cuts)
+  before = saved_work(tab)
+  other.pointer_up()
+  expect saved_work(other) == before and other.is_disabled("Scissors")
+  expect dashed_lines(other) == [3, 4, 8, 9]
+}
+
+test "a tab that missed a puzzle's coming can't twist, cut or mend it" {
+  set_time_limit(120s)
+  tab = open_page(is_calm: false)
+  waiting = Work { cuts_to_come: [6] }
+  for button in ["3 half twists", "Cut down the middle", "Mend all cuts"] {
+    load(tab, two_cuts)
+    tab.click("Scissors")
+    tab.store(:local, "twisted-loop", json.encode(waiting), is_heard: false)
+    tab.click(button)
+    expect saved_work(tab) == waiting and not tab.is_visible("Skip")
+    expect tab.texts(css(".headline")) == ["1 loop with 1 side"]
+  }
+}
