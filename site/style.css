@@ -41,12 +41,27 @@
 .twists button { flex: 1; min-width: 0; padding-inline: 0; font-size: 1.05rem }
 .page .segmented [aria-pressed="true"] { color: #1d2422; background: #f2b84b }
 
+/* A puzzle locks the twists, but their number is needed to answer it. */
+.twists [aria-pressed="true"]:disabled { opacity: 1 }
+
 .panel h1 + p { margin-top: -10px; font-size: 0.95rem }
 
 .verdict { display: grid; gap: 8px; font-size: 0.95rem }
 .headline { font: 600 1.9rem / 1.15 var(--font-heading); font-variant-numeric: lining-nums; color: #f2b84b }
 .chips { display: flex; flex-wrap: wrap; gap: 4px; margin: 2px 0 0; padding: 0; list-style: none }
 .chips li { margin: 0; padding: 1px 8px; border-radius: 10px; font-size: 0.8rem; font-weight: 600; color: #1d2422 }
+
+.puzzle { margin-top: -6px; padding: 8px 10px; border: 1px solid var(--border); border-radius: 10px; font-size: 0.92rem; background: var(--card); outline: none }
+.puzzle form { display: grid; gap: 4px }
+.puzzle :is(label, .go) { display: flex; align-items: center; justify-content: space-between; gap: 8px; font-size: inherit }
+.puzzle select { flex: none; width: 4.2rem }
+.puzzle small { color: var(--muted-foreground) }
+.puzzle button { flex: none }
+.marks { display: grid; grid-template-columns: auto 1fr; gap: 2px 12px; margin: 0 }
+.marks :is(dt, dd) { margin: 0; font-size: inherit }
+.marks dt { font-weight: 400; color: var(--muted-foreground) }
+.marks dd { font-weight: 600; color: #ffc9a3 }
+.marks .right { color: #95d68e }
 
 .extras { position: absolute; inset: 14px var(--gutter) auto auto; display: grid; justify-items: end; gap: 2px }
 .extras .pair { display: flex }
@@ -156,6 +171,7 @@
   .twists h2 { margin: 0; white-space: nowrap }
   .headline { font-size: 1.35rem; text-align: center }
   .verdict > :not(.headline) { order: 1; margin-top: 10px }
+  .puzzle { align-self: center; width: min(420px, 100% - 2 * var(--gutter)); margin-block: 6px }
   .loops { order: 2 }
 
   .model { height: auto; margin-bottom: 6px }

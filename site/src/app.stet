@@ -5,6 +5,7 @@ import ./views/commands
 import ./views/extras { Extras }
 import ./views/loops { Loops }
 import ./views/model { Model }
+import ./views/puzzle { Puzzle }
 import ./views/send { BrowserCopier, Copier }
 import ./views/strip { Scroller, Strip }
 import ./views/toolbar { Hint, Toolbar }
@@ -31,6 +32,7 @@ view Page() {
           </p>
           <TwistPicker/>
           <Verdict/>
+          <Puzzle/>
         </div>
         <Model/>
         <Extras/>

@@ -4,6 +4,7 @@ import ./ink { Stroke }
 import ./link { Parcel }
 import ./packing { Drawing }
 import ./paper { Line }
+import ./puzzle { Answer }
 
 // Everything that someone has made. The loops aren't stored, since they follow from the band.
 pub data Work {
@@ -14,7 +15,9 @@ pub data Work {
   // A waiting puzzle's cuts are held back here, in the order that the sender made them. Its band is
   // uncut, so nothing that's worked out from that can give the answer away.
   cuts_to_come: List<Line> = [],
-} where cuts_to_come.is_empty() or band.cuts.is_empty()
+  // The answer that was given to a puzzle, for as long as it's marked.
+  guess: Answer? = none,
+} where cuts_to_come.is_empty() or (band.cuts.is_empty() and guess is none)
 
 pub Work is Json
 
@@ -28,6 +31,7 @@ pub fn Work.planned_band(self) -> Band {
 // The work that a link opens.
 pub fn Work.received_in(parcel: Parcel) -> Work {
   claim result.strokes == parcel.drawing.strokes and result.planned_band() == parcel.drawing.band
+  claim result.guess is none
   claim if parcel.kind == :puzzle { result.band.cuts.is_empty() } else { not result.is_waiting() }
 
   Drawing { band, strokes } = parcel.drawing
@@ -44,9 +48,26 @@ pub fn Work.received_in(parcel: Parcel) -> Work {
 
 // Twisting, cutting and mending all go through here, and do nothing to a waiting puzzle.
 pub fn Work.set_band(edit self, band: Band) {
-  claim if (old self).is_waiting() { self == old self } else { self == Work { ..old self, band } }
+  claim @strokes == old @strokes and @received == old @received
+  claim @cuts_to_come == old @cuts_to_come
+  claim @band == if @is_waiting() { old @band } else { band }
 
-  if not @is_waiting() { @band = band }
+  // The marks go just when the twists or the cuts change.
+  claim @guess == if @band == old @band { old @guess } else { none }
+
+  if @is_waiting() or band == @band { return }
+  @band = band
+  @guess = none
+}
+
+pub fn Work.cut_and_see(edit self, guess: Answer) {
+  claim @strokes == old @strokes and @received == old @received
+  claim @band == (old self).planned_band() and not @is_waiting()
+  claim @guess == if (old self).is_waiting() { guess } else { old @guess }
+
+  if @is_waiting() {
+    self = Work { ..self, band: @planned_band(), cuts_to_come: [], guess }
+  }
 }
 
 // If the same stroke was drawn twice, this takes the upper one.

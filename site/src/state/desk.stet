@@ -9,6 +9,7 @@ import ../rules/ink { Stroke }
 import ../rules/keeping
 import ../rules/link { Parcel }
 import ../rules/paper { HalfTwists, Line }
+import ../rules/puzzle { Answer }
 import ../rules/work { Work }
 
 // Undo puts the kept drawing back too, or else undoing a swap would lose one of the two.
@@ -28,6 +29,9 @@ live shelf = storage.slot<Work?>(
 )
 
 live kept = @shelf.value.map(drawing => Frozen.of(drawing))
+
+// How often something has replaced the work in this tab.
+pub var times_replaced = 0
 
 pub live has_kept_drawing = @kept is not none
 pub live work = @saved.value
@@ -55,13 +59,15 @@ fn change(make_change: pure fn(edit Work), joins_last_step: Bool = false) -> ign
 fn replace(make_change: pure fn(edit Work)) {
   @shelf.read_again()
   keep(change(make_change))
+  @times_replaced += 1
 }
 
-// This is the only way onto the shelf.
+// This is the only way onto the shelf. A puzzle's marks end when it's replaced, so they aren't
+// kept.
 fn keep(drawing: Work) {
   if not keeping.is_own(drawing) { return }
   earlier = copy @shelf.value
-  @shelf.set(copy drawing)
+  @shelf.set(Work { ..drawing, guess: none })
   if @shelf.has_failed {
     @shelf.set(earlier)
     toasts.show(
@@ -110,6 +116,12 @@ pub fn cut(line: Line) -> Bool {
 }
 
 pub fn mend() { change_band(it => it.cuts.clear()) }
+
+// The guess is for the puzzle that's showing, so this leaves any other alone.
+pub fn cut_and_see(guess: Answer) {
+  asked = @work.planned_band()
+  change(it => if it.planned_band() == asked { it.cut_and_see(guess) })
+}
 
 // Takes a blank, uncut strip, and gives it the same twists.
 pub fn start_afresh() {

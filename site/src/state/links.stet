@@ -21,6 +21,7 @@ task open_link {
     report_damage.stop()
     hand.interrupt()
     desk.receive(parcel)
+    if desk.is_waiting { Window.focus("puzzle") }
   } else {
     report_damage()
   }

@@ -1,0 +1,139 @@
+import json
+import test_tabs { BrowserTab, css, role }
+import ../helpers {
+  choose, colors, dashed_lines, draw_line, last_drawing, load, open_page, open_puzzle, saved_work,
+  sent_link,
+}
+import ../rules/band { Band }
+import ../rules/examples { Example }
+import ../rules/work { Work }
+
+with test_tabs
+
+const first = "How many loops will there be?"
+const second = "How many will have just one side?"
+const two_cuts = Work { band: Band { half_twists: 1, cuts: [3, 4] } }
+
+fn answer(tab: BrowserTab, loops: Int, one_sided: Int) {
+  tab.type(first, "{loops}")
+  tab.type(second, "{one_sided}")
+  tab.click("Cut and see")
+}
+
+fn marks(tab: BrowserTab) -> List<Text> { tab.texts(css(".puzzle [role=status] dd")) }
+
+fn headline(tab: BrowserTab) -> Text { tab.texts(css(".headline")).join("") }
+
+fn is_asking_afresh(tab: BrowserTab) -> Bool {
+  tab.value(first) == "" and tab.value(second) == "" and tab.is_disabled("Cut and see")
+}
+
+test "the sea's puzzle is marked, and Undo gives the uncut band and the questions" {
+  tab = open_puzzle(Work { ..Example.sea.work(), band: Band { cuts: [6] } })
+  expect is_asking_afresh(tab) and marks(tab) == []
+  answer(tab, 2, 0)
+  expect headline(tab) == "1 loop with 2 sides" and not tab.is_visible(first)
+  expect marks(tab) == ["You guessed 2, and it's 1.", "Right"] and dashed_lines(tab) == []
+  tab.click("Undo")
+  expect headline(tab) == "1 loop with 1 side" and dashed_lines(tab) == [6]
+  expect is_asking_afresh(tab) and marks(tab) == []
+  tab.click("Redo")
+  expect marks(tab) == ["You guessed 2, and it's 1.", "Right"]
+}
+
+fn choices(tab: BrowserTab, question: Int) -> Int {
+  tab.count(css(".puzzle label:nth-of-type({question}) option:not([value=''])"))
+}
+
+test "both answers are needed, and the second goes no higher than the first" {
+  tab = open_puzzle(two_cuts)
+  tab.type(first, "12")
+  expect choices(tab, 1) == 12 and choices(tab, 2) == 13 and tab.is_disabled("Cut and see")
+  tab.type(second, "3")
+  tab.type(first, "3")
+  expect choices(tab, 2) == 4 and tab.value(second) == "3" and tab.is_enabled("Cut and see")
+  tab.type(first, "2")
+  expect tab.value(second) == "" and tab.is_disabled("Cut and see")
+  answer(tab, 3, 2)
+  expect marks(tab) == ["Right", "You guessed 2, and it's 1."]
+}
+
+test "a puzzle can be answered by the keyboard alone, and the focus stays with it" {
+  tab = open_puzzle(two_cuts)
+  expect tab.is_focused(role(:region, "Puzzle"))
+  for key in ["tab", "down", "right", "down", "tab", "down", "down", "tab", "enter"] {
+    tab.press(key)
+  }
+
+  expect marks(tab) == ["Right", "Right"] and tab.is_focused(role(:region, "Puzzle"))
+}
+
+test "a puzzle that I've drawn on can be answered when it comes back as my last drawing" {
+  set_time_limit(120s)
+  tab = open_puzzle(Work { band: Band { half_twists: 2, cuts: [3, 4, 9] } })
+  draw_line(tab, :red)
+  tab.reload()
+  tab.click("New paper")
+  expect not tab.is_visible(first)
+  choose(tab, last_drawing)
+  answer(tab, 4, 0)
+  expect marks(tab) == ["Right", "Right"] and colors(tab) == [:red]
+
+  // Its marks end when it's replaced.
+  tab.click("New paper")
+  choose(tab, last_drawing)
+  expect marks(tab) == [] and headline(tab) == "4 linked loops"
+}
+
+test "the marks outlast drawing and a reload, and go when the twists, cuts or work change" {
+  set_time_limit(120s)
+  tab = open_puzzle(two_cuts)
+  answer(tab, 5, 1)
+  draw_line(tab, :red)
+  tab.click("1 half twist")
+  tab.reload()
+  tab.click("Scissors")
+  for change in ["2 half twists", "Cut down the middle", "Mend all cuts", "New paper"] {
+    expect marks(tab) == ["You guessed 5, and it's 3.", "Right"]
+    tab.click(change)
+    expect not tab.is_visible(css(".puzzle"))
+    tab.click("Undo")
+  }
+}
+
+test "another link to a puzzle asks its questions afresh" {
+  tab = open_puzzle(two_cuts)
+  again = sent_link(tab, :puzzle).cut('#').1 else panic("the link carries nothing")
+  tab.type(first, "3")
+  tab.visit("/#{again}")
+  expect is_asking_afresh(tab)
+  tab.type(first, "3")
+  load(tab, Work { cuts_to_come: [6] })
+  expect is_asking_afresh(tab)
+}
+
+test "two tabs answer one puzzle once, and a guess isn't given to a puzzle that wasn't showing" {
+  tab = open_puzzle(two_cuts)
+  other = open_page(browser: "friend")
+  other.type(first, "7")
+  answer(tab, 3, 1)
+  expect marks(other) == ["Right", "Right"] and not other.is_visible(first)
+  tab.click("Undo")
+  missed = Work { cuts_to_come: [6] }
+  tab.store(:local, "twisted-loop", json.encode(missed), is_heard: false)
+  answer(tab, 3, 1)
+  expect saved_work(tab) == missed and is_asking_afresh(tab)
+}
+
+test "the questions, the model and the strip are in view together, whatever the twists" {
+  set_time_limit(120s)
+  (width, height) = each((1366, 768), (390, 800))
+  tab = open_page(has_touch: width < 400)
+  tab.resize(width, height)
+  for half_twists in 0..=3 {
+    load(tab, Work { band: Band { half_twists }, cuts_to_come: [4] })
+    boxes = [".puzzle", "#model", "#strip"].map(part => tab.bounding_box(css(part)))
+    expect boxes.all(box => box.y >= 0.0 and box.y + box.height <= F64(height))
+    expect not tab.overflows_horizontally(css("html"))
+  }
+}
