@@ -121,11 +121,11 @@ pub fn links_offered(tab: BrowserTab) -> List<Text> {
   labels
 }
 
-// The lines that have dashes near the middle of the strip, counted from its top.
+// The lines that have dashes a little to the left of the strip's middle, counted from its top.
 pub fn dashed_lines(tab: BrowserTab) -> List<Int> {
   settle()
   List.filled_by(11, i => Int(i + 1)).filter(line => {
-    dark = [0, 15, 30, 45].count(ahead => {
+    dark = [-500, -485, -470, -455].count(ahead => {
       (x, y) = strip_pixel(tab, ahead, 40 * line)
       color = tab.color_at(css("#strip"), x, y)
       color.a == 255 and max(color.r, max(color.g, color.b)) < 80

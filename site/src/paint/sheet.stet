@@ -90,7 +90,7 @@ pub fn paint_dashes(brush: Brush, planned: Band) {
   brush.save()
   brush.line_cap = :butt
   brush.set_line_dash([36, 24])
-  for (color, width) in [("white", 10), ("#222", 6)] {
+  for (color, width) in [("white", 8), ("#222", 5)] {
     brush.stroke_style = color
     brush.line_width = width
     trace_slits(brush, planned)
@@ -99,8 +99,16 @@ pub fn paint_dashes(brush: Brush, planned: Band) {
   brush.restore()
 }
 
+const gash_color = "#12302f"
+
+pub fn paint_finished_gashes(brush: Brush, band: Band) {
+  brush.stroke_style = gash_color
+  brush.line_width = 8
+  trace_slits(brush, band)
+}
+
 pub fn paint_gashes(brush: Brush, gashes: [Gash]) {
-  brush.fill_style = "#12302f"
+  brush.fill_style = gash_color
   for gash in gashes {
     y = face_area(gash.face).y + F64(gash.line * paper.row_height)
     brush.fill_rect(gash.left, y - 4.0, gash.right - gash.left, 8)

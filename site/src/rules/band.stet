@@ -46,3 +46,26 @@ pub fn Band.cut(edit self, start: Line) -> Bool {
   @cuts.push(start)
   true
 }
+
+// The cuts in the order that they were made, without any that run along an earlier one's slit.
+// Changing the twists can bring two cuts onto the same slit.
+pub fn Band.distinct_cuts(self) -> List<Line> {
+  claim every line: Line {
+    Band { ..self, cuts: result }.is_slit(line) == @is_slit(line)
+  }
+
+  var again = Band { half_twists: @half_twists }
+  for i, start in @cuts {
+    invariant again.half_twists == @half_twists
+    invariant every line: Line {
+      again.is_slit(line)
+        == (@cuts[..i].has(line) or @cuts[..i].has(line_past_tape(@half_twists, line)))
+    }
+
+    _ = again.cut(start)
+  }
+
+  again.cuts
+}
+
+expect Band { half_twists: 1, cuts: [8, 3, 4, 6] }.distinct_cuts() == [8, 3, 6]

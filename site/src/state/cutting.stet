@@ -6,6 +6,7 @@ import ../rules/ink { Point }
 import ../rules/paper { Face, Line }
 import ../rules/picking { Hit }
 import ../rules/place { Tip }
+import ../rules/puzzle { Answer }
 import ../rules/scissors { Refusal }
 import ../rules/snip { Snip }
 import ./desk
@@ -13,6 +14,21 @@ import ./motion
 import ./scroll
 
 pub var snip: Snip? = none
+
+// A puzzle's cuts are played out one after another, and the paper holds together until the last.
+// `done` has those before the snip, and `to_come` those after it.
+data Series { done: Band, to_come: List<Line> }
+
+var series: Series? = none
+
+// The band whose slits show as dashes, and the one whose slits the scissors have already finished.
+pub live dashed: Band? = if desk.is_waiting or @series is not none {
+  desk.work.planned_band()
+} else {
+  none
+}
+
+pub live finished: Band? = @series?.done
 
 // Where the strip had been scrolled to when the snip began.
 var travelled_at_start = 0.0
@@ -62,10 +78,36 @@ pub fn cut(face: Face, line: Line, ahead: F64 = 0.0, sketch: List<Tip> = []) {
 
   // A tab that has been asleep may only now have found that there's a puzzle.
   if desk.is_waiting { return }
+  @series = none
+  begin(planned)
+}
+
+fn begin(planned: Snip) {
   @outcome = Outcome { band: desk.work.band, laps: planned.laps() }
   @travelled_at_start = scroll.travelled
   scroll.stop_rolling()
-  @snip = if motion.is_calm { none } else { planned }
+  if motion.is_calm { skip() } else { @snip = planned }
+}
+
+pub fn cut_and_see(guess: Answer) {
+  if not desk.cut_and_see(guess) { return }
+  uncut = Band { half_twists: desk.half_twists }
+  @series = Series { done: uncut, to_come: desk.work.band.distinct_cuts() }
+  next_cut()
+}
+
+// Sets off along the puzzle's next cut, or stops if there's none.
+fn next_cut() {
+  edit under_way = @series else return skip()
+  if under_way.to_come.is_empty() { return skip() }
+  if @snip is some(last) { _ = under_way.done.cut(last.first_line()) }
+  line = scroll.place.face.sees_line(under_way.to_come.remove(0))
+  begin(Snip {
+    before: Band { half_twists: desk.half_twists },
+    place: scroll.place,
+    ahead: 0.0,
+    line,
+  })
 }
 
 // `sketch` is where those points are on the screen.
@@ -99,7 +141,10 @@ table advice(refusal: Refusal) -> Str {
   :off_the_paper => "That missed the paper."
 }
 
-pub fn skip() { @snip = none }
+pub fn skip() {
+  @snip = none
+  @series = none
+}
 
 task run_scissors {
   run while @snip is not none
@@ -110,7 +155,7 @@ task run_scissors {
     earlier = @snip else return
     later = Snip { ..earlier, seconds: earlier.seconds + seconds }
     scroll.move(later.distance() - earlier.distance())
-    @snip = if later.is_over() { none } else { later }
+    if later.is_over() { next_cut() } else { @snip = later }
   }
 }
 

@@ -117,10 +117,11 @@ pub fn cut(line: Line) -> Bool {
 
 pub fn mend() { change_band(it => it.cuts.clear()) }
 
-// The guess is for the puzzle that's showing, so this leaves any other alone.
-pub fn cut_and_see(guess: Answer) {
+// The guess is for the puzzle that's showing, so this leaves any other alone, and returns false.
+pub fn cut_and_see(guess: Answer) -> Bool {
   asked = @work.planned_band()
-  change(it => if it.planned_band() == asked { it.cut_and_see(guess) })
+  before = change(it => if it.planned_band() == asked { it.cut_and_see(guess) })
+  before.is_waiting() and not @is_waiting
 }
 
 // Takes a blank, uncut strip, and gives it the same twists.

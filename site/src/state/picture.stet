@@ -34,7 +34,8 @@ task repaint {
     F64(@whole.height) / sheet.scale,
   )
   if hand.wet_ink is some(stroke) { sheet.paint_stroke(brush, stroke, desk.half_twists) }
-  if desk.is_waiting { sheet.paint_dashes(brush, desk.work.planned_band()) }
+  if cutting.dashed is some(band) { sheet.paint_dashes(brush, band) }
+  if cutting.finished is some(band) { sheet.paint_finished_gashes(brush, band) }
   if cutting.snip is some(snip) { sheet.paint_gashes(brush, snip.gashes()) }
   @edition += 1
   if hand.wet_ink is none and cutting.snip is none { @settled_edition = @edition }

@@ -1,6 +1,7 @@
 // A puzzle's questions, and then its marks.
 import icons { Icon }
 import ../rules/puzzle { Answer }
+import ../state/cutting
 import ../state/desk
 import ../state/hand
 import ./commands
@@ -12,7 +13,9 @@ pub view Puzzle() {
         <Questions key={(desk.times_replaced, desk.work.planned_band())}/>
       }
       <div role="status">
-        if desk.work.guess is some(guess) {
+        if cutting.snip is not none {
+          <p class="muted">"Watch the scissors…"</p>
+        } else if desk.work.guess is some(guess) {
           right = puzzle.right_answer(desk.work.band)
           <dl class="marks">
             <Mark label="Loops" guessed={guess.loops} right={right.loops}/>
@@ -76,7 +79,7 @@ view Question(least: Int, most: Int, given: Int?, on.answer: Int?, children: vie
 
 fn cut_and_see(guess: Answer) {
   hand.interrupt()
-  desk.cut_and_see(guess)
+  cutting.cut_and_see(guess)
 
   // The button that had the focus has gone.
   Window.focus("puzzle")

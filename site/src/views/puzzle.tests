@@ -1,8 +1,8 @@
 import json
-import test_tabs { BrowserTab, css, role }
+import test_tabs { BrowserTab, becomes_true, css, role, wait }
 import ../helpers {
   choose, colors, dashed_lines, draw_line, last_drawing, load, open_page, open_puzzle, saved_work,
-  sent_link,
+  sent_link, strip_color,
 }
 import ../rules/band { Band }
 import ../rules/examples { Example }
@@ -135,5 +135,65 @@ test "the questions, the model and the strip are in view together, whatever the 
     boxes = [".puzzle", "#model", "#strip"].map(part => tab.bounding_box(css(part)))
     expect boxes.all(box => box.y >= 0.0 and box.y + box.height <= F64(height))
     expect not tab.overflows_horizontally(css("html"))
+  }
+}
+
+const gash = "#12302f"
+
+test "the scissors run along each cut in turn, and the loops and marks come after the last" {
+  set_time_limit(240s)
+  tab = open_puzzle(two_cuts, is_calm: false)
+  tab.click("Hold still")
+  answer(tab, 5, 1)
+
+  // Each cut takes 0.6 seconds to begin, and 2.4 for each of its two laps.
+  always(
+    () => marks(tab) == [] and headline(tab) == "1 loop with 1 side",
+    () => {
+      wait(1500ms)
+      expect strip_color(tab, -500, 120) == gash and dashed_lines(tab) == [4, 8, 9]
+      wait(5s)
+      expect strip_color(tab, -500, 160) == gash and dashed_lines(tab) == [8]
+      wait(3s)
+    },
+  )
+
+  expect becomes_true(1s, () => marks(tab) == ["You guessed 5, and it's 3.", "Right"])
+  expect headline(tab) == "3 linked loops" and not tab.is_visible("Skip")
+  tab.click("2 half twists")
+  expect marks(tab) == [] and headline(tab) == "3 linked loops"
+  expect tab.texts(css(".facts li:first-child")) == ["2 sides", "2 sides", "2 sides"]
+}
+
+test "the scissors follow the dashes from the back too" {
+  tab = open_puzzle(Work { band: Band { half_twists: 2, cuts: [3, 4] } }, is_calm: false)
+  tab.click("Turn over")
+  answer(tab, 3, 0)
+  wait(1500ms)
+  expect strip_color(tab, -500, 360) == gash and dashed_lines(tab) == [8]
+}
+
+test "Skip, Escape or a reload finishes all the cuts at once, and Undo takes them all back" {
+  set_time_limit(120s)
+  tab = open_puzzle(two_cuts, is_calm: false)
+  for way in ["Undo", "Skip", "escape", "reload"] {
+    answer(tab, 3, 1)
+    wait(1s)
+    expect marks(tab) == [] and tab.is_visible("Skip")
+    match way {
+      "escape" => tab.press(way)
+      "reload" => tab.reload()
+      else => tab.click(way)
+    }
+
+    expect not tab.is_visible("Skip")
+    if way != "Undo" {
+      expect marks(tab) == ["Right", "Right"] and headline(tab) == "3 linked loops"
+    }
+
+    if way is "Skip" | "escape" { tab.click("Undo") }
+    if way != "reload" {
+      expect is_asking_afresh(tab) and dashed_lines(tab) == [3, 4, 8, 9]
+    }
   }
 }

@@ -37,7 +37,7 @@ test "dashes mark every line that will be cut, on either face, and show on dark 
   expect dashed_lines(tab) == [1, 4]
   tab.click("Turn over")
   for button in ["Broad", "Navy"] { tab.click(button) }
-  draw(tab, [(-200, 320), (200, 320)])
+  draw(tab, [(-600, 320), (-300, 320)])
   expect dashed_lines(tab) == [8, 11]
 }
 
