@@ -62,3 +62,9 @@ test "the help lists the keys, which do nothing to the paper while it's open" {
   tab.press("s")
   expect tab.attribute("Scissors", "aria-pressed") == "true"
 }
+
+test "the help explains sending and guessing" {
+  tab = open_page()
+  tab.click("How it works")
+  expect tab.texts(css(".help li strong"))[4..] == ["Send.", "Guess."]
+}

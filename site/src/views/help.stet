@@ -22,6 +22,14 @@ pub view Help(on.close) {
         <strong>"Look. "</strong>
         "Each loop gets a color, and a second side gets a deeper shade. If you don't believe it, print the strip and try."
       </li>
+      <li>
+        <strong>"Send. "</strong>
+        "Send gives a link that carries your strokes, twists and cuts, and nothing is stored on a server. If a link replaces a drawing of your own, that's in Examples, as My last drawing."
+      </li>
+      <li>
+        <strong>"Guess. "</strong>
+        "Once there's a cut, you can send a puzzle. It opens uncut, with dashes where the cuts will go, and asks how many loops they'll make. You can draw on it to think it through, but not twist or cut it, until you answer and press Cut and see."
+      </li>
     </ol>
     <details><summary>"Keys"</summary><shortcuts.Sheet commands={commands.all}/></details>
     <footer><button class="primary" on.click={on.close()}>"Back to the paper"</button></footer>

@@ -1,4 +1,4 @@
-// What becomes of a drawing that New paper or an example replaces.
+// What becomes of a drawing that New paper, an example or a link replaces.
 import json
 import random
 import test_tabs { BrowserTab, css, role }
@@ -9,6 +9,8 @@ import ../helpers {
 import ../rules/band { Band }
 import ../rules/examples { Example }
 import ../rules/ink { Color, Pen, stroke_through }
+import ../rules/link { Kind, Parcel }
+import ../rules/packing { Drawing }
 import ../rules/work { Work }
 
 with test_tabs
@@ -109,6 +111,61 @@ test "whatever I do, the kept drawing is the last one of my own that was replace
     }
 
     if step == :dot { is_mine = true }
+  }
+}
+
+type LinkStep = dot | link | damaged_link | new_paper | last | reload
+
+test "whatever links I open, the kept drawing is the last one of my own that was replaced" {
+  set_time_limit(240s)
+  var chance = random.new(each(1, 2))
+  (tab, other) = (open_page(), open_page(browser: "other"))
+  var expected: Work? = none, is_mine = false
+  for number in 0..20 {
+    step = match number % 5 {
+      0 => LinkStep.dot
+      2 => LinkStep.link
+      else => LinkStep.all[chance.below(LinkStep.all.size)]
+    }
+
+    if step == :last and expected is none { continue }
+    before = saved_work(tab)
+    sent = link.write(Parcel {
+      kind: Kind.all[chance.below(2)],
+      drawing: Drawing { band: Band { cuts: [4] }, strokes: [stroke_through([(number, 50)])] },
+    })
+
+    match step {
+      :dot => draw(tab, [(10 * number, 300)])
+      :link => tab.visit("/#{sent}")
+      :damaged_link => tab.visit("/#{sent}x")
+      :new_paper => tab.click("New paper")
+      :last => choose(tab, last_drawing)
+      :reload => tab.reload()
+    }
+
+    if step == :last { expect saved_work(tab) == expected }
+    if step is :link | :new_paper | :last {
+      if is_mine { expected = before }
+      is_mine = step == :last
+    }
+
+    if step == :dot { is_mine = true } else { expect kept_drawing(tab, other) == expected }
+  }
+}
+
+test "work that was saved and kept before there were links still opens, and is my own" {
+  tab = open_page()
+  for (key, color) in [("twisted-loop", "green"), ("twisted-loop-kept", "red")] {
+    saved = `{"band":{"half_twists":2,"cuts":[4]},"strokes":[{"face":"front","pen":{"color":"INK","nib":"medium","copies":"off","flips_copies":false},"points":[{"x":1920,"y":120}]}]}`
+    tab.store(:local, key, saved.replace("INK", color))
+  }
+
+  tab.reload()
+  expect tab.texts(css(".headline")) == ["2 linked loops"] and not tab.is_visible(css(".puzzle"))
+  for ink in [green, red, green] {
+    expect strip_color(tab, 0, 120) == ink
+    choose(tab, last_drawing)
   }
 }
 

@@ -4,7 +4,7 @@ import test_tabs { BrowserTab, css }
 import ../helpers {
   begin_stroke, choose, colors, dashed_lines, download_strip, draw, draw_line, last_drawing,
   links_offered, load, model_colors, open_link, open_page, open_puzzle, saved_work, sent_link,
-  settle,
+  settle, strip_color,
 }
 import ../rules/band { Band }
 import ../rules/examples { Example }
@@ -121,4 +121,28 @@ test "a tab that missed a puzzle's coming can't twist, cut or mend it" {
     expect saved_work(tab) == waiting and not tab.is_visible("Skip")
     expect tab.texts(css(".headline")) == ["1 loop with 1 side"]
   }
+}
+
+// All that the page reads as, and its pictures' colors away from any dashes.
+fn looks(tab: BrowserTab) -> (Text, List<Bool>, List<Text>) {
+  words = tab.texts(css(".panel > :not(.puzzle), .model, .extras, .bench, .loops")).join("|")
+  outline = model_colors(tab).map(color => color.a == 255)
+  (words, outline, List.filled_by(12, row => strip_color(tab, 0, 40 * row + 20)))
+}
+
+test "a waiting puzzle looks and reads as its paper does uncut, even in the tab that cut it" {
+  set_time_limit(240s)
+  band = each(
+    Band { half_twists: 0, cuts: [1, 6, 7] },
+    Band { half_twists: 1, cuts: [6] },
+    Band { half_twists: 5, cuts: [4, 10] },
+  )
+  strokes = [stroke_through([(1800, 20), (2000, 460)], pen: Pen { color: :red })].list()
+  (tab, plain) = (open_page(), open_page(browser: "plain"))
+  load(plain, Work { band: Band { ..band, cuts: [] }, strokes })
+  load(tab, Work { band, strokes })
+  expect looks(tab) != looks(plain)
+  tab.click("Scissors")
+  tab.visit("/#{sent_link(tab, :puzzle).cut('#').1 else panic("the link carries nothing")}")
+  expect looks(tab) == looks(plain) and tab.title() == plain.title()
 }
