@@ -41,6 +41,50 @@ fn unsealed(fragment: [u8]) -> [u8]? {
 
 // The whole link, if it isn't too long. `page` is the page's own address.
 pub fn to(page: Str, parcel: Parcel) -> Text? {
+  claim if result is some(link) { link.size <= 60_000 and link == "{page}#{write(parcel)}" }
+
+  // Any 200 strokes of 50 points fit.
+  claim if page.size <= 2000 and packing.is_modest(parcel.drawing) { result is not none }
+
+  prove if packing.is_modest(parcel.drawing) {
+    packing.drawing_bytes(parcel.drawing).size <= 42_000
+  } by {
+    if packing.is_modest(parcel.drawing) { packing.modest_drawings_are_small(parcel.drawing) }
+  }
+
   link = "{page}#{write(parcel)}"
   if link.size <= longest { link } else { none }
+}
+
+// A link opens exactly what was sent.
+pub proof fn reads_back(parcel: Parcel) {
+  claim if write(parcel) returns sent {
+    if sent.size <= longest { read(sent) == parcel }
+  }
+}
+
+// It opens nothing if it's cut short, at any point.
+pub proof fn shows_a_missing_end(parcel: Parcel, size: Int) {
+  claim if write(parcel) returns sent {
+    if 0 <= size < sent.size { read(sent.bytes[..size]) is none }
+  }
+}
+
+// Nor if any one of its characters is changed.
+pub proof fn shows_a_change(sent: [u8], changed: [u8], at: Int) {
+  require 0 <= at < sent.size and changed.size == sent.size and changed[at] != sent[at]
+  require changed == sent.with_item_at(at, changed[at])
+  claim read(sent) is none or read(changed) is none
+
+  spec end = sent.size - seal_size
+  if at < end {
+    crc.crc32_shows_change(0, sent[..end], at, changed[at])
+    prove changed[..end] == sent[..end].with_item_at(at, changed[at])
+    prove changed[end..] == sent[end..]
+  } else if end >= 0 {
+    prove changed[..end] == sent[..end]
+    prove changed[end..][at - end] != sent[end..][at - end]
+  }
+
+  prove unsealed(sent) is none or unsealed(changed) is none
 }

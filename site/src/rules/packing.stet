@@ -38,6 +38,36 @@ pub fn unpack(bytes: [u8]) -> Drawing? {
   if input.is_at_end() { Drawing { band, strokes } } else { none }
 }
 
+// Up to 200 strokes of up to 50 points, with as many cuts as there are lines.
+pub spec fn is_modest(drawing: Drawing) -> Bool {
+  drawing.band.cuts.size <= 11
+    and drawing.strokes.size <= 200
+    and drawing.strokes.all(stroke => stroke.points.size <= 50)
+}
+
+pub proof fn modest_drawings_are_small(drawing: Drawing) {
+  require is_modest(drawing)
+  claim drawing_bytes(drawing).size <= 42_000
+
+  strokes_are_small(drawing.strokes)
+}
+
+proof fn strokes_are_small(strokes: [Stroke]) {
+  require strokes.all(stroke => stroke.points.size <= 50)
+  claim strokes.flat_map(stroke_bytes).size <= 206 * strokes.size
+
+  if strokes.size > 0 {
+    strokes_are_small(strokes[1..])
+    points_take_four_bytes(strokes[0].points)
+  }
+}
+
+proof fn points_take_four_bytes(points: [Point]) {
+  claim points.flat_map(point_bytes).size == 4 * points.size
+
+  if points.size > 0 { points_take_four_bytes(points[1..]) }
+}
+
 // The band: its half twists, the number of its cuts, and the line of each.
 
 spec fn band_bytes(band: Band) -> List<u8> {

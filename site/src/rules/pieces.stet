@@ -126,6 +126,17 @@ pub proof fn sides_are_as_on_paper(band: Band, piece: Piece, row: Row) {
   lanes.taped_lanes_match(band, piece.lane)
 }
 
+// So only the loop that has the middle of the strip can have one side.
+pub proof fn only_the_middle_has_one_side(band: Band, piece: Piece) {
+  require is_piece_of(band, piece)
+  claim (piece.sides().size == 1)
+    == (band.half_twists % 2 == 1 and not band.is_slit(middle_line) and piece.has(middle_line))
+
+  lanes.taped_lanes_match(band, piece.lane)
+  prove is_edge(band, middle_line) == band.is_slit(middle_line)
+  prove if piece.lane.top < middle_line < piece.lane.bottom { not is_edge(band, middle_line) }
+}
+
 // A loop's sides show each face of each of its rows once, and none of any other loop's.
 pub proof fn sides_show_the_loop_once(band: Band, piece: Piece, face: Face, row: Row) {
   require is_piece_of(band, piece)

@@ -17,6 +17,14 @@ pub fn right_answer(band: Band) -> Answer {
     == if band.half_twists % 2 == 1 and not band.is_slit(paper.middle_line) { 1 } else { 0 }
 
   loops = pieces.pieces(band)
+  spec has_middle = band.half_twists % 2 == 1 and not band.is_slit(paper.middle_line)
+  prove every piece in loops {
+    (piece.sides().size == 1) == (has_middle and piece.has(paper.middle_line))
+  } by {
+    pieces.only_the_middle_has_one_side(band, piece)
+  }
+
+  prove loops.count(piece => piece.has(paper.middle_line)) == 1
   Answer { loops: loops.size, one_sided: loops.count(piece => piece.sides().size == 1) }
 }
 
