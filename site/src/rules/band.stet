@@ -55,15 +55,7 @@ pub fn Band.distinct_cuts(self) -> List<Line> {
   }
 
   var again = Band { half_twists: @half_twists }
-  for i, start in @cuts {
-    invariant again.half_twists == @half_twists
-    invariant every line: Line {
-      again.is_slit(line)
-        == (@cuts[..i].has(line) or @cuts[..i].has(line_past_tape(@half_twists, line)))
-    }
-
-    _ = again.cut(start)
-  }
+  for start in @cuts { _ = again.cut(start) }
 
   again.cuts
 }

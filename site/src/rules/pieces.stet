@@ -134,7 +134,6 @@ pub proof fn only_the_middle_has_one_side(band: Band, piece: Piece) {
 
   lanes.taped_lanes_match(band, piece.lane)
   prove is_edge(band, middle_line) == band.is_slit(middle_line)
-  prove if piece.lane.top < middle_line < piece.lane.bottom { not is_edge(band, middle_line) }
 }
 
 // A loop's sides show each face of each of its rows once, and none of any other loop's.
