@@ -34,6 +34,16 @@ table about_cut_band(half_twists: paper.HalfTwists) -> Str {
   else        => "A cut that's off the middle goes round twice, and peels off a long loop that stays caught on the rest."
 }
 
+// Where a puzzle's dashes are, for someone who can't see them.
+pub fn dashes(planned: Band) -> Text {
+  var places = List<Text>()
+  for line in 1..paper.row_count {
+    if planned.is_slit(line) { places.push(paper.fraction(line)) }
+  }
+
+  "The paper has {planned.half_twists.with_noun("half twist", "half twists")}, and its front has dashes this far down: {places.join(", ")}."
+}
+
 pub fn sides(piece: Piece) -> Text {
   claim result == if piece.sides().size == 1 { "1 side" } else { "2 sides" }
 

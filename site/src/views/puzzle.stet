@@ -1,6 +1,7 @@
 // A puzzle's questions, and then its marks.
 import icons { Icon }
 import ../rules/puzzle { Answer }
+import ../rules/words
 import ../state/cutting
 import ../state/desk
 import ../state/hand
@@ -47,6 +48,7 @@ view Questions() {
     on.submit={if @guess is some(guess) { cut_and_see(guess) }}
     on.keydown={commands.keep_arrows(event)}
   >
+    <p id="dashes" class="sr-only">{words.dashes(desk.work.planned_band())}</p>
     <Question least={1} most={puzzle.most_loops} given={@loops} on.answer={answer_loops(value)}>
       "How many loops will there be?"
     </Question>
@@ -70,7 +72,7 @@ view Questions() {
 view Question(least: Int, most: Int, given: Int?, on.answer: Int?, children: view()) {
   <label>
     <span>children()</span>
-    <select value={given} on.change={on.answer(value)}>
+    <select aria-describedby="dashes" value={given} on.change={on.answer(value)}>
       <option value=""></option>
       for count in least..=most { <option value="{count}">"{count}"</option> }
     </select>

@@ -68,6 +68,16 @@ test "a puzzle can be answered by the keyboard alone, and the focus stays with i
   expect marks(tab) == ["Right", "Right"] and tab.is_focused(role(:region, "Puzzle"))
 }
 
+test "a screen reader is told the questions, the twists and where the dashes are" {
+  tab = open_puzzle(two_cuts)
+  for question in [first, second] {
+    expect tab.attribute(role(:field, question), "aria-describedby") == "dashes"
+  }
+
+  expect tab.texts(css("#dashes"))
+    == ["The paper has 1 half twist, and its front has dashes this far down: 1/4, 1/3, 2/3, 3/4."]
+}
+
 test "a puzzle that I've drawn on can be answered when it comes back as my last drawing" {
   set_time_limit(120s)
   tab = open_puzzle(Work { band: Band { half_twists: 2, cuts: [3, 4, 9] } })
