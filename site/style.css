@@ -148,6 +148,7 @@
 .toasts { --toasts-inset: 1rem min(11rem, 12vw) auto auto }
 
 .help { width: min(640px, 100vw - 24px); max-width: none }
+.help h2 { outline: none }
 .help ol { display: grid; gap: 8px; margin: 0 0 12px; padding-inline-start: 1.3em }
 .help li { margin: 0 }
 

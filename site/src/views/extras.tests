@@ -68,3 +68,10 @@ test "the help explains sending and guessing" {
   tab.click("How it works")
   expect tab.texts(css(".help li strong"))[4..] == ["Send.", "Guess."]
 }
+
+test "the help opens at its top on a small phone" {
+  tab = open_page()
+  tab.resize(360, 640)
+  tab.click("How it works")
+  expect tab.bounding_box(css("#help-title")).y >= tab.bounding_box(css(".help")).y
+}

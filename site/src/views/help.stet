@@ -4,7 +4,8 @@ import ./commands
 
 pub view Help(on.close) {
   <dialog.Dialog class="help" aria-labelledby="help-title" on.close={on.close()}>
-    <h2 id="help-title">"How it works"</h2>
+    // The focus starts here, or a phone would open the help scrolled past its first steps.
+    <h2 id="help-title" tabindex="-1" autofocus>"How it works"</h2>
     <ol>
       <li>
         <strong>"Twist. "</strong>
