@@ -44,6 +44,9 @@ pub fn offers(page: Str, work: Work) -> List<Offer> {
 }
 
 fn kinds(work: Work) -> List<Kind> {
+  claim result.has(:drawing) == work.cuts_to_come.is_empty()
+  claim result.has(:puzzle) == (work.band.cuts.size + work.cuts_to_come.size > 0)
+
   if work.is_waiting() { return [:puzzle] }
   if work.band.cuts.is_empty() { [:drawing] } else { [:drawing, :puzzle] }
 }
