@@ -2,6 +2,7 @@
 import browser
 import ../rules/band { Band }
 import ../rules/paper { Face }
+import ../rules/work { Work }
 import ./canvas { Brush }
 import ./sheet
 
@@ -9,7 +10,8 @@ import ./sheet
 const margin = 100
 const heading = 260
 
-pub fn paint(band: Band, ink_only: HTMLCanvasElement) -> HTMLCanvasElement {
+pub fn paint(work: Work, ink_only: HTMLCanvasElement) -> HTMLCanvasElement {
+  planned = work.planned_band()
   width = paper.length + 2 * margin
   height = heading + 2 * paper.width + margin
   page = canvas.hidden(F64(width) * sheet.scale, F64(height) * sheet.scale)
@@ -20,7 +22,10 @@ pub fn paint(band: Band, ink_only: HTMLCanvasElement) -> HTMLCanvasElement {
 
   brush.fill_style = "#222"
   brush.font = "44px system-ui, sans-serif"
-  for i, step in steps(band) { brush.fill_text(step, 0, 64 * i - 120) }
+  for i, step in steps(planned) { brush.fill_text(step, 0, 64 * i - 120) }
+
+  // A waiting puzzle's band is uncut, so it gets its dashes but no colors.
+  if not work.band.cuts.is_empty() { paint_colors(brush, work.band) }
 
   // Folding the back up behind the front turns it over its long edge, which is how the sheet has
   // it.
@@ -29,7 +34,7 @@ pub fn paint(band: Band, ink_only: HTMLCanvasElement) -> HTMLCanvasElement {
     sheet.show(brush, ink_only, area, area.x, area.y)
   }
 
-  paint_lines(brush, band)
+  paint_lines(brush, planned)
   page
 }
 
@@ -50,6 +55,14 @@ fn steps(band: Band) -> List<Text> {
     "Cut out the rectangle. Fold it along the gray line with the ink outside, and glue it flat.",
     "{twist} tape the ends together.{cut}",
   ]
+}
+
+fn paint_colors(brush: Brush, band: Band) {
+  sheet.paint_paper(brush, band)
+
+  // The fold's gray would be lost on the deeper shades, so the colors stop just short of it.
+  brush.fill_style = "white"
+  brush.fill_rect(0, paper.width - 6, paper.length, 12)
 }
 
 fn paint_lines(brush: Brush, band: Band) {

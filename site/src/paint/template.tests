@@ -1,23 +1,15 @@
 // These tests download the strip to print, and read its pixels.
 import test_tabs { BrowserTab }
-import ../helpers { download_strip, draw, load, navy, open_page, printed_color, red, scroll_to }
+import ../helpers {
+  black, choose, download_strip, draw, draw_line, load, navy, open_page, printed_color,
+  printed_dashes, printed_rows, red, scroll_to, white,
+}
+import ../rules/examples { Example }
+import ../rules/ink { Color, Pen, stroke_through }
 import ../rules/work { Work }
 import ../testing/png { Picture }
 
 with test_tabs
-
-const white = "#ffffff"
-const black = "#222222"
-
-// How far down each dashed line is. A dash is 24 units of every 40.
-fn dashed_lines(picture: Picture) -> List<Int> {
-  List.filled_by(23, i => Int(40 * (i + 1))).filter(down => {
-    [0, 1920, 3800].all(
-      along => printed_color(picture, along + 12, down) == black
-        and printed_color(picture, along + 32, down) != black
-    )
-  })
-}
 
 test "the dashes follow each cut, and those on the back meet those on the front when it's folded" {
   set_time_limit(120s)
@@ -30,7 +22,8 @@ test "the dashes follow each cut, and those on the back meet those on the front 
 
   tab = open_page()
   load(tab, Work { band })
-  expect dashed_lines(download_strip(tab)) == on_front + on_front.reversed().map(down => 960 - down)
+  expect printed_dashes(download_strip(tab))
+    == on_front + on_front.reversed().map(down => 960 - down)
 }
 
 test "the strip to print is an outline of the paper, with a gray line to fold along" {
@@ -76,4 +69,137 @@ test "the printed instructions change with the twists and the cuts" {
   plain = instruction(tab, Band { half_twists: 2 })
   expect instruction(tab, Band { half_twists: 3 }) != plain
   expect instruction(tab, Band { half_twists: 2, cuts: [6] }) != plain
+}
+
+const pink = "#ffcdd2"
+const deep_pink = "#f7a3b0"
+const blue = "#c4e4ff"
+const deep_blue = "#93c6f5"
+const yellow = "#fff0a0"
+const deep_yellow = "#f2d15c"
+const silver = "#e6e8ea"
+const deep_silver = "#bcc2c8"
+
+// Each stripe is a number of rows, and their color.
+fn rows(stripes: [(Int, Str)]) -> List<Text> {
+  stripes.flat_map(((count, color)) => List.filled(count, "{color}"))
+}
+
+// The color that most of each row has, which is the paper's unless the row is full of ink.
+fn paper_colors(picture: Picture) -> List<Text> {
+  samples = List.filled_by(96, i => printed_rows(picture, along: 40 * i + 20))
+  List.filled_by(24, row => {
+    seen = samples.map(sample => copy sample[row])
+    copy seen.max_by(color => seen.count(other => other == color)) else panic("nothing was seen")
+  })
+}
+
+// The places, in a grid over both faces, that have just this color.
+fn spots_of(picture: Picture, color: Str) -> List<(Int, Int)> {
+  var spots = List<(Int, Int)>()
+  for along in 4..3840 by 16 {
+    for down in 4..960 by 8 {
+      if printed_color(picture, along, down) == color { spots.push((along, down)) }
+    }
+  }
+
+  spots
+}
+
+fn cut_at(tab: BrowserTab, fractions: [Str]) {
+  tab.click("Scissors")
+  for fraction in fractions {
+    tab.click("Cut elsewhere")
+    tab.click("{fraction} of the way down")
+  }
+}
+
+test "the sea that's cut at a third is colored under its fish, whichever face is showing" {
+  set_time_limit(120s)
+  tab = open_page()
+  choose(tab, Example.sea.label)
+  fish = spots_of(download_strip(tab), "#e8720c")
+  tab.click("Cut at a third")
+  picture = download_strip(tab)
+  face = rows([(4, pink), (4, blue), (4, deep_pink)])
+  expect paper_colors(picture) == face + face
+  expect fish.size > 100 and spots_of(picture, "#e8720c") == fish
+  tab.click("Turn over")
+  expect download_strip(tab) == picture
+}
+
+test "a cut is printed while its scissors are still running" {
+  set_time_limit(120s)
+  tab = open_page(is_calm: false)
+  for button in ["Scissors", "Cut down the middle"] { tab.click(button) }
+  picture = download_strip(tab)
+  expect tab.is_visible("Skip")
+  face = rows([(6, pink), (6, deep_pink)])
+  expect printed_rows(picture) == face + face
+}
+
+test "with no twist, the back has the deeper shades, the other way up" {
+  set_time_limit(120s)
+  tab = open_page()
+  tab.click("0 half twists")
+  cut_at(tab, ["1/4"])
+  picture = download_strip(tab)
+  expect printed_rows(picture) == rows([(3, pink), (9, blue), (9, deep_blue), (3, deep_pink)])
+}
+
+test "the printed colors follow a change of twists" {
+  set_time_limit(120s)
+  tab = open_page()
+  tab.click("3 half twists")
+  cut_at(tab, ["1/3", "1/4"])
+  odd = download_strip(tab)
+  face = rows([(3, pink), (1, blue), (4, yellow), (1, deep_blue), (3, deep_pink)])
+  expect printed_rows(odd) == face + face
+  tab.click("2 half twists")
+  even = download_strip(tab)
+  expect printed_rows(even)
+    == rows([(3, pink), (1, blue), (8, yellow), (8, deep_yellow), (1, deep_blue), (3, deep_pink)])
+}
+
+const twelve_loops = Band { half_twists: 2, cuts: [1, 2, 3, 4, 5, 6, 7, 8, 9, 10, 11] }
+
+test "the fold still shows between silver and deep silver" {
+  set_time_limit(120s)
+  tab = open_page()
+  load(tab, Work { band: twelve_loops })
+  picture = download_strip(tab)
+  expect [472, 476, 480, 484, 488].map(down => printed_color(picture, 1000, down))
+    == [silver, white, "#bbbbbb", white, deep_silver]
+}
+
+test "mended paper is printed white, as it was before it was cut" {
+  set_time_limit(120s)
+  tab = open_page()
+  tab.click("2 half twists")
+  draw_line(tab, :red)
+  before = download_strip(tab)
+  for button in ["Scissors", "Cut down the middle", "Mend all cuts"] { tab.click(button) }
+  picture = download_strip(tab)
+  expect picture == before and printed_color(picture, 1920, 120) == red
+  expect printed_rows(picture) == rows([(24, white)])
+}
+
+test "no shade hides any color of ink, even beside the fold, or any dash" {
+  set_time_limit(120s)
+  strokes = Face.all.flat_map(face => Color.all.map(color => {
+    along = 400 * (Int(color) + 1)
+    stroke_through([(along, 0), (along, 480)], face: face, pen: Pen { color })
+  }))
+
+  tab = open_page()
+  load(tab, Work { band: twelve_loops, strokes })
+  picture = download_strip(tab)
+  for color in Color.all {
+    along = 400 * (Int(color) + 1)
+    expect printed_rows(picture, along: along) == rows([(24, color.css)])
+    for down in [476, 484] { expect printed_color(picture, along, down) == color.css }
+  }
+
+  expect printed_dashes(picture)
+    == List.filled_by(23, i => Int(40 * (i + 1))).filter(down => down != 480)
 }

@@ -54,7 +54,7 @@ fn open_kept_drawing() {
 }
 
 fn download_template() {
-  if await template.paint(desk.work.planned_band(), picture.ink_only).blob("image/png")
+  if await template.paint(desk.work, picture.ink_only).blob("image/png")
       is some(image) {
     Files.download(File([image], "twisted-loop.png"))
   } else {

@@ -1,15 +1,16 @@
 // A puzzle that hasn't been answered yet.
 import json
-import test_tabs { BrowserTab, css }
+import test_tabs { BrowserTab, TestColor, css }
 import ../helpers {
   begin_stroke, choose, colors, dashed_lines, download_strip, draw, draw_line, last_drawing,
   links_offered, load, model_colors, open_link, open_page, open_puzzle, saved_work, sent_link,
-  settle, strip_color,
+  settle, strip_color, printed_color, printed_dashes, printed_rows, red, white,
 }
 import ../rules/band { Band }
 import ../rules/examples { Example }
 import ../rules/ink { Pen, stroke_through }
 import ../rules/work { Work }
+import ../testing/png { Picture }
 
 with test_tabs
 
@@ -64,11 +65,34 @@ test "the model has the dashes too" {
   expect dark_spots_on_model(tab) > 0
 }
 
-test "a puzzle's strip to print is the same as the sender's" {
+// The pixels of the instructions, which are all that's above the rectangle.
+fn instructions(picture: Picture) -> List<TestColor> {
+  List.filled_by(picture.width * 190, i => picture.color_at(i % picture.width, i / picture.width))
+}
+
+test "a waiting puzzle's strip to print has the sender's dashes, ink and instructions, on white" {
+  set_time_limit(120s)
+  work = Work { ..two_cuts, strokes: [stroke_through([(2000, 20)], pen: Pen { color: :red })] }
+  sender = open_page()
+  load(sender, work)
+  (sent, waiting) = (download_strip(sender), download_strip(open_puzzle(work)))
+  expect printed_dashes(waiting) == printed_dashes(sent) and printed_dashes(sent).size == 8
+  expect instructions(waiting) == instructions(sent) and printed_color(waiting, 2000, 20) == red
+  expect printed_rows(waiting).all(color => color == white)
+}
+
+test "a puzzle's strip to print is the same as the sender's, once Cut and see is pressed" {
   set_time_limit(120s)
   sender = open_page()
   load(sender, two_cuts)
-  expect download_strip(open_puzzle(two_cuts)) == download_strip(sender)
+  tab = open_puzzle(two_cuts, is_calm: false)
+  waiting = download_strip(tab)
+  tab.type("How many loops will there be?", "3")
+  tab.type("How many will have just one side?", "1")
+  tab.click("Cut and see")
+  expect download_strip(tab) == download_strip(sender) and tab.is_visible("Skip")
+  tab.click("Undo")
+  expect download_strip(tab) == waiting
 }
 
 test "a waiting puzzle can't be twisted or cut, and waits after a reload and as my last drawing" {
