@@ -2,6 +2,7 @@
 import browser
 import ../rules/band { Band }
 import ../rules/paper { Face }
+import ../rules/printout { Key }
 import ../rules/work { Work }
 import ./canvas { Brush }
 import ./sheet
@@ -9,11 +10,14 @@ import ./sheet
 // These are in units of paper.
 const margin = 100
 const heading = 260
+const line_height = 64
 
 pub fn paint(work: Work, ink_only: HTMLCanvasElement) -> HTMLCanvasElement {
   planned = work.planned_band()
+  key = printout.key(work)
+  key_lines = if key is some(shown) { 1 + shown.entries.size } else { 0 }
   width = paper.length + 2 * margin
-  height = heading + 2 * paper.width + margin
+  height = heading + 2 * paper.width + line_height * key_lines + margin
   page = canvas.hidden(F64(width) * sheet.scale, F64(height) * sheet.scale)
   brush = sheet.begin(page)
   brush.fill_style = "white"
@@ -22,10 +26,13 @@ pub fn paint(work: Work, ink_only: HTMLCanvasElement) -> HTMLCanvasElement {
 
   brush.fill_style = "#222"
   brush.font = "44px system-ui, sans-serif"
-  for i, step in steps(planned) { brush.fill_text(step, 0, 64 * i - 120) }
+  for i, step in steps(planned) { brush.fill_text(step, 0, line_height * i - 120) }
 
-  // A waiting puzzle's band is uncut, so it gets its dashes but no colors.
-  if not work.band.cuts.is_empty() { paint_colors(brush, work.band) }
+  // A waiting puzzle gets its dashes, but no key and no colors.
+  if key is some(shown) {
+    paint_key(brush, shown)
+    paint_colors(brush, work.band)
+  }
 
   // Folding the back up behind the front turns it over its long edge, which is how the sheet has
   // it.
@@ -55,6 +62,22 @@ fn steps(band: Band) -> List<Text> {
     "Cut out the rectangle. Fold it along the gray line with the ink outside, and glue it flat.",
     "{twist} tape the ends together.{cut}",
   ]
+}
+
+// This goes on in the instructions' letters.
+fn paint_key(brush: Brush, key: Key) {
+  var baseline = 2 * paper.width + 92
+  brush.fill_text(key.headline, 0, baseline)
+  brush.stroke_style = "#222"
+  brush.line_width = 2
+  for entry in key.entries {
+    baseline += line_height
+    brush.fill_style = entry.tint.first_side
+    brush.fill_rect(0, baseline - 40, 96, 48)
+    brush.stroke_rect(0, baseline - 40, 96, 48)
+    brush.fill_style = "#222"
+    brush.fill_text(entry.caption, 120, baseline)
+  }
 }
 
 fn paint_colors(brush: Brush, band: Band) {

@@ -1,8 +1,8 @@
 // These tests download the strip to print, and read its pixels.
 import test_tabs { BrowserTab }
 import ../helpers {
-  black, choose, download_strip, draw, draw_line, load, navy, open_page, printed_color,
-  printed_dashes, printed_rows, red, scroll_to, white,
+  black, choose, download_strip, draw, draw_line, hex, printed_left, printed_top, load, navy,
+  open_page, printed_color, printed_dashes, printed_rows, red, scroll_to, white,
 }
 import ../rules/examples { Example }
 import ../rules/ink { Color, Pen, stroke_through }
@@ -106,6 +106,48 @@ fn spots_of(picture: Picture, color: Str) -> List<(Int, Int)> {
   spots
 }
 
+// Some lines of pixels that have print on them, with blank lines above and below. It stops just
+// short of `right` and `bottom`.
+data Block { left: Int, right: Int, top: Int, bottom: Int }
+
+// The blocks between two heights, leaving out what's to the left of `from`. These are all pixels.
+fn blocks(picture: Picture, top: Int, bottom: Int, from: Int = 0) -> List<Block> {
+  var found = List<Block>()
+  for y in top..bottom {
+    line = List.filled_by(picture.width - from, x => picture.color_at(from + x, y).b < 255)
+    left = from + (line.find(true) else continue)
+    right = from + 1 + (line.find_last_where(is_marked => is_marked) else continue)
+    if found.last()?.bottom == y {
+      edit block = found[found.size - 1]
+      block = Block {
+        ..block,
+        left: min(block.left, left),
+        right: max(block.right, right),
+        bottom: y + 1,
+      }
+    } else {
+      found.push(Block { left, right, top: y, bottom: y + 1 })
+    }
+  }
+
+  found
+}
+
+// The first line of pixels that the rectangle's outline doesn't touch.
+const below_rectangle = printed_top + 722
+
+// The words of each entry begin to the right of this.
+const past_patches = printed_left + 80
+
+fn key_blocks(picture: Picture, from: Int = 0) -> List<Block> {
+  blocks(picture, below_rectangle, picture.height, from: from)
+}
+
+fn patch_colors(picture: Picture) -> List<Text> {
+  key_blocks(picture)[1..]
+    .map(block => hex(picture.color_at(block.left + 20, (block.top + block.bottom) / 2)))
+}
+
 fn cut_at(tab: BrowserTab, fractions: [Str]) {
   tab.click("Scissors")
   for fraction in fractions {
@@ -123,6 +165,7 @@ test "the sea that's cut at a third is colored under its fish, whichever face is
   picture = download_strip(tab)
   face = rows([(4, pink), (4, blue), (4, deep_pink)])
   expect paper_colors(picture) == face + face
+  expect patch_colors(picture) == [pink, blue]
   expect fish.size > 100 and spots_of(picture, "#e8720c") == fish
   tab.click("Turn over")
   expect download_strip(tab) == picture
@@ -135,7 +178,7 @@ test "a cut is printed while its scissors are still running" {
   picture = download_strip(tab)
   expect tab.is_visible("Skip")
   face = rows([(6, pink), (6, deep_pink)])
-  expect printed_rows(picture) == face + face
+  expect printed_rows(picture) == face + face and patch_colors(picture) == [pink]
 }
 
 test "with no twist, the back has the deeper shades, the other way up" {
@@ -145,9 +188,10 @@ test "with no twist, the back has the deeper shades, the other way up" {
   cut_at(tab, ["1/4"])
   picture = download_strip(tab)
   expect printed_rows(picture) == rows([(3, pink), (9, blue), (9, deep_blue), (3, deep_pink)])
+  expect patch_colors(picture) == [pink, blue]
 }
 
-test "the printed colors follow a change of twists" {
+test "the printed colors and the key follow a change of twists" {
   set_time_limit(120s)
   tab = open_page()
   tab.click("3 half twists")
@@ -159,9 +203,35 @@ test "the printed colors follow a change of twists" {
   even = download_strip(tab)
   expect printed_rows(even)
     == rows([(3, pink), (1, blue), (8, yellow), (8, deep_yellow), (1, deep_blue), (3, deep_pink)])
+  expect [odd, even].all(picture => patch_colors(picture) == [pink, blue, yellow])
+
+  // The key is the same until its last line, where "1 side" becomes "2 sides".
+  (before, after) = (key_blocks(odd), key_blocks(even))
+  expect before[..3] == after[..3] and before[3].right < after[3].right
 }
 
 const twelve_loops = Band { half_twists: 2, cuts: [1, 2, 3, 4, 5, 6, 7, 8, 9, 10, 11] }
+
+test "twelve loops fit in the key, apart from each other, in letters as large as the instructions'" {
+  set_time_limit(120s)
+  tab = open_page()
+  load(tab, Work { band: twelve_loops })
+  picture = download_strip(tab)
+  expect patch_colors(picture) == printed_rows(picture)[..12]
+  lines = key_blocks(picture)
+  expect lines.size == 13 and lines[0].top > below_rectangle + 20
+  expect lines[12].bottom < picture.height - 20
+  expect lines.all(line => line.left > 20 and line.right < picture.width - 20)
+
+  // Nothing joins a patch to its words.
+  for y in lines[1].top..picture.height { expect hex(picture.color_at(past_patches, y)) == white }
+
+  // Each line has both tall letters and tails, as the instructions do.
+  instructions = blocks(picture, 0, printed_top - 2)[0]
+  lettering = key_blocks(picture, from: past_patches)
+  expect lettering.size == 13
+  expect lettering.all(line => line.bottom - line.top == instructions.bottom - instructions.top)
+}
 
 test "the fold still shows between silver and deep silver" {
   set_time_limit(120s)
@@ -181,7 +251,7 @@ test "mended paper is printed white, as it was before it was cut" {
   for button in ["Scissors", "Cut down the middle", "Mend all cuts"] { tab.click(button) }
   picture = download_strip(tab)
   expect picture == before and printed_color(picture, 1920, 120) == red
-  expect printed_rows(picture) == rows([(24, white)])
+  expect printed_rows(picture) == rows([(24, white)]) and key_blocks(picture).is_empty()
 }
 
 test "no shade hides any color of ink, even beside the fold, or any dash" {

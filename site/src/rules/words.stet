@@ -3,6 +3,7 @@ import ./band { Band }
 import ./paper
 import ./pieces { Piece }
 import ./shares { Share }
+import ./tints { Tint }
 
 pub fn headline(band: Band) -> Text {
   claim result.starts_with("{pieces.pieces(band).size} ")
@@ -42,6 +43,10 @@ pub fn dashes(planned: Band) -> Text {
   }
 
   "The paper has {planned.half_twists.with_noun("half twist", "half twists")}, and its front has dashes this far down: {places.join(", ")}."
+}
+
+pub fn loop_name(tint: Tint) -> Text {
+  if tint == :plain { "The whole band" } else { "{tint.label} loop" }
 }
 
 pub fn sides(piece: Piece) -> Text {

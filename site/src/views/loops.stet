@@ -51,7 +51,7 @@ pub view Loops() {
 }
 
 view Loop(piece: Piece, tint: Tint, share: Share?, longest: F64) {
-  live name = if tint == :plain { "The whole band" } else { "{tint.label} loop" }
+  live name = words.loop_name(tint)
 
   <article class="loop {tint.name}">
     <Portrait piece={piece} name={@name}/>

@@ -79,6 +79,9 @@ test "a waiting puzzle's strip to print has the sender's dashes, ink and instruc
   expect printed_dashes(waiting) == printed_dashes(sent) and printed_dashes(sent).size == 8
   expect instructions(waiting) == instructions(sent) and printed_color(waiting, 2000, 20) == red
   expect printed_rows(waiting).all(color => color == white)
+
+  // There's no room below it for a key.
+  expect waiting.height == 990 and sent.height > 990
 }
 
 test "a puzzle's strip to print is the same as the sender's, once Cut and see is pressed" {

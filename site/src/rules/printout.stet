@@ -1,0 +1,22 @@
+// What the strip to print says about the loops that it will make. This all comes from the work's
+// own band, which has a cut before the scissors finish it, and has none while a puzzle waits.
+import ./pieces
+import ./tints { Tint }
+import ./words
+import ./work { Work }
+
+pub data Key { headline: Text, entries: List<Entry> }
+
+pub data Entry { tint: Tint, caption: Text }
+
+// The paper is only colored when it has a key.
+pub fn key(work: Work) -> Key? {
+  if work.band.cuts.is_empty() { return none }
+  var entries = List<Entry>()
+  for index, piece in pieces.pieces(work.band) {
+    tint = tints.tint_of(work.band, index)
+    entries.push(Entry { tint, caption: "{words.loop_name(tint)}: {words.sides(piece)}" })
+  }
+
+  Key { headline: "You should get {words.headline(work.band)}.", entries }
+}

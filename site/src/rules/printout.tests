@@ -1,0 +1,28 @@
+import ./band { Band }
+import ./paper { HalfTwists, Line }
+
+fn key_lines(half_twists: HalfTwists, cuts: List<Line>) -> List<Text> {
+  found = key(Work { band: Band { half_twists, cuts } }) else return []
+  [found.headline] + found.entries.map(entry => copy entry.caption)
+}
+
+test "the key has the headline, and then each loop's name and sides" {
+  expect key_lines(1, [4])
+    == ["You should get 2 linked loops.", "Pink loop: 2 sides", "Blue loop: 1 side"]
+  expect key_lines(1, [6]) == ["You should get 1 loop with 2 sides.", "Pink loop: 2 sides"]
+  expect key_lines(0, [3])
+    == ["You should get 2 separate loops.", "Pink loop: 2 sides", "Blue loop: 2 sides"]
+  three: List<Text> = ["You should get 3 linked loops.", "Pink loop: 2 sides", "Blue loop: 2 sides"]
+  expect key_lines(3, [4, 3]) == three + ["Yellow loop: 1 side"]
+  expect key_lines(2, [4, 3]) == three + ["Yellow loop: 2 sides"]
+}
+
+test "the key has all twelve loops, in the page's order whatever the order of the cuts" {
+  names = "Pink Blue Yellow Green Lilac Orange Aqua Magenta Lime Indigo Tan Silver".words().list()
+  expect key_lines(2, [6, 11, 1, 10, 2, 9, 3, 8, 4, 7, 5])
+    == ["You should get 12 linked loops."] + names.map(name => "{name} loop: 2 sides")
+}
+
+test "uncut paper has no key, and nor has a waiting puzzle" {
+  expect key(Work {}) is none and key(Work { cuts_to_come: [4] }) is none
+}
