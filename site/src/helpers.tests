@@ -169,6 +169,8 @@ pub fn download_strip(tab: BrowserTab) -> Picture {
   png.decode(tab.downloads()[earlier].body)
 }
 
+pub fn file_names(tab: BrowserTab) -> List<Text> { tab.downloads().map(file => copy file.name) }
+
 // The strip to print has three pixels for every four units, and the paper's corner is this far in.
 pub const printed_left = 75
 pub const printed_top = 195

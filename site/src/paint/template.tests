@@ -1,8 +1,8 @@
 // These tests download the strip to print, and read its pixels.
 import test_tabs { BrowserTab }
 import ../helpers {
-  black, choose, download_strip, draw, draw_line, hex, printed_left, printed_top, load, navy,
-  open_page, printed_color, printed_dashes, printed_rows, red, scroll_to, white,
+  black, choose, download_strip, draw, draw_line, file_names, hex, printed_left, printed_top, load,
+  navy, open_page, printed_color, printed_dashes, printed_rows, red, scroll_to, white,
 }
 import ../rules/examples { Example }
 import ../rules/ink { Color, Pen, stroke_through }
@@ -169,6 +169,8 @@ test "the sea that's cut at a third is colored under its fish, whichever face is
   expect fish.size > 100 and spots_of(picture, "#e8720c") == fish
   tab.click("Turn over")
   expect download_strip(tab) == picture
+  expect file_names(tab)[1..]
+    == ["twisted-loop-2-linked-loops.png", "twisted-loop-2-linked-loops.png"]
 }
 
 test "a cut is printed while its scissors are still running" {
@@ -176,7 +178,7 @@ test "a cut is printed while its scissors are still running" {
   tab = open_page(is_calm: false)
   for button in ["Scissors", "Cut down the middle"] { tab.click(button) }
   picture = download_strip(tab)
-  expect tab.is_visible("Skip")
+  expect tab.is_visible("Skip") and file_names(tab) == ["twisted-loop-1-loop-with-2-sides.png"]
   face = rows([(6, pink), (6, deep_pink)])
   expect printed_rows(picture) == face + face and patch_colors(picture) == [pink]
 }
@@ -189,6 +191,7 @@ test "with no twist, the back has the deeper shades, the other way up" {
   picture = download_strip(tab)
   expect printed_rows(picture) == rows([(3, pink), (9, blue), (9, deep_blue), (3, deep_pink)])
   expect patch_colors(picture) == [pink, blue]
+  expect file_names(tab) == ["twisted-loop-2-separate-loops.png"]
 }
 
 test "the printed colors and the key follow a change of twists" {
@@ -252,6 +255,7 @@ test "mended paper is printed white, as it was before it was cut" {
   picture = download_strip(tab)
   expect picture == before and printed_color(picture, 1920, 120) == red
   expect printed_rows(picture) == rows([(24, white)]) and key_blocks(picture).is_empty()
+  expect file_names(tab) == ["twisted-loop.png", "twisted-loop.png"]
 }
 
 test "no shade hides any color of ink, even beside the fold, or any dash" {

@@ -20,3 +20,8 @@ pub fn key(work: Work) -> Key? {
 
   Key { headline: "You should get {words.headline(work.band)}.", entries }
 }
+
+pub fn file_name(work: Work) -> Text {
+  if work.band.cuts.is_empty() { return "twisted-loop.png" }
+  "twisted-loop-{words.headline(work.band).replace(" ", "-")}.png"
+}

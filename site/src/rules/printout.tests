@@ -26,3 +26,20 @@ test "the key has all twelve loops, in the page's order whatever the order of th
 test "uncut paper has no key, and nor has a waiting puzzle" {
   expect key(Work {}) is none and key(Work { cuts_to_come: [4] }) is none
 }
+
+test "the file is named for the headline, unless the paper is uncut or a puzzle is waiting" {
+  for (work, name) in [
+    (Work { band: Band { half_twists: 1, cuts: [4] } }, "twisted-loop-2-linked-loops.png"),
+    (Work { band: Band { half_twists: 1, cuts: [6] } }, "twisted-loop-1-loop-with-2-sides.png"),
+    (Work { band: Band { half_twists: 0, cuts: [3] } }, "twisted-loop-2-separate-loops.png"),
+    (Work {}, "twisted-loop.png"),
+    (Work { cuts_to_come: [4] }, "twisted-loop.png"),
+  ] {
+    expect file_name(work) == name
+  }
+}
+
+test "a file's name is all in lower case, with hyphens" (band: Band) {
+  stem = file_name(Work { band }).strip_suffix(".png") else panic("it isn't a PNG's name")
+  expect stem.bytes.all(letter => letter is 'a'..='z' | '0'..='9' | '-')
+}

@@ -5,6 +5,7 @@ import widgets/menus
 import widgets/toasts
 import ../paint/template
 import ../rules/examples { Example }
+import ../rules/printout
 import ../state/desk
 import ../state/hand
 import ../state/picture
@@ -54,9 +55,11 @@ fn open_kept_drawing() {
 }
 
 fn download_template() {
+  // The work may change while the picture is being made.
+  name = printout.file_name(desk.work)
   if await template.paint(desk.work, picture.ink_only).blob("image/png")
       is some(image) {
-    Files.download(File([image], "twisted-loop.png"))
+    Files.download(File([image], name))
   } else {
     toasts.show("This browser couldn't make the picture.", kind: :error)
   }

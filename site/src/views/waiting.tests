@@ -2,9 +2,9 @@
 import json
 import test_tabs { BrowserTab, TestColor, css }
 import ../helpers {
-  begin_stroke, choose, colors, dashed_lines, download_strip, draw, draw_line, last_drawing,
-  links_offered, load, model_colors, open_link, open_page, open_puzzle, saved_work, sent_link,
-  settle, strip_color, printed_color, printed_dashes, printed_rows, red, white,
+  begin_stroke, choose, colors, dashed_lines, download_strip, draw, draw_line, file_names,
+  last_drawing, links_offered, load, model_colors, open_link, open_page, open_puzzle, saved_work,
+  sent_link, settle, strip_color, printed_color, printed_dashes, printed_rows, red, white,
 }
 import ../rules/band { Band }
 import ../rules/examples { Example }
@@ -96,6 +96,8 @@ test "a puzzle's strip to print is the same as the sender's, once Cut and see is
   expect download_strip(tab) == download_strip(sender) and tab.is_visible("Skip")
   tab.click("Undo")
   expect download_strip(tab) == waiting
+  expect file_names(tab)
+    == ["twisted-loop.png", "twisted-loop-3-linked-loops.png", "twisted-loop.png"]
 }
 
 test "a waiting puzzle can't be twisted or cut, and waits after a reload and as my last drawing" {
