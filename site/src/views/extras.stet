@@ -57,8 +57,7 @@ fn open_kept_drawing() {
 fn download_template() {
   // The work may change while the picture is being made.
   name = printout.file_name(desk.work)
-  if await template.paint(desk.work, picture.ink_only).blob("image/png")
-      is some(image) {
+  if await template.paint(desk.work, picture.ink_only).blob("image/png") is some(image) {
     Files.download(File([image], name))
   } else {
     toasts.show("This browser couldn't make the picture.", kind: :error)

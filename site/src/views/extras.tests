@@ -69,6 +69,12 @@ test "the help explains sending and guessing" {
   expect tab.texts(css(".help li strong"))[4..] == ["Send.", "Guess."]
 }
 
+test "the help mentions the printed strip's colors and its key" {
+  tab = open_page()
+  tab.click("How it works")
+  expect tab.has_text(css(".help ol"), "printed in the same colors, with a key")
+}
+
 test "the help opens at its top on a small phone" {
   tab = open_page()
   tab.resize(360, 640)

@@ -21,7 +21,7 @@ pub view Help(on.close) {
       </li>
       <li>
         <strong>"Look. "</strong>
-        "Each loop gets a color, and a second side gets a deeper shade. If you don't believe it, print the strip and try."
+        "Each loop gets a color, and a second side gets a deeper shade. If you don't believe it, print the strip and try. Once there's a cut, it's printed in the same colors, with a key to the loops that you should get."
       </li>
       <li>
         <strong>"Send. "</strong>
