@@ -144,8 +144,11 @@
 .sides figcaption { position: sticky; left: 0; width: fit-content; margin: 0 0 2px; font-size: 0.8rem; color: var(--muted-foreground) }
 .sides canvas { display: block }
 
-/* Notices stay clear of the strip. */
-.toasts { --toasts-inset: 1rem min(11rem, 12vw) auto auto }
+/* Notices go between the panel and the corner's buttons, and views/notices.stet sets their --top. */
+.toasts {
+  --toasts-inset: var(--top) calc(var(--gutter) + 12rem) auto auto;
+  width: min(21rem, 100% - 2 * var(--gutter) - 12rem - 350px);
+}
 
 .help { width: min(640px, 100vw - 24px); max-width: none }
 .help h2 { outline: none }
@@ -174,6 +177,7 @@
   .verdict > :not(.headline) { order: 1; margin-top: 10px }
   .puzzle { align-self: center; width: min(420px, 100% - 2 * var(--gutter)); margin-block: 6px }
   .loops { order: 2 }
+  .toasts { --toasts-inset: var(--top) auto auto var(--gutter); width: min(24rem, 100% - 2 * var(--gutter)) }
 
   .model { height: auto; margin-bottom: 6px }
   #model { height: clamp(190px, 27vh, 360px) }

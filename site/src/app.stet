@@ -1,10 +1,10 @@
 import widgets/shortcuts
-import widgets/toasts
 import widgets/tooltips
 import ./views/commands
 import ./views/extras { Extras }
 import ./views/loops { Loops }
 import ./views/model { Model }
+import ./views/notices { Notices }
 import ./views/puzzle { Puzzle }
 import ./views/send { BrowserCopier, Copier }
 import ./views/strip { Scroller, Strip }
@@ -45,7 +45,7 @@ view Page() {
       </section>
       <Loops/>
     </main>
-    <toasts.ToastList/>
+    <Notices/>
     <tooltips.Tooltips/>
   </div>
 }
