@@ -6,6 +6,7 @@ import ../helpers {
 }
 import ../rules/examples { Example }
 import ../rules/ink { Color, Pen, stroke_through }
+import ../rules/printout
 import ../rules/work { Work }
 import ../testing/png { Picture }
 
@@ -276,4 +277,73 @@ test "no shade hides any color of ink, even beside the fold, or any dash" {
 
   expect printed_dashes(picture)
     == List.filled_by(23, i => Int(40 * (i + 1))).filter(down => down != 480)
+}
+
+// The rest follows the printed instructions with the picture's own rows and dashes. The rows are
+// numbered from 0 at the top of the front to 23 at the bottom of the back.
+
+// The row that the fold puts behind this one.
+fn behind(row: Int) -> Int { 23 - row }
+
+// The row that this one is taped to. A half twist brings the other face round, the right way up.
+fn taped_to(row: Int, half_twists: Int) -> Int { (row + 12 * half_twists) % 24 }
+
+// The rows that an ant can reach without crossing the dashes or going over an edge.
+fn side_of(start: Int, half_twists: Int, dashes: [Int]) -> List<Int> {
+  var reached = Set.of([start]), waiting: List<Int> = [start]
+  while waiting.pop() is some(row) {
+    var next: List<Int> = [taped_to(row, half_twists)]
+    if row % 12 > 0 and not dashes.has(40 * row) { next.push(row - 1) }
+    if row % 12 < 11 and not dashes.has(40 * (row + 1)) { next.push(row + 1) }
+    for other in next {
+      if reached.add(other) { waiting.push(other) }
+    }
+  }
+
+  List.filled_by(24, row => Int(row)).filter(row => reached.has(row))
+}
+
+fn brightness(picture: Picture, row: Int) -> Int {
+  color = picture.color_at(printed_left + 100, printed_top + 30 * row + 15)
+  Int(color.r) + color.g + color.b
+}
+
+test "folded, taped and cut, the strip gives the loops in its key, with one shade to each side" {
+  set_time_limit(240s)
+  tab = open_page()
+  for band in [
+    Band { half_twists: 0, cuts: [11, 1, 5] },
+    Band { half_twists: 1, cuts: [9, 6] },
+    Band { half_twists: 3, cuts: [8, 4, 11] },
+    Band { half_twists: 4, cuts: [7] },
+    Band { half_twists: 5, cuts: [7] },
+    twelve_loops,
+    Band { ..twelve_loops, half_twists: 7 },
+  ] {
+    load(tab, Work { band })
+    picture = download_strip(tab)
+    (shades, dashes) = (printed_rows(picture), printed_dashes(picture))
+    for along in [8, 1920, 3832] { expect printed_rows(picture, along: along) == shades }
+
+    // Each loop's paler shade and its number of sides, as they're met going down the front.
+    var loops = List<(Text, Int)>(), seen = Set<Int>()
+    for row in 0..12 {
+      if seen.has(row) { continue }
+      (one, other) =
+        (side_of(row, band.half_twists, dashes), side_of(behind(row), band.half_twists, dashes))
+      for side in [one, other] {
+        expect side.all(part => shades[part] == shades[side[0]])
+        expect shades.count(shade => shade == shades[side[0]]) == side.size
+        for part in side { seen.add(part) }
+      }
+
+      expect one == other or brightness(picture, behind(row)) < brightness(picture, row)
+      loops.push((shades[row], if one == other { 1 } else { 2 }))
+    }
+
+    expect patch_colors(picture) == loops.map(((shade, _)) => copy shade)
+    key = printout.key(Work { band }) else panic("there's no key")
+    expect key.headline.starts_with("You should get {loops.size} ")
+    for i, (_, sides) in loops { expect key.entries[i].caption.contains(": {sides} side") }
+  }
 }
