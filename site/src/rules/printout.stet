@@ -11,6 +11,17 @@ pub data Entry { tint: Tint, caption: Text }
 
 // The paper is only colored when it has a key.
 pub fn key(work: Work) -> Key? {
+  claim (result is none) == work.band.cuts.is_empty()
+
+  spec loops = pieces.pieces(work.band)
+  claim if result is some(found) {
+    found.headline == "You should get {words.headline(work.band)}."
+      and found.entries.size == loops.size
+      and every index, entry in found.entries {
+        entry.tint == tints.tint_of(work.band, index) and describes(entry, loops[index])
+      }
+  }
+
   if work.band.cuts.is_empty() { return none }
   var entries = List<Entry>()
   for index, piece in pieces.pieces(work.band) {
@@ -21,7 +32,18 @@ pub fn key(work: Work) -> Key? {
   Key { headline: "You should get {words.headline(work.band)}.", entries }
 }
 
+spec fn describes(entry: Entry, piece: pieces.Piece) -> Bool {
+  entry.caption
+    == "{entry.tint.label} loop: {if piece.sides().size == 1 { "1 side" } else { "2 sides" }}"
+}
+
 pub fn file_name(work: Work) -> Text {
   if work.band.cuts.is_empty() { return "twisted-loop.png" }
   "twisted-loop-{words.headline(work.band).replace(" ", "-")}.png"
+}
+
+// Neither a key nor the file's name gives a waiting puzzle's answer away.
+pub proof fn a_puzzle_is_printed_plain(work: Work) {
+  require work.is_waiting()
+  claim key(work) is none and file_name(work) == "twisted-loop.png"
 }

@@ -28,4 +28,17 @@ pub fn Tint.of_side(self, side: Int) -> Literal {
   if side == 0 { @first_side } else { @second_side }
 }
 
+// On cut paper, a shade belongs to just one side of one loop.
+pub proof fn shades_are_not_shared(band: Band, index: paper.Row, other: paper.Row) {
+  require not band.cuts.is_empty()
+
+  spec (tint, other_tint) = (tint_of(band, index), tint_of(band, other))
+  claim tint.of_side(0) != other_tint.of_side(1)
+  claim if index != other {
+    tint.of_side(0) != other_tint.of_side(0)
+      and tint.of_side(1) != other_tint.of_side(1)
+      and tint.label != other_tint.label
+  }
+}
+
 expect Tint.all.size == 1 + paper.row_count
