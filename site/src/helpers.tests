@@ -13,6 +13,7 @@ pub const white = "#ffffff"
 pub const black = "#222222"
 pub const cream = "#fdf6e3"
 pub const last_drawing = "My last drawing"
+pub const link_changes = "My changes to a link"
 
 // A calm page has no animations.
 pub fn open_page(
@@ -83,6 +84,13 @@ pub fn choose(tab: BrowserTab, item: Str) {
   tab.click(item)
 }
 
+pub fn is_offered(tab: BrowserTab, item: Str) -> Bool {
+  tab.click("Examples")
+  items = tab.texts(role(:menuitem))
+  tab.press("escape")
+  items.has(item)
+}
+
 pub fn draw_line(tab: BrowserTab, color: Color) {
   tab.click("Pen")
   tab.click(color.label)
@@ -114,6 +122,12 @@ pub fn open_puzzle(work: Work, is_calm: Bool = true) -> BrowserTab {
   link = sent_link(sender, :puzzle)
   sender.close()
   open_link(link, is_calm: is_calm)
+}
+
+pub fn answer(tab: BrowserTab, loops: Int, one_sided: Int) {
+  tab.type("How many loops will there be?", "{loops}")
+  tab.type("How many will have just one side?", "{one_sided}")
+  tab.click("Cut and see")
 }
 
 pub fn links_offered(tab: BrowserTab) -> List<Text> {

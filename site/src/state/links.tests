@@ -1,7 +1,7 @@
 import test_tabs { BrowserTab, css }
 import ../helpers {
-  begin_stroke, choose, colors, draw, draw_line, green, last_drawing, open_page, saved_work,
-  strip_color,
+  answer, begin_stroke, choose, colors, draw, draw_line, green, is_offered, last_drawing,
+  link_changes, open_page, saved_work, strip_color,
 }
 import ../rules/band { Band }
 import ../rules/examples { Example }
@@ -17,6 +17,11 @@ fn link_to(strokes: List<Stroke>) -> Text {
   "/#{link.write(Parcel { kind: :drawing, drawing: Drawing { band: Band {}, strokes } })}"
 }
 
+fn puzzle_with(strokes: List<Stroke>) -> Text {
+  band = Band { half_twists: 1, cuts: [4] }
+  "/#{link.write(Parcel { kind: :puzzle, drawing: Drawing { band, strokes } })}"
+}
+
 fn line(color: Color, down: Int = 120) -> Stroke {
   stroke_through([(1520, down), (2320, down)], pen: Pen { color })
 }
@@ -24,6 +29,60 @@ fn line(color: Color, down: Int = 120) -> Stroke {
 fn add_dot(tab: BrowserTab) {
   tab.click("Navy")
   draw(tab, [(0, 300)])
+}
+
+test "a dot on a puzzle that had no ink is kept apart from my drawing" {
+  set_time_limit(120s)
+  tab = open_page()
+  draw_line(tab, :red)
+  tab.visit(puzzle_with([]))
+  add_dot(tab)
+  answer(tab, 2, 1)
+  tab.visit(puzzle_with([line(:green)]))
+  tab.reload()
+  choose(tab, last_drawing)
+  expect colors(tab) == [:red]
+  choose(tab, link_changes)
+  expect colors(tab) == [:navy] and tab.texts(css(".headline")) == ["2 linked loops"]
+  expect not tab.is_visible(css(".puzzle"))
+  choose(tab, last_drawing)
+  expect colors(tab) == [:red]
+}
+
+test "opening my changes to a link keeps my drawing, and Undo brings back the one before" {
+  set_time_limit(120s)
+  tab = open_page()
+  draw_line(tab, :red)
+  tab.visit(link_to([line(:green)]))
+  tab.visit(puzzle_with([line(:blue)]))
+  expect not is_offered(tab, link_changes)
+  add_dot(tab)
+  tab.click("New paper")
+  draw_line(tab, :orange)
+  choose(tab, link_changes)
+  expect colors(tab) == [:blue, :navy] and tab.is_visible("Cut and see")
+  choose(tab, last_drawing)
+  expect colors(tab) == [:orange]
+  for _ in 0..2 { tab.click("Undo") }
+  expect colors(tab) == [:orange]
+  choose(tab, last_drawing)
+  expect colors(tab) == [:red]
+}
+
+test "only my latest changes to a link are kept, and erasing a stroke is one" {
+  set_time_limit(120s)
+  tab = open_page()
+  draw_line(tab, :red)
+  tab.visit(link_to([line(:green)]))
+  add_dot(tab)
+  tab.visit(link_to([line(:blue), line(:purple, down: 400)]))
+  tab.click("Eraser")
+  draw(tab, [(0, 400)])
+  choose(tab, Example.sea.label)
+  choose(tab, last_drawing)
+  expect colors(tab) == [:red]
+  choose(tab, link_changes)
+  expect colors(tab) == [:blue]
 }
 
 test "friends' links don't push out my drawing, until I add to one" {

@@ -1,9 +1,9 @@
 // What becomes of a drawing that New paper, an example or a link replaces.
 import json
 import random
-import test_tabs { BrowserTab, css, role }
+import test_tabs { BrowserTab, css }
 import ../helpers {
-  begin_stroke, choose, colors, cream, draw, draw_line, green, last_drawing, load, open_page, red,
+  begin_stroke, choose, colors, cream, draw, draw_line, green, is_offered, last_drawing, load, open_page, red,
   saved_work, strip_color,
 }
 import ../rules/band { Band }
@@ -15,17 +15,10 @@ import ../rules/work { Work }
 
 with test_tabs
 
-fn is_offered(tab: BrowserTab) -> Bool {
-  tab.click("Examples")
-  items = tab.texts(role(:menuitem))
-  tab.press("escape")
-  items.has(last_drawing)
-}
-
 test "my drawing, its twists and its cuts outlast new paper, the examples and a reload" {
   set_time_limit(120s)
   tab = open_page()
-  expect not is_offered(tab)
+  expect not is_offered(tab, last_drawing)
   tab.click("3 half twists")
   draw_line(tab, :red)
   tab.click("Scissors")
@@ -36,7 +29,7 @@ test "my drawing, its twists and its cuts outlast new paper, the examples and a 
   choose(tab, Example.vine.label)
   tab.click("New paper")
   tab.reload()
-  expect is_offered(tab)
+  expect is_offered(tab, last_drawing)
   choose(tab, last_drawing)
   expect strip_color(tab, 0, 120) == red and colors(tab) == [:red]
   expect saved_work(tab).band == Band { half_twists: 3, cuts: [6] }
@@ -71,7 +64,7 @@ test "my last drawing swaps with one of my own, and an example that I've added t
 fn kept_drawing(tab: BrowserTab, other: BrowserTab) -> Work? {
   for key in other.stored_keys(:local) { other.store(:local, key, none) }
   for key in tab.stored_keys(:local) { other.store(:local, key, tab.stored(:local, key)) }
-  if not is_offered(other) { return none }
+  if not is_offered(other, last_drawing) { return none }
   choose(other, last_drawing)
   saved_work(other)
 }

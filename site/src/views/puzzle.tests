@@ -1,7 +1,7 @@
 import json
 import test_tabs { BrowserTab, becomes_true, css, role, wait }
 import ../helpers {
-  choose, colors, dashed_lines, draw_line, last_drawing, load, open_page, open_puzzle, saved_work,
+  answer, choose, colors, dashed_lines, draw_line, last_drawing, load, open_page, open_puzzle, saved_work,
   sent_link, strip_color,
 }
 import ../rules/band { Band }
@@ -13,12 +13,6 @@ with test_tabs
 const first = "How many loops will there be?"
 const second = "How many will have just one side?"
 const two_cuts = Work { band: Band { half_twists: 1, cuts: [3, 4] } }
-
-fn answer(tab: BrowserTab, loops: Int, one_sided: Int) {
-  tab.type(first, "{loops}")
-  tab.type(second, "{one_sided}")
-  tab.click("Cut and see")
-}
 
 fn marks(tab: BrowserTab) -> List<Text> { tab.texts(css(".puzzle [role=status] dd")) }
 
