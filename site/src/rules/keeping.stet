@@ -1,6 +1,7 @@
 // Which drawings are worth keeping when something else takes their place.
 import ./band { Band }
 import ./examples { Example }
+import ./ink { Stroke }
 import ./link { Parcel }
 import ./work { Work }
 
@@ -25,3 +26,8 @@ pub proof fn only_new_ink_is_own(band: Band, example: Example) {
 
 // No link, whatever it carries, opens as someone's own.
 pub proof fn a_link_is_not_own(parcel: Parcel) { claim not is_own(Work.received_in(parcel)) }
+
+// Whatever is drawn on a link or erased from it, it can't take the place of My last drawing.
+pub proof fn a_link_never_costs_my_drawing(parcel: Parcel, strokes: List<Stroke>) {
+  claim not is_own(Work { ..Work.received_in(parcel), strokes })
+}

@@ -3,8 +3,8 @@ import json
 import random
 import test_tabs { BrowserTab, css }
 import ../helpers {
-  begin_stroke, choose, colors, cream, draw, draw_line, green, is_offered, last_drawing, load, open_page, red,
-  saved_work, strip_color,
+  answer, begin_stroke, choose, colors, cream, draw, draw_line, green, is_offered, last_drawing,
+  link_changes, load, open_page, red, saved_work, strip_color,
 }
 import ../rules/band { Band }
 import ../rules/examples { Example }
@@ -59,13 +59,13 @@ test "my last drawing swaps with one of my own, and an example that I've added t
   expect saved_work(tab) == with_dot
 }
 
-// The drawing that a reload would leave in the menu. Another browser is asked, so that asking
-// changes nothing here.
-fn kept_drawing(tab: BrowserTab, other: BrowserTab) -> Work? {
+// The work that a reload would leave under an entry of the menu. Another browser is asked, so that
+// asking changes nothing here.
+fn kept_under(entry: Str, tab: BrowserTab, other: BrowserTab) -> Work? {
   for key in other.stored_keys(:local) { other.store(:local, key, none) }
   for key in tab.stored_keys(:local) { other.store(:local, key, tab.stored(:local, key)) }
-  if not is_offered(other, last_drawing) { return none }
-  choose(other, last_drawing)
+  if not is_offered(other, entry) { return none }
+  choose(other, entry)
   saved_work(other)
 }
 
@@ -100,50 +100,83 @@ test "whatever I do, the kept drawing is the last one of my own that was replace
     if step is :new_paper | :example | :last {
       if is_mine { expected = before }
       is_mine = step == :last
-      expect kept_drawing(tab, other) == expected
+      expect kept_under(last_drawing, tab, other) == expected
     }
 
     if step == :dot { is_mine = true }
   }
 }
 
-type LinkStep = dot | link | damaged_link | new_paper | last | reload
+type LinkStep = dot | link | damaged_link | answer | new_paper | last | changes | reload | undo
 
-test "whatever links I open, the kept drawing is the last one of my own that was replaced" {
-  set_time_limit(240s)
-  var chance = random.new(each(1, 2))
+// What the two entries should open, and where the work on the desk came from.
+data Account {
+  last: Work? = none,
+  changes: Work? = none,
+  is_link: Bool = false,
+  has_dot: Bool = false,
+}
+
+test "whatever I do with links, each entry has the last work of its own kind that was replaced" {
+  set_time_limit(360s)
+  var chance = random.new(each(1, 2, 3))
   (tab, other) = (open_page(), open_page(browser: "other"))
-  var expected: Work? = none, is_mine = false
-  for number in 0..20 {
-    step = match number % 5 {
-      0 => LinkStep.dot
-      2 => LinkStep.link
-      else => LinkStep.all[chance.below(LinkStep.all.size)]
+  var account = Account {}, history = List<Account>()
+  for number in 0..24 {
+    step = match number % 6 {
+      0 | 2 => LinkStep.dot
+      1 => LinkStep.link
+      else => LinkStep.all[1 + chance.below(LinkStep.all.size - 1)]
     }
 
-    if step == :last and expected is none { continue }
-    before = saved_work(tab)
+    (before, earlier) = (saved_work(tab), copy account)
+    if step == :last and account.last is none { continue }
+    if step == :changes and account.changes is none { continue }
+    if step == :answer and not before.is_waiting() { continue }
+    strokes = List.filled(chance.below(2), stroke_through([(number, 50)]))
     sent = link.write(Parcel {
       kind: Kind.all[chance.below(2)],
-      drawing: Drawing { band: Band { cuts: [4] }, strokes: [stroke_through([(number, 50)])] },
+      drawing: Drawing { band: Band { cuts: [4] }, strokes },
     })
 
     match step {
       :dot => draw(tab, [(10 * number, 300)])
       :link => tab.visit("/#{sent}")
       :damaged_link => tab.visit("/#{sent}x")
+      :answer => answer(tab, 2, 1)
       :new_paper => tab.click("New paper")
       :last => choose(tab, last_drawing)
+      :changes => choose(tab, link_changes)
       :reload => tab.reload()
+      :undo => tab.press("ctrl+z")
     }
 
-    if step == :last { expect saved_work(tab) == expected }
-    if step is :link | :new_paper | :last {
-      if is_mine { expected = before }
-      is_mine = step == :last
+    if step == :last { expect saved_work(tab) == account.last }
+    if step == :changes { expect saved_work(tab) == account.changes }
+    if step is :link | :new_paper | :last | :changes {
+      unmarked = Work { ..before, guess: none }
+      if account.has_dot and account.is_link { account.changes = unmarked }
+      if account.has_dot and not account.is_link { account.last = unmarked }
+      account.is_link = step is :link | :changes
+      account.has_dot = step is :last | :changes
     }
 
-    if step == :dot { is_mine = true } else { expect kept_drawing(tab, other) == expected }
+    if step == :dot { account.has_dot = true }
+    if step == :reload { history.clear() }
+    if step == :undo and history.pop() is some(back) {
+      account = Account {
+        ..back,
+        last: if back.last is none { earlier.last } else { back.last },
+        changes: if back.changes is none { earlier.changes } else { back.changes },
+      }
+    } else if saved_work(tab) != before {
+      history.push(earlier)
+    }
+
+    if step != :dot {
+      expect kept_under(last_drawing, tab, other) == account.last
+      expect kept_under(link_changes, tab, other) == account.changes
+    }
   }
 }
 
