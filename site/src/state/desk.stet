@@ -6,34 +6,53 @@ import widgets/toasts
 import ../rules/band { Band }
 import ../rules/examples { Example }
 import ../rules/ink { Stroke }
-import ../rules/keeping
+import ../rules/keeping { Entry }
 import ../rules/link { Parcel }
 import ../rules/paper { HalfTwists, Line }
 import ../rules/puzzle { Answer }
 import ../rules/work { Work }
 
-// Undo puts the kept drawing back too, or else undoing a swap would lose one of the two.
-data Version { work: Work, kept: Frozen<Work>? }
+data Kept { last_drawing: Frozen<Work>?, link_changes: Frozen<Work>? }
+
+fn Kept.under(self, entry: Entry) -> Frozen<Work>? {
+  match entry {
+    :last_drawing => @last_drawing
+    :link_changes => @link_changes
+  }
+}
+
+// Undo puts the kept drawings back too, or else undoing a swap would lose one of the two.
+data Version { work: Work, kept: Kept }
 
 var history = undo.History<Version>.new(max_steps: 200)
 
 // Undoing past another tab's change would throw that change away.
 live saved = storage.slot("twisted-loop", Example.sea.work(), on.outside_change: @history.clear())
 
-// The person's last drawing that something else has replaced.
-live shelf = storage.slot<Work?>(
+// Each entry has a shelf, for the last work of its kind that something else has replaced.
+live drawing_shelf = storage.slot<Work?>(
   "twisted-loop-kept",
   none,
   shows_notice: false,
   on.outside_change: @history.clear(),
 )
 
-live kept = @shelf.value.map(drawing => Frozen.of(drawing))
+live link_shelf = storage.slot<Work?>(
+  "twisted-loop-kept-link",
+  none,
+  shows_notice: false,
+  on.outside_change: @history.clear(),
+)
+
+live kept = Kept {
+  last_drawing: @drawing_shelf.value.map(drawing => Frozen.of(drawing)),
+  link_changes: @link_shelf.value.map(drawing => Frozen.of(drawing)),
+}
 
 // How often something has replaced the work in this tab.
 pub var times_replaced = 0
 
-pub live has_kept_drawing = @kept is not none
+pub live kept_entries = Entry.all.filter(entry => @kept.under(entry) is not none)
 pub live work = @saved.value
 pub live half_twists = @work.band.half_twists
 pub live is_waiting = @work.is_waiting()
@@ -55,21 +74,37 @@ fn change(make_change: pure fn(edit Work), joins_last_step: Bool = false) -> ign
   before
 }
 
-// The new work is saved first, which may be what makes room to keep the old.
+// The new work is saved first, which may be what makes room to keep the old. A puzzle's marks end
+// when it's replaced, so they aren't kept.
 fn replace(make_change: pure fn(edit Work)) {
-  @shelf.read_again()
-  keep(change(make_change))
+  read_shelves_again()
+  var replaced = change(make_change)
+  if replaced != @work and keeping.entry_for(replaced) is some(entry) {
+    replaced.drop_marks()
+    keep(entry, replaced)
+  }
+
   @times_replaced += 1
 }
 
-// This is the only way onto the shelf. A puzzle's marks end when it's replaced, so they aren't
-// kept.
-fn keep(drawing: Work) {
-  if not keeping.is_own(drawing) { return }
-  earlier = copy @shelf.value
-  @shelf.set(Work { ..drawing, guess: none })
-  if @shelf.has_failed {
-    @shelf.set(earlier)
+fn read_shelves_again() {
+  @drawing_shelf.read_again()
+  @link_shelf.read_again()
+}
+
+fn keep(entry: Entry, drawing: Work) {
+  match entry {
+    :last_drawing => put_on(@drawing_shelf, drawing)
+    :link_changes => put_on(@link_shelf, drawing)
+  }
+}
+
+// This is the only way onto a shelf.
+fn put_on(shelf: storage.slot<Work?>, drawing: Work) {
+  earlier = copy shelf.value
+  shelf.set(copy drawing)
+  if shelf.has_failed {
+    shelf.set(earlier)
     toasts.show(
       "This browser has no room to keep your drawing. Undo brings it back, until the page is reloaded.",
       kind: :error,
@@ -85,9 +120,9 @@ pub fn open_example(example: Example) { replace(it => it = example.work()) }
 
 pub fn receive(parcel: Parcel) { replace(it => it = Work.received_in(parcel)) }
 
-pub fn open_kept_drawing() {
-  @shelf.read_again()
-  drawing = copy @shelf.value else return
+pub fn open_kept(entry: Entry) {
+  read_shelves_again()
+  drawing = @kept.under(entry) else return
   replace(it => it = copy drawing)
 }
 
@@ -140,7 +175,7 @@ pub fn step_forward() {
 }
 
 fn showing() -> Version {
-  @shelf.read_again()
+  read_shelves_again()
   Version { work: @work, kept: @kept }
 }
 
@@ -148,7 +183,10 @@ fn showing() -> Version {
 fn go_to(version: Version) {
   shown = copy @work
   @saved.change(newest => if newest == shown { newest = version.work })
-  if @work == version.work and version.kept != @kept and version.kept is some(drawing) {
-    keep(drawing)
+  if @work != version.work { return }
+  for entry in Entry.all {
+    if version.kept.under(entry) is some(drawing) and @kept.under(entry) != drawing {
+      keep(entry, drawing)
+    }
   }
 }

@@ -85,8 +85,8 @@ test "only my latest changes to a link are kept, and erasing a stroke is one" {
   expect colors(tab) == [:blue]
 }
 
-test "friends' links don't push out my drawing, until I add to one" {
-  (adds_dot, kept) = each((false, [Color.red].list()), (true, [Color.blue, Color.navy].list()))
+test "friends' links don't push out my drawing, even if I add to one" {
+  adds_dot = each(false, true)
   tab = open_page()
   draw_line(tab, :red)
   tab.visit(link_to([line(:green)]))
@@ -96,12 +96,12 @@ test "friends' links don't push out my drawing, until I add to one" {
   if adds_dot { add_dot(tab) }
   tab.click("New paper")
   choose(tab, last_drawing)
-  expect colors(tab) == kept
+  expect colors(tab) == [:red] and is_offered(tab, link_changes) == adds_dot
 }
 
 test "erasing a link's stroke makes it my own, but twisting, cutting or a dot that's gone doesn't" {
   set_time_limit(120s)
-  (change, kept) = each(("erase", Color.blue), ("cut", Color.red), ("dot", Color.red))
+  change = each("erase", "cut", "dot")
   tab = open_page()
   draw_line(tab, :red)
   tab.visit(link_to([line(:green), line(:blue, down: 400)]))
@@ -115,7 +115,11 @@ test "erasing a link's stroke makes it my own, but twisting, cutting or a dot th
 
   tab.click("New paper")
   choose(tab, last_drawing)
-  expect colors(tab) == [kept]
+  expect colors(tab) == [:red] and is_offered(tab, link_changes) == (change == "erase")
+  if change == "erase" {
+    choose(tab, link_changes)
+    expect colors(tab) == [:blue]
+  }
 }
 
 test "a link opens once, and opening it again in that tab is one step for Undo" {

@@ -5,6 +5,7 @@ import widgets/menus
 import widgets/toasts
 import ../paint/template
 import ../rules/examples { Example }
+import ../rules/keeping { Entry }
 import ../rules/printout
 import ../state/desk
 import ../state/hand
@@ -23,8 +24,8 @@ pub view Extras() {
         for example in Example.all {
           <menus.MenuItem on.click={open(example)}>{example.label}</menus.MenuItem>
         }
-        if desk.has_kept_drawing {
-          <menus.MenuItem on.click={open_kept_drawing()}>"My last drawing"</menus.MenuItem>
+        for entry in desk.kept_entries {
+          <menus.MenuItem on.click={open_kept(entry)}>{entry.label}</menus.MenuItem>
         }
       </menus.Menu>
       <button class="ghost small" on.click={@shows_send = true}>
@@ -49,9 +50,9 @@ fn open(example: Example) {
   toasts.show(example.suggestion, duration: 8s)
 }
 
-fn open_kept_drawing() {
+fn open_kept(entry: Entry) {
   hand.interrupt()
-  desk.open_kept_drawing()
+  desk.open_kept(entry)
 }
 
 fn download_template() {

@@ -69,6 +69,12 @@ test "the help explains sending and guessing" {
   expect tab.texts(css(".help li strong"))[4..] == ["Send.", "Guess."]
 }
 
+test "the help says that changes to a link are kept apart, and that only one of each is kept" {
+  tab = open_page()
+  tab.click("How it works")
+  expect tab.has_text(css(".help ol"), "as My changes to a link. Only one of each is kept.")
+}
+
 test "the help mentions the printed strip's colors and its key" {
   tab = open_page()
   tab.click("How it works")

@@ -25,7 +25,7 @@ pub view Help(on.close) {
       </li>
       <li>
         <strong>"Send. "</strong>
-        "Send gives a link that carries your strokes, twists and cuts, and nothing is stored on a server. If a link replaces a drawing of your own, that's in Examples, as My last drawing."
+        "Send gives a link that carries your strokes, twists and cuts, and nothing is stored on a server. If a link replaces a drawing of your own, that's in Examples, as My last drawing. Work that began as a link never pushes it out. If you change a link's strokes, that work is kept apart when it's replaced, as My changes to a link. Only one of each is kept."
       </li>
       <li>
         <strong>"Guess. "</strong>

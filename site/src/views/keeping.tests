@@ -195,6 +195,51 @@ test "work that was saved and kept before there were links still opens, and is m
   }
 }
 
+// A dot, as the page saved it before it recorded whether work began as a link.
+fn older_dot(color: Color, rest: Str = "") -> Text {
+  dot = stroke_through([(1920, 120)], pen: Pen { color })
+  "\{\"strokes\":[{json.encode(dot)}]{rest}}"
+}
+
+const with_links_ink = `,"received":[{"face":"front","pen":{},"points":[{"x":0,"y":0}]}]`
+
+test "older work that has a link's ink or a puzzle is kept apart, even once its marks have gone" {
+  set_time_limit(120s)
+  sign = each(with_links_ink, `,"cuts_to_come":[4]`, `,"guess":{"loops":1,"one_sided":0}`)
+  tab = open_page()
+  tab.store(:local, "twisted-loop-kept", older_dot(:red))
+  tab.store(:local, "twisted-loop", older_dot(:green, rest: sign))
+  tab.reload()
+  if tab.is_visible("Cut and see") {
+    answer(tab, 2, 1)
+    tab.click("2 half twists")
+  }
+
+  for _ in 0..2 {
+    choose(tab, last_drawing)
+    expect colors(tab) == [:red]
+    choose(tab, link_changes)
+    expect colors(tab) == [:green]
+  }
+}
+
+test "a changed link that was already my last drawing stays there, and Undo puts it back there" {
+  set_time_limit(120s)
+  (tab, other) = (open_page(), open_page(browser: "other"))
+  (older, newer) = (older_dot(:red, rest: with_links_ink), older_dot(:blue, rest: with_links_ink))
+  tab.store(:local, "twisted-loop-kept", older)
+  tab.store(:local, "twisted-loop-kept-link", newer)
+  draw_line(tab, :green)
+  choose(tab, last_drawing)
+  expect colors(tab) == [:red]
+  for button in ["Undo", "Undo"] { tab.click(button) }
+
+  // The second time replaces nothing, so there would be no step for Undo.
+  for _ in 0..2 { choose(tab, last_drawing) }
+  expect kept_under(last_drawing, tab, other) == json.decode<Work>(older)
+  expect kept_under(link_changes, tab, other) == json.decode<Work>(newer)
+}
+
 // Leaves a red line kept, and a green one on the desk.
 fn red_then_green() -> BrowserTab {
   tab = open_page()
@@ -248,6 +293,39 @@ test "if there's no room to keep a drawing, the page says so, and Undo brings it
   expect strip_color(tab, -300, 120) == green
   tab.set_storage_full(false)
   expect colors_kept(tab) == [:red]
+}
+
+fn changed_link(color: Color) -> Work {
+  Work { is_from_link: true, strokes: [stroke_through([(1920, 120)], pen: Pen { color })] }
+}
+
+test "if there's no room for my changes to a link, the page says so, and both entries stay" {
+  set_time_limit(120s)
+  tab = red_then_green()
+  for color in [Color.blue, Color.green] {
+    load(tab, changed_link(color))
+    tab.set_storage_full(color == :green)
+    tab.click("New paper")
+    expect tab.has_text(css("body"), no_room) == (color == :green)
+  }
+
+  tab.press("ctrl+z")
+  expect strip_color(tab, 0, 120) == green
+  tab.set_storage_full(false)
+  other = open_page(browser: "other")
+  expect kept_under(link_changes, tab, other) == changed_link(:blue)
+  expect colors_kept(tab) == [:red]
+}
+
+test "changes to a link that another tab kept are neither missed nor undone" {
+  tab = open_page()
+  load(tab, changed_link(:green))
+  tab.click("New paper")
+  tab.store(:local, "twisted-loop-kept-link", json.encode(changed_link(:blue)), is_heard: false)
+  choose(tab, link_changes)
+  expect colors(tab) == [:blue]
+  tab.click("Undo")
+  expect colors(tab) == [] and tab.is_disabled("Undo")
 }
 
 test "a drawing that's only kept in another tab is neither missed nor lost" {

@@ -1,8 +1,8 @@
 import json
 import test_tabs { BrowserTab, becomes_true, css, role, wait }
 import ../helpers {
-  answer, choose, colors, dashed_lines, draw_line, last_drawing, load, open_page, open_puzzle, saved_work,
-  sent_link, strip_color,
+  answer, choose, colors, dashed_lines, draw_line, link_changes, load, open_page, open_puzzle,
+  saved_work, sent_link, strip_color,
 }
 import ../rules/band { Band }
 import ../rules/examples { Example }
@@ -72,20 +72,20 @@ test "a screen reader is told the questions, the twists and where the dashes are
     == ["The paper has 1 half twist, and its front has dashes this far down: 1/4, 1/3, 2/3, 3/4."]
 }
 
-test "a puzzle that I've drawn on can be answered when it comes back as my last drawing" {
+test "a puzzle that I've drawn on can be answered when it comes back as my changes to a link" {
   set_time_limit(120s)
   tab = open_puzzle(Work { band: Band { half_twists: 2, cuts: [3, 4, 9] } })
   draw_line(tab, :red)
   tab.reload()
   tab.click("New paper")
   expect not tab.is_visible(first)
-  choose(tab, last_drawing)
+  choose(tab, link_changes)
   answer(tab, 4, 0)
   expect marks(tab) == ["Right", "Right"] and colors(tab) == [:red]
 
   // Its marks end when it's replaced.
   tab.click("New paper")
-  choose(tab, last_drawing)
+  choose(tab, link_changes)
   expect marks(tab) == [] and headline(tab) == "4 linked loops"
 }
 

@@ -3,7 +3,7 @@ import json
 import test_tabs { BrowserTab, TestColor, css }
 import ../helpers {
   begin_stroke, choose, colors, dashed_lines, download_strip, draw, draw_line, file_names,
-  last_drawing, links_offered, load, model_colors, open_link, open_page, open_puzzle, saved_work,
+  link_changes, links_offered, load, model_colors, open_link, open_page, open_puzzle, saved_work,
   sent_link, settle, strip_color, printed_color, printed_dashes, printed_rows, red, white,
 }
 import ../rules/band { Band }
@@ -100,7 +100,7 @@ test "a puzzle's strip to print is the same as the sender's, once Cut and see is
     == ["twisted-loop.png", "twisted-loop-3-linked-loops.png", "twisted-loop.png"]
 }
 
-test "a waiting puzzle can't be twisted or cut, and waits after a reload and as my last drawing" {
+test "a waiting puzzle can't be twisted or cut, and waits after a reload and once it's kept" {
   set_time_limit(120s)
   tab = open_puzzle(Work { band: Band { half_twists: 2, cuts: [3, 4, 9] } })
   tab.press("s")
@@ -114,7 +114,7 @@ test "a waiting puzzle can't be twisted or cut, and waits after a reload and as 
   expect dashed_lines(tab) == [3, 4, 9]
   tab.click("New paper")
   expect dashed_lines(tab) == [] and tab.is_enabled("Scissors") and tab.is_enabled("0 half twists")
-  choose(tab, last_drawing)
+  choose(tab, link_changes)
   expect colors(tab) == [:red] and tab.texts(css(".headline")) == ["1 loop with 2 sides"]
   expect links_offered(tab) == only_the_puzzle and dashed_lines(tab) == [3, 4, 9]
 }
