@@ -84,3 +84,86 @@ await withPage(softwareGpu, async tab => {
   await expectPictures(tab, drawnOn)
   assert.equal(await printed(tab), printedLine)
 })
+
+console.log("Whatever is going on as the graphics restart, the pictures are those of a reload")
+await withPage(softwareGpu, async tab => {
+  async function expectAsReloaded(print) {
+    const shown = await pictures(tab)
+    await tab.reload()
+    await expectPictures(tab, shown)
+    assert.equal(await printed(tab), print)
+  }
+
+  // The buttons are pressed while the canvases are gone. By the last of these restarts, Chromium
+  // has given up on its GPU.
+  await cutTheSea(tab)
+  for (const labels of [[], ["2 half twists"], ["Examples", "A vine, with three half twists"]]) {
+    await pictures(tab)
+    await tab.run(labels => {
+      document.querySelector("#strip").addEventListener("contextlost", async () => {
+        for (const label of [...labels, "Strip to print"]) {
+          [...document.querySelectorAll("button")]
+            .find(button => (button.ariaLabel ?? button.textContent.trim()) === label)
+            .click()
+          await new Promise(requestAnimationFrame)
+        }
+      })
+    }, labels)
+    await restartGraphics(tab)
+    await expectAsReloaded(digest(await tab.download()))
+  }
+})
+
+console.log("Every picture comes back while the pen is down, and the line goes on")
+await withPage(softwareGpu, async tab => {
+  await cutTheSea(tab)
+  await tab.mouse("mousePressed", -300, 146)
+  await tab.mouse("mouseMoved", -100, 146)
+  const before = await pictures(tab)
+  await restartGraphics(tab)
+  await eventually(async () => {
+    const after = await pictures(tab)
+    for (const name of ["model", "strip", "overview", "Blue loop: Its only side"]) {
+      assert.equal(after[name], before[name])
+    }
+  })
+
+  await tab.mouse("mouseMoved", 0, 146)
+  await tab.mouse("mouseReleased", 0, 146)
+  const shown = await pictures(tab)
+  await tab.reload()
+  await expectPictures(tab, shown)
+})
+
+console.log("Any one canvas that's wiped by itself is painted again, even if it's hidden")
+await withPage([], async tab => {
+  await tab.send("Page.enable")
+  await tab.send("Page.addScriptToEvaluateOnNewDocument", {
+    source: `(${() => {
+      const { getContext } = HTMLCanvasElement.prototype
+      window.canvases = new Set()
+      HTMLCanvasElement.prototype.getContext = function (...options) {
+        canvases.add(this)
+        return getContext.apply(this, options)
+      }
+    }})()`,
+  })
+  await tab.reload()
+  await cutTheSea(tab)
+  await tab.reload()
+  const shown = await pictures(tab)
+  const count = await tab.run(() => canvases.size)
+  assert.ok(count > Object.keys(shown).length)
+  for (let index = 0; index < count; index++) {
+    const read = () => tab.run(index => [...canvases][index].toDataURL(), index).then(digest)
+    const before = await read()
+    await tab.run(index => {
+      const canvas = [...canvases][index]
+      canvas.dispatchEvent(new Event("contextlost"))
+      canvas.getContext("2d").reset()
+      canvas.dispatchEvent(new Event("contextrestored"))
+    }, index)
+    await eventually(async () => assert.equal(await read(), before))
+    await expectPictures(tab, shown)
+  }
+})
