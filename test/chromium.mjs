@@ -54,7 +54,9 @@ function connect(browser) {
   const waiting = []
   let unread = ""
   browser.stdio[4].setEncoding("utf8").on("data", chunk => {
-    const messages = (unread + chunk).split("\0")
+    unread += chunk
+    if (!chunk.includes("\0")) return
+    const messages = unread.split("\0")
     unread = messages.pop()
     for (const { id, result, error } of messages.map(text => JSON.parse(text))) {
       if (error) waiting[id].reject(new Error(error.message))
@@ -123,15 +125,28 @@ class Tab {
     }, label))
   }
 
-  // Takes the bytes of the picture that's been downloaded, once there is one.
+  // Takes the picture that's been downloaded, once there is one, as a data URL.
   async download() {
     return eventually(async () => {
       const name = (await readdir(this.downloads)).find(name => name.endsWith(".png"))
       const bytes = await readFile(join(this.downloads, name))
       if (!bytes.includes("IEND")) throw new Error("the picture isn't finished")
       await rm(join(this.downloads, name))
-      return bytes
+      return `data:image/png;base64,${bytes.toString("base64")}`
     })
+  }
+
+  // Four bytes for each pixel of a data URL's picture, as it would look on black.
+  async pixels(url) {
+    return Buffer.from(await this.run(async url => {
+      const image = Object.assign(new Image(), { src: url })
+      await image.decode()
+      const { width, height } = image
+      const brush = new OffscreenCanvas(width, height)
+        .getContext("2d", { alpha: false, willReadFrequently: true })
+      brush.drawImage(image, 0, 0)
+      return new Uint8Array(brush.getImageData(0, 0, width, height).data.buffer).toBase64()
+    }, url), "base64")
   }
 
   // `type` is mousePressed, mouseMoved or mouseReleased. The spot is in units of paper, `ahead` of

@@ -1,7 +1,7 @@
 #!/usr/bin/env node
 // Crashes Chromium's GPU process, which wipes every canvas, and reads the pictures back.
 import assert from "node:assert/strict"
-import { createHash } from "node:crypto"
+import { isDeepStrictEqual } from "node:util"
 import { eventually, withPage } from "./chromium.mjs"
 
 const softwareGpu = [
@@ -9,35 +9,43 @@ const softwareGpu = [
   "--ignore-gpu-blocklist", "--enable-gpu-rasterization",
 ]
 
-const digest = bytes => createHash("sha256").update(bytes).digest("hex").slice(0, 12)
-
 // Every canvas on the page, by name, once none is blank and they've stopped changing.
 function pictures(tab) {
-  const read = async () => {
-    const all = await tab.run(async () => {
-      for (let i = 0; i < 3; i++) await new Promise(requestAnimationFrame)
-      return [...document.querySelectorAll("canvas")].map(canvas => {
-        const blank = canvas.cloneNode().toDataURL()
-        if (canvas.toDataURL() === blank) throw new Error(`${canvas.outerHTML} is blank`)
-        return [canvas.id || canvas.ariaLabel, canvas.toDataURL()]
-      })
-    })
-    return Object.fromEntries(all.map(([name, picture]) => [name, digest(picture)]))
-  }
+  const read = () => tab.run(async () => {
+    for (let i = 0; i < 3; i++) await new Promise(requestAnimationFrame)
+    return Object.fromEntries([...document.querySelectorAll("canvas")].map(canvas => {
+      const picture = canvas.toDataURL()
+      if (picture === canvas.cloneNode().toDataURL()) throw Error(`${canvas.outerHTML} is blank`)
+      return [canvas.id || canvas.ariaLabel, picture]
+    }))
+  })
 
   return eventually(async () => {
     const first = await read()
-    assert.deepEqual(await read(), first)
+    assert.ok(isDeepStrictEqual(await read(), first), "the pictures keep changing")
     return first
   })
 }
 
-const expectPictures = (tab, right) =>
-  eventually(async () => assert.deepEqual(await pictures(tab), right))
+// On a canvas that it has given back, Chromium rounds the soft edges of ink differently, by up to 3
+// of 255 on the small map.
+async function isSame(tab, one, other) {
+  if (one === other) return true
+  const [first, second] = [await tab.pixels(one), await tab.pixels(other)]
+  return first.length === second.length && first.every((it, i) => Math.abs(it - second[i]) <= 3)
+}
+
+function expectPictures(tab, right, names = Object.keys(right)) {
+  return eventually(async () => {
+    const shown = await pictures(tab)
+    assert.deepEqual(Object.keys(shown), Object.keys(right))
+    for (const name of names) assert.ok(await isSame(tab, shown[name], right[name]), name)
+  })
+}
 
 async function printed(tab) {
   await tab.click("Strip to print")
-  return digest(await tab.download())
+  return tab.download()
 }
 
 async function restartGraphics(tab) {
@@ -53,36 +61,38 @@ async function cutTheSea(tab) {
   for (const label of ["Scissors", "Cut at a third", "Pen"]) await tab.click(label)
 }
 
-// A line ends at the strip's middle, so that the model is left turned as a reload turns it.
-async function drawBelowTheBoats(tab) {
+// The line ends at the strip's middle, so that it leaves the model turned as it was.
+async function drawBelowTheBoats(tab, halfway = () => {}) {
   await tab.mouse("mousePressed", -300, 146)
+  await tab.mouse("mouseMoved", -100, 146)
+  await halfway()
   await tab.mouse("mouseMoved", 0, 146)
   await tab.mouse("mouseReleased", 0, 146)
 }
 
-console.log("The sea comes back, and a new line shows where a reload shows it")
+console.log("The sea comes back, and a new line shows where it did before the restart")
 await withPage(softwareGpu, async tab => {
   const uncut = await pictures(tab)
   await cutTheSea(tab)
   const [sea, printedSea] = [await pictures(tab), await printed(tab)]
   assert.equal(Object.keys(sea).length, 8)
-  await restartGraphics(tab)
-  await expectPictures(tab, sea)
-  assert.equal(await printed(tab), printedSea)
-
   await drawBelowTheBoats(tab)
   const [drawnOn, printedLine] = [await pictures(tab), await printed(tab)]
-  assert.notEqual(drawnOn["Pink loop: One side"], sea["Pink loop: One side"])
-  assert.equal(drawnOn["Blue loop: Its only side"], sea["Blue loop: Its only side"])
-  assert.notEqual(printedLine, printedSea)
-  for (const [label, right] of [["Undo", sea], ["Undo", uncut], ["Redo", sea], ["Redo", drawnOn]]) {
-    await tab.click(label)
+  await expectPictures(tab, sea, ["Blue loop: Its only side"])
+  assert.ok(!await isSame(tab, drawnOn["Pink loop: One side"], sea["Pink loop: One side"]))
+  assert.ok(!await isSame(tab, printedLine, printedSea))
+  await tab.click("Undo")
+
+  await restartGraphics(tab)
+  await expectPictures(tab, sea)
+  assert.ok(await isSame(tab, await printed(tab), printedSea))
+  await drawBelowTheBoats(tab)
+  await expectPictures(tab, drawnOn)
+  assert.ok(await isSame(tab, await printed(tab), printedLine))
+  for (const right of [sea, uncut]) {
+    await tab.click("Undo")
     await expectPictures(tab, right)
   }
-
-  await tab.reload()
-  await expectPictures(tab, drawnOn)
-  assert.equal(await printed(tab), printedLine)
 })
 
 console.log("Whatever is going on as the graphics restart, the pictures are those of a reload")
@@ -91,13 +101,14 @@ await withPage(softwareGpu, async tab => {
     const shown = await pictures(tab)
     await tab.reload()
     await expectPictures(tab, shown)
-    assert.equal(await printed(tab), print)
+    assert.ok(await isSame(tab, await printed(tab), print))
   }
 
   // The buttons are pressed while the canvases are gone. By the last of these restarts, Chromium
   // has given up on its GPU.
   await cutTheSea(tab)
-  for (const labels of [[], ["2 half twists"], ["Examples", "A vine, with three half twists"]]) {
+  const vine = ["Examples", "A vine, with three half twists", "Pen"]
+  for (const labels of [[], ["2 half twists"], vine]) {
     await pictures(tab)
     await tab.run(labels => {
       document.querySelector("#strip").addEventListener("contextlost", async () => {
@@ -110,29 +121,29 @@ await withPage(softwareGpu, async tab => {
       })
     }, labels)
     await restartGraphics(tab)
-    await expectAsReloaded(digest(await tab.download()))
+    await expectAsReloaded(await tab.download())
   }
+})
+
+console.log("A strip that's printed before the page has heard of the restart still has its ink")
+await withPage(softwareGpu, async tab => {
+  const right = await printed(tab)
+  await tab.send("Browser.crashGpuProcess")
+  assert.ok(await isSame(tab, await printed(tab), right))
 })
 
 console.log("Every picture comes back while the pen is down, and the line goes on")
 await withPage(softwareGpu, async tab => {
   await cutTheSea(tab)
-  await tab.mouse("mousePressed", -300, 146)
-  await tab.mouse("mouseMoved", -100, 146)
-  const before = await pictures(tab)
-  await restartGraphics(tab)
-  await eventually(async () => {
-    const after = await pictures(tab)
-    for (const name of ["model", "strip", "overview", "Blue loop: Its only side"]) {
-      assert.equal(after[name], before[name])
-    }
+  await drawBelowTheBoats(tab)
+  const drawnOn = await pictures(tab)
+  await tab.click("Undo")
+  await drawBelowTheBoats(tab, async () => {
+    const before = await pictures(tab)
+    await restartGraphics(tab)
+    await expectPictures(tab, before, ["model", "strip", "overview", "Blue loop: Its only side"])
   })
-
-  await tab.mouse("mouseMoved", 0, 146)
-  await tab.mouse("mouseReleased", 0, 146)
-  const shown = await pictures(tab)
-  await tab.reload()
-  await expectPictures(tab, shown)
+  await expectPictures(tab, drawnOn)
 })
 
 console.log("Any one canvas that's wiped by itself is painted again, even if it's hidden")
@@ -155,7 +166,7 @@ await withPage([], async tab => {
   const count = await tab.run(() => canvases.size)
   assert.ok(count > Object.keys(shown).length)
   for (let index = 0; index < count; index++) {
-    const read = () => tab.run(index => [...canvases][index].toDataURL(), index).then(digest)
+    const read = () => tab.run(index => [...canvases][index].toDataURL(), index)
     const before = await read()
     await tab.run(index => {
       const canvas = [...canvases][index]
@@ -163,7 +174,7 @@ await withPage([], async tab => {
       canvas.getContext("2d").reset()
       canvas.dispatchEvent(new Event("contextrestored"))
     }, index)
-    await eventually(async () => assert.equal(await read(), before))
+    await eventually(async () => assert.ok(await read() === before, `canvas ${index}`))
     await expectPictures(tab, shown)
   }
 })

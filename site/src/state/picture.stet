@@ -19,9 +19,33 @@ pub var edition = 0
 // This one waits until the pen and the scissors have finished.
 pub var settled_edition = 0
 
+// The browser wipes its canvases when its graphics restart, and gives them back a moment later.
+pub var is_ink_gone = false
+
 task repaint {
   restart on desk.work, hand.wet_ink, cutting.snip
 
+  paint()
+}
+
+task recover {
+  @ink_only.on_contextlost(_ => @is_ink_gone = true)
+  @ink_only.on_contextrestored(_ => {
+    @is_ink_gone = false
+    @inked = Work {}
+    paint_every_picture()
+  })
+
+  @whole.on_contextrestored(_ => paint_every_picture())
+}
+
+// The loops' pictures were wiped too, so they can't wait for the pen or the scissors.
+fn paint_every_picture() {
+  paint()
+  @settled_edition = @edition
+}
+
+fn paint() {
   if @inked != desk.work { bring_ink_up_to_date() }
   brush = sheet.begin(@whole)
   sheet.paint_paper(brush, cutting.band)

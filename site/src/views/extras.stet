@@ -56,11 +56,19 @@ fn open_kept(entry: Entry) {
 }
 
 fn download_template() {
-  // The work may change while the picture is being made.
-  name = printout.file_name(desk.work)
-  if await template.paint(desk.work, picture.ink_only).blob("image/png") is some(image) {
-    Files.download(File([image], name))
-  } else {
-    toasts.show("This browser couldn't make the picture.", kind: :error)
+  loop {
+    await until not picture.is_ink_gone
+
+    // The work may change while the picture is being made, and the ink may turn out to have gone.
+    name = printout.file_name(desk.work)
+    made = await template.paint(desk.work, picture.ink_only).blob("image/png")
+    if picture.is_ink_gone { continue }
+    if made is some(image) {
+      Files.download(File([image], name))
+    } else {
+      toasts.show("This browser couldn't make the picture.", kind: :error)
+    }
+
+    return
   }
 }
