@@ -1,0 +1,62 @@
+// The strip stays under the pointer, however the page changes around it.
+import test_tabs { BrowserTab, becomes_true, css, wait }
+import ../helpers { answer, load, open_page, saved_work, settle, strip_pixel }
+import ../rules/band { Band }
+import ../rules/examples { Example }
+import ../rules/work { Work }
+
+with test_tabs
+
+// Drags level across the window, from `down` the paper as it lies at the press. The other helpers
+// aim at the strip wherever it has gone.
+fn drag_level(tab: BrowserTab, down: Int, by_touch: Bool = false) {
+  (strip, page) = (tab.bounding_box(css("#strip")), tab.bounding_box(css("body")))
+  for i, ahead in [-300, 0, 300] {
+    (x, y) = strip_pixel(tab, ahead, down)
+    (left, top) = (strip.x + x - page.x, strip.y + y - page.y)
+    if by_touch and i == 0 { tab.finger_down(css("body"), left, top) }
+    if by_touch and i > 0 { tab.finger_move(css("body"), left, top) }
+    if not by_touch { tab.point_at(css("body"), left, top) }
+    if not by_touch and i == 0 { tab.pointer_down() }
+    expect not tab.is_visible("Skip")
+  }
+
+  if by_touch { tab.finger_up() } else { tab.pointer_up() }
+  settle()
+}
+
+test "a level drag that ends a puzzle's scissors cuts or draws where it's made" {
+  set_time_limit(240s)
+  (width, height) = each((1280, 720), (1366, 768), (375, 740))
+  tool = each("Scissors", "Pen")
+  tab = open_page(has_touch: width < 400, is_calm: false)
+  tab.resize(width, height)
+  hearts = Example.hearts.work()
+  load(tab, Work { ..hearts, cuts_to_come: [6] })
+  answer(tab, 2, 0)
+  tab.click(tool)
+  wait(500ms)
+  expect tab.is_visible("Skip")
+  drag_level(tab, 320, by_touch: width < 400)
+  work = saved_work(tab)
+  if tool == "Scissors" {
+    expect work.band.cuts == [6, 8]
+  } else {
+    expect work.strokes.size == hearts.strokes.size + 1
+    line = work.strokes[hearts.strokes.size]
+    expect line.points.all(point => point.y == line.points[0].y)
+    expect 317 <= line.points[0].y <= 323
+  }
+}
+
+test "a level drag that ends the scissors' run makes the twelfth loop" {
+  set_time_limit(120s)
+  tab = open_page(is_calm: false)
+  tab.resize(1280, 720)
+  load(tab, Work { band: Band { half_twists: 2, cuts: [1, 2, 3, 4, 5, 7, 9, 10, 11] } })
+  for button in ["Scissors", "Cut down the middle"] { tab.click(button) }
+  wait(500ms)
+  expect tab.is_visible("Skip")
+  drag_level(tab, 320)
+  expect becomes_true(5s, () => tab.texts(css(".headline")) == ["12 linked loops"])
+}
