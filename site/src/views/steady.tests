@@ -1,8 +1,11 @@
 // The strip stays under the pointer, however the page changes around it.
+import random
 import test_tabs { BrowserTab, becomes_true, css, wait }
-import ../helpers { answer, load, open_page, saved_work, settle, strip_pixel }
+import ../helpers { answer, begin_stroke, load, open_page, saved_work, settle, strip_pixel }
 import ../rules/band { Band }
 import ../rules/examples { Example }
+import ../rules/paper
+import ../rules/puzzle { Answer }
 import ../rules/work { Work }
 
 with test_tabs
@@ -59,4 +62,72 @@ test "a level drag that ends the scissors' run makes the twelfth loop" {
   expect tab.is_visible("Skip")
   drag_level(tab, 320)
   expect becomes_true(5s, () => tab.texts(css(".headline")) == ["12 linked loops"])
+}
+
+fn strip_top(tab: BrowserTab) -> F64 { tab.bounding_box(css("#strip")).y }
+
+// Blank paper, cut paper, or a puzzle that's waiting or marked, each of which has its own words.
+fn any_work(edit chance: random.Rng) -> Work {
+  cuts = List.filled_by(1 + chance.below(11), i => paper.Line(i + 1))
+  band = Band { half_twists: chance.below(8) }
+  match chance.below(4) {
+    0 => Work { band }
+    1 => Work { band: Band { ..band, cuts } }
+    2 => Work { band, cuts_to_come: cuts }
+    else => Work { band: Band { ..band, cuts }, guess: Answer { loops: 12, one_sided: 12 } }
+  }
+}
+
+test "whatever changes between the press and the lift, the strip stays where it was" {
+  set_time_limit(240s)
+  (width, height) = each((1280, 720), (900, 900), (375, 740))
+  scrolled = each(0.0, 250.0)
+  var chance = random.new(width + scrolled.to_int_clamped())
+  (tab, unpressed) = (open_page(), open_page(browser: "unpressed"))
+  for either in [tab, unpressed] { either.resize(width, height) }
+  tab.scroll_by(css("#strip"), 0.0, scrolled)
+  for key in ["e", "s", "p"] {
+    begin_stroke(tab, [(0, 100)])
+    top = strip_top(tab)
+    always(
+      () => strip_top(tab).is_near(top, 0.1),
+      () => {
+        load(tab, any_work(edit chance))
+        tab.press(key)
+        load(tab, any_work(edit chance))
+      },
+    )
+
+    // Afterwards, the page is laid out as if nothing had been pressed.
+    tab.pointer_up()
+    load(unpressed, saved_work(tab))
+    unpressed.press(key)
+    settle()
+    expect layout(tab) == layout(unpressed)
+  }
+}
+
+// How far down the page the strip is, and how long the page is.
+fn layout(tab: BrowserTab) -> (F64, F64) {
+  page = tab.bounding_box(css("body"))
+  (strip_top(tab) - page.y, page.height)
+}
+
+test "the strip stays where it was if the page gets shorter below it" {
+  tab = open_page()
+  load(tab, Work { band: Band { half_twists: 0, cuts: [3, 6, 9] } })
+  tab.scroll_by(css("#strip"), 0.0, 500.0)
+  begin_stroke(tab, [(0, 100)])
+  top = strip_top(tab)
+  load(tab, Work {})
+  expect strip_top(tab) == top and top < 100.0
+}
+
+test "the wheel still scrolls the page while the strip is pressed" {
+  tab = open_page()
+  begin_stroke(tab, [(0, 100)])
+  top = strip_top(tab)
+  tab.scroll_by(css("#strip"), 0.0, 50.0)
+  load(tab, Work { band: Band { cuts: [4] } })
+  expect strip_top(tab) == top - 50.0
 }
