@@ -6,6 +6,7 @@
 :root { color-scheme: dark; background: #12302f }
 
 .page {
+  position: relative; /* views/steady.stet sets its top. */
   min-height: 100dvh;
   color: var(--foreground);
   background: var(--mat);

@@ -1,3 +1,4 @@
+import browser
 import widgets/shortcuts
 import widgets/tooltips
 import ./views/commands
@@ -7,6 +8,7 @@ import ./views/model { Model }
 import ./views/notices { Notices }
 import ./views/puzzle { Puzzle }
 import ./views/send { BrowserCopier, Copier }
+import ./views/steady
 import ./views/strip { Scroller, Strip }
 import ./views/toolbar { Hint, Toolbar }
 import ./views/twists { TwistPicker }
@@ -23,7 +25,7 @@ view Page() {
       if @listener.press(event, commands.all) is some(chosen) { commands.press(chosen, event) }
     }
   >
-    <main>
+    <main on.mount={steady.watch(element)}>
       <section class="stage" aria-label="The band">
         <div class="panel">
           <h1>"Drawing on a Twisted Loop"</h1>

@@ -101,7 +101,7 @@ test "whatever changes between the press and the lift, the strip stays where it 
     // Afterwards, the page is laid out as if nothing had been pressed.
     tab.pointer_up()
     load(unpressed, saved_work(tab))
-    unpressed.press(key)
+    for either in [tab, unpressed] { either.press("p") }
     settle()
     expect layout(tab) == layout(unpressed)
   }

@@ -12,6 +12,7 @@ import ../state/hand
 import ../state/picture
 import ../state/scroll
 import ./commands
+import ./steady
 import ./surface { Surface }
 
 const halves_and_thirds: List<paper.Line> = [4, 6, 8]
@@ -26,10 +27,19 @@ pub view Strip() {
     aria-label="The flat strip, showing the {scroll.place.face.name} of the paper"
     shows={(picture.edition, scroll.place, hand.tool, hand.sketch)}
     on.paint={paint_strip(value.brush, value.extent)}
-    on.pointerdown={hand.press(event)}
+    on.pointerdown={
+      steady.press(event)
+      hand.press(event)
+    }
     on.pointermove={hand.move(event)}
-    on.pointerup={hand.lift(event)}
-    on.pointercancel={hand.lose(event)}
+    on.pointerup={
+      steady.lift(event)
+      hand.lift(event)
+    }
+    on.pointercancel={
+      steady.lift(event)
+      hand.lose(event)
+    }
     on.wheel={turn_wheel(event)}
   />
   <p class="face" role="status">
