@@ -2,7 +2,8 @@
 import test_tabs { BrowserTab }
 import ../helpers {
   black, choose, download_strip, draw, draw_line, file_names, hex, printed_left, printed_top, load,
-  navy, open_page, printed_color, printed_dashes, printed_rows, red, scroll_to, white,
+  navy, open_link, open_page, sent_link, printed_color, printed_dashes, printed_rows, red,
+  scroll_to, white,
 }
 import ../rules/examples { Example }
 import ../rules/ink { Color, Pen, stroke_through }
@@ -277,6 +278,41 @@ test "no shade hides any color of ink, even beside the fold, or any dash" {
 
   expect printed_dashes(picture)
     == List.filled_by(23, i => Int(40 * (i + 1))).filter(down => down != 480)
+}
+
+// How light a pixel is when it's printed in gray, from 0 to 255.
+fn gray(picture: Picture, along: Int, y: Int) -> Int {
+  color = picture.color_at(printed_left + along * 3 / 4, y)
+  (299 * color.r + 587 * color.g + 114 * color.b) / 1000
+}
+
+// Whether a dash is much lighter or darker than the gap after it. A dash is 24 units of every 40,
+// and fills the two lines of pixels that meet at its slit.
+fn stands_out(picture: Picture, dash: Int, down: Int) -> Bool {
+  slit = printed_top + down * 3 / 4
+  [slit - 1, slit].any(y => {
+    gap = gray(picture, 40 * dash + 32, y)
+    [4, 12, 20].all(part => (gray(picture, 40 * dash + part, y) - gap).abs() >= 100)
+  })
+}
+
+test "the dashes can be counted on a navy line that's cut along its length, and in its puzzle" {
+  set_time_limit(120s)
+  tab = open_page()
+  load(tab, Work { strokes: [stroke_through([(0, 240), (7680, 240)])] })
+  tab.click("Scissors")
+  draw(tab, [(0, 240)])
+  friend = open_link(sent_link(tab, :puzzle))
+  (colored, waiting) = (download_strip(tab), download_strip(friend))
+  for picture in [colored, waiting] {
+    for down in [240, 720] {
+      expect List.filled_by(96, dash => stands_out(picture, dash, down)).count(it => it) == 96
+      expect [12, 32].all(along => printed_color(picture, 1000 + along, down + 4) == navy)
+    }
+  }
+
+  expect printed_rows(waiting) == rows([(24, white)]) and key_blocks(waiting).is_empty()
+  expect file_names(friend) == ["twisted-loop.png"]
 }
 
 // The rest follows the printed instructions with the picture's own rows and dashes. The rows are
