@@ -6,7 +6,7 @@ import ../helpers {
   scroll_to, white,
 }
 import ../rules/examples { Example }
-import ../rules/ink { Color, Pen, stroke_through }
+import ../rules/ink { Color, Nib, Pen, stroke_through }
 import ../rules/printout
 import ../rules/work { Work }
 import ../testing/png { Picture }
@@ -313,6 +313,52 @@ test "the dashes can be counted on a navy line that's cut along its length, and 
 
   expect printed_rows(waiting) == rows([(24, white)]) and key_blocks(waiting).is_empty()
   expect file_names(friend) == ["twisted-loop.png"]
+}
+
+// Every slit has a stretch of line in each ink and nib, four dashes long, with bare paper between.
+fn stretches() -> List<(Int, Pen)> {
+  Color.all.flat_map(color => Nib.all.map(nib => {
+    (1 + 5 * (3 * Int(color) + Int(nib)), Pen { color, nib })
+  }))
+}
+
+test "every dash stands out in gray, on any paper, and on or beside any ink, which still shows" {
+  set_time_limit(240s)
+  tab = open_page()
+  slits = List.filled_by(23, i => Int(40 * (i + 1))).filter(down => down != 480)
+  for off_center in [0, 3, 4, 7, 9, 17, 20] {
+    strokes = slits.flat_map(
+      down => stretches().map(
+        ((dash, pen)) => stroke_through(
+          [(40 * dash, down % 480 + off_center), (40 * (dash + 4), down % 480 + off_center)],
+          face: if down < 480 { :front } else { :back },
+          pen: pen,
+        )
+      )
+    )
+
+    for work in [
+      Work { band: twelve_loops, strokes },
+      Work { band: Band { half_twists: 2 }, strokes, cuts_to_come: twelve_loops.cuts },
+    ] {
+      load(tab, work)
+      picture = download_strip(tab)
+      for down in slits {
+        // A line's round end can come between a dash and its gap.
+        for dash in 0..96 {
+          expect (dash % 5 == 0 and dash <= 90) or stands_out(picture, dash, down)
+        }
+
+        // The line is unbroken, even if it's fine and the dashes run down its middle.
+        for (dash, pen) in stretches() {
+          for along in [12, 32] {
+            expect printed_color(picture, 40 * dash + along, down + max(off_center, 3))
+              == pen.color.css
+          }
+        }
+      }
+    }
+  }
 }
 
 // The rest follows the printed instructions with the picture's own rows and dashes. The rows are
