@@ -34,14 +34,18 @@ pub fn paint(work: Work, ink_only: HTMLCanvasElement) -> HTMLCanvasElement {
     paint_colors(brush, work.band)
   }
 
+  // The dashes are dark on bare paper. Ink covers those, and has white ones of its own.
+  paint_dashes(brush, planned, "#222")
+  dashed_ink = with_white_dashes(ink_only, planned)
+
   // Folding the back up behind the front turns it over its long edge, which is how the sheet has
   // it.
   for face in Face.all {
     area = sheet.face_area(face)
-    sheet.show(brush, ink_only, area, area.x, area.y)
+    sheet.show(brush, dashed_ink, area, area.x, area.y)
   }
 
-  paint_lines(brush, planned)
+  paint_lines(brush)
   page
 }
 
@@ -88,15 +92,32 @@ fn paint_colors(brush: Brush, band: Band) {
   brush.fill_rect(0, paper.width - 6, paper.length, 12)
 }
 
-fn paint_lines(brush: Brush, band: Band) {
+fn paint_lines(brush: Brush) {
   length = F64(paper.length)
   brush.line_width = 4
   brush.stroke_style = "#bbb"
   canvas.line(brush, 0.0, F64(paper.width), length, F64(paper.width))
   brush.stroke_style = "#222"
   brush.stroke_rect(0, 0, length, 2 * paper.width)
+}
+
+// A dash is half as wide as the finest line, which so shows on both sides of it.
+fn paint_dashes(brush: Brush, band: Band, color: Str) {
+  brush.save()
+  brush.stroke_style = color
+  brush.line_width = 4
   brush.set_line_dash([24, 16])
   sheet.trace_slits(brush, band)
+  brush.restore()
+}
+
+fn with_white_dashes(ink_only: HTMLCanvasElement, band: Band) -> HTMLCanvasElement {
+  dashed = sheet.blank()
+  brush = sheet.begin(dashed)
+  brush.draw_image(ink_only, 0, 0, paper.length, 2 * paper.width)
+  brush.global_composite_operation = :source_atop
+  paint_dashes(brush, band, "white")
+  dashed
 }
 
 expect steps(Band { half_twists: 0 })[1] == "Without twisting it, tape the ends together."
