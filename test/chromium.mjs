@@ -149,6 +149,17 @@ class Tab {
     }, url), "base64")
   }
 
+  // The color of each pixel that the screen shows in an element's box, row by row, as "#rrggbb".
+  async colors(selector) {
+    const box = await this.box(selector)
+    const [x, y, width, height] = [box.x, box.y, box.width, box.height].map(Math.round)
+    const { data } = await this.send("Page.captureScreenshot", {
+      clip: { x, y, width, height, scale: 1 },
+    })
+    const bytes = await this.pixels(`data:image/png;base64,${data}`)
+    return Array.from({ length: width * height }, (_, i) => `#${bytes.toString("hex", 4 * i, 4 * i + 3)}`)
+  }
+
   // `type` is mousePressed, mouseMoved or mouseReleased. The spot is in units of paper, `ahead` of
   // the strip's middle and `down` from the paper's top edge.
   async mouse(type, ahead, down) {
