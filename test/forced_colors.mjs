@@ -62,4 +62,31 @@ await withPage([], async tab => {
       await expectChip(tab, 2, "#c4e4ff")
     })
   }
+
+  console.log("Whichever ink and nib are chosen, just those are marked")
+  for (const [index, ink] of Object.keys(inks).entries()) {
+    await force(tab, schemes[index % 2])
+    for (const label of [ink, nibs[index % 3]]) await tab.click(label)
+    await eventually(() => expectPen(tab, ink, nibs[index % 3]))
+  }
+
+  console.log("Whatever the page fills with a color keeps it, and its words keep theirs")
+  await tab.run(() => {
+    const cuts = Array.from({ length: 11 }, (_, i) => i + 1)
+    localStorage["twisted-loop"] = JSON.stringify({ band: { half_twists: 2, cuts } })
+  })
+  await tab.reload()
+  const filled = () => tab.run(() => {
+    return [...document.querySelectorAll("[style*=background]")].map(element => {
+      const { backgroundColor, color } = getComputedStyle(element)
+      return [backgroundColor, element.textContent && color]
+    })
+  })
+  await tab.setMedia({})
+  const usual = await filled()
+  assert.equal(usual.length, 12 + 6 + 3)
+  for (const scheme of schemes) {
+    await force(tab, scheme)
+    await eventually(async () => assert.deepEqual(await filled(), usual))
+  }
 })
