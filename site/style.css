@@ -103,6 +103,13 @@
 .swatch.nib-medium span { width: 10px; height: 10px }
 .swatch.nib-broad span { width: 18px; height: 18px }
 
+/* These say what they mean by color, so they keep theirs, and the ground and ring that set them off. */
+@media (forced-colors: active) {
+  .swatches, .chips li { forced-color-adjust: none }
+  .swatch { border: 0; background: none }
+  .swatch:focus-visible { outline: 3px dashed var(--mat); outline-offset: -1px }
+}
+
 .copies, .copies label { display: flex; align-items: center; gap: 8px; white-space: nowrap }
 .copies { gap: 14px }
 
