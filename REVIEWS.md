@@ -1,5 +1,7 @@
 # Reviews
 
+The four bugs below have since been mended, and so has the dot on a puzzle that pushed out a drawing. The other points for the owner are still open.
+
 ## 2027-01-09, of ce795b6
 
 I drove the built page in headless Chromium, with a mouse, touch and keys, in windows from 320 to 1920 wide. These went right:

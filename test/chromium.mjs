@@ -157,7 +157,8 @@ class Tab {
       clip: { x, y, width, height, scale: 1 },
     })
     const bytes = await this.pixels(`data:image/png;base64,${data}`)
-    return Array.from({ length: width * height }, (_, i) => `#${bytes.toString("hex", 4 * i, 4 * i + 3)}`)
+    const colorAt = index => `#${bytes.toString("hex", 4 * index, 4 * index + 3)}`
+    return Array.from({ length: width * height }, (_, index) => colorAt(index))
   }
 
   // `type` is mousePressed, mouseMoved or mouseReleased. The spot is in units of paper, `ahead` of

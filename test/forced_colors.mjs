@@ -22,7 +22,7 @@ function gray(color) {
 
 const standsOut = (color, ground) => Math.abs(gray(color) - gray(ground)) >= 100
 
-// A button is 32 pixels square. Its dot is 22 across at most, and the chosen one's ring is at its edge.
+// A button is 32 pixels square. Its dot is up to 22 across, and a chosen one's ring is at its edge.
 async function swatch(tab, label) {
   const colors = await tab.colors(`.swatch[aria-label=${label}]`)
   const [ring, ground, dot] = [0, 3, 16].map(x => colors[16 * 32 + x])
