@@ -1,15 +1,19 @@
 // These tests download the strip to print, and read its pixels.
 import test_tabs { BrowserTab }
-import ../helpers {
-  black, choose, download_strip, draw, draw_line, file_names, hex, printed_left, printed_top, load,
-  navy, open_link, open_page, sent_link, printed_color, printed_dashes, printed_rows, red,
-  scroll_to, white,
-}
 import ../rules/examples { Example }
 import ../rules/ink { Color, Nib, Pen, stroke_through }
 import ../rules/printout
 import ../rules/work { Work }
+import ../testing/examples_menu { choose }
+import ../testing/flat_strip { draw, draw_line, scroll_to }
+import ../testing/palette { black, hex, navy, red, white }
 import ../testing/png { Picture }
+import ../testing/printed {
+  download_strip, file_names, printed_color, printed_dashes, printed_left, printed_rows,
+  printed_top,
+}
+import ../testing/sharing { open_link, sent_link }
+import ../testing/tabs { load, open_page }
 
 with test_tabs
 

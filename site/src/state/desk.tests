@@ -1,9 +1,9 @@
 import json
 import test_tabs { BrowserTab, css, wait }
-import ../helpers {
-  begin_stroke, cream, draw, load, navy, open_page, saved_work, settle, strip_color,
-}
 import ../rules/ink { Stroke, stroke_through }
+import ../testing/flat_strip { begin_stroke, draw, strip_color }
+import ../testing/palette { cream, navy }
+import ../testing/tabs { load, open_page, saved_work, settle }
 
 with test_tabs
 

@@ -1,9 +1,10 @@
 import random
 import test_tabs { BrowserTab, css, wait }
-import ../helpers { begin_stroke, draw, load, open_page, point_on_strip, saved_work, strip_pixel }
 import ../rules/examples { Example }
 import ../rules/ink { stroke_through }
 import ../rules/work { Work }
+import ../testing/flat_strip { begin_stroke, draw, point_on_strip, strip_pixel }
+import ../testing/tabs { load, open_page, saved_work }
 import ../views/commands
 
 with test_tabs

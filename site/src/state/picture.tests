@@ -1,6 +1,8 @@
 import test_tabs
-import ../helpers { cream, draw, load, navy, open_page, strip_color }
 import ../rules/ink { stroke_through }
+import ../testing/flat_strip { draw, strip_color }
+import ../testing/palette { cream, navy }
+import ../testing/tabs { load, open_page }
 
 with test_tabs
 

@@ -1,6 +1,7 @@
 import test_tabs { BrowserTab, becomes_true, css }
-import ../helpers { begin_stroke, draw, load, open_page, point_on_strip, saved_work }
 import ../rules/work { Work }
+import ../testing/flat_strip { begin_stroke, draw, point_on_strip }
+import ../testing/tabs { load, open_page, saved_work }
 
 with test_tabs
 

@@ -1,11 +1,11 @@
 import test_tabs { BrowserTab, css, role, wait }
-import ../helpers {
-  cream, draw, hex, load, navy, open_page, scroll_to, settle, strip_color, strip_pixel,
-}
 import ../rules/band { Band }
 import ../rules/ink { Nib, Pen, stroke_through }
 import ../rules/paper { Face }
 import ../rules/work { Work }
+import ../testing/flat_strip { draw, scroll_to, strip_color, strip_pixel }
+import ../testing/palette { cream, hex, navy }
+import ../testing/tabs { load, open_page, settle }
 
 with test_tabs
 

@@ -1,5 +1,7 @@
 import test_tabs { css }
-import ../helpers { cream, draw, navy, open_page, saved_work, scroll_to, strip_color }
+import ../testing/flat_strip { draw, scroll_to, strip_color }
+import ../testing/palette { cream, navy }
+import ../testing/tabs { open_page, saved_work }
 
 with test_tabs
 

@@ -1,5 +1,7 @@
 import test_tabs { BrowserTab, becomes_true, css }
-import ../helpers { draw, navy, open_page, strip_color }
+import ../testing/flat_strip { draw, strip_color }
+import ../testing/palette { navy }
+import ../testing/tabs { open_page }
 
 with test_tabs
 

@@ -2,16 +2,17 @@
 import json
 import random
 import test_tabs { BrowserTab, css }
-import ../helpers {
-  answer, begin_stroke, choose, colors, cream, draw, draw_line, green, is_offered, last_drawing,
-  link_changes, load, open_page, red, saved_work, strip_color,
-}
 import ../rules/band { Band }
 import ../rules/examples { Example }
 import ../rules/ink { Color, Pen, stroke_through }
 import ../rules/link { Kind, Parcel }
 import ../rules/packing { Drawing }
 import ../rules/work { Work }
+import ../testing/examples_menu { choose, is_offered, last_drawing, link_changes }
+import ../testing/flat_strip { begin_stroke, draw, draw_line, strip_color }
+import ../testing/palette { cream, green, red }
+import ../testing/sharing { answer }
+import ../testing/tabs { colors, load, open_page, saved_work }
 
 with test_tabs
 

@@ -1,7 +1,8 @@
 // Reads the labels that are painted on the flat strip.
 import test_tabs { BrowserTab, css, role }
-import ../helpers { open_page, scroll_to, settle, strip_pixel }
+import ../testing/flat_strip { scroll_to, strip_pixel }
 import ../testing/lettering { Patch }
+import ../testing/tabs { open_page, settle }
 
 with test_tabs
 

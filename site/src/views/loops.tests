@@ -1,8 +1,10 @@
 import test_tabs { BrowserTab, TestColor, css, wait }
-import ../helpers { draw, hex, ink_in, load, navy, open_page, red, scroll_to, settle }
 import ../rules/band { Band }
 import ../rules/ink { Pen, stroke_through }
 import ../rules/work { Work }
+import ../testing/flat_strip { draw, scroll_to }
+import ../testing/palette { hex, ink_in, navy, red }
+import ../testing/tabs { load, open_page, settle }
 
 with test_tabs
 

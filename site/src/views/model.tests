@@ -1,5 +1,7 @@
 import test_tabs { TestColor, css, wait }
-import ../helpers { draw, ink_in, model_colors, open_page }
+import ../testing/flat_strip { draw, model_colors }
+import ../testing/palette { ink_in }
+import ../testing/tabs { open_page }
 
 with test_tabs
 

@@ -1,8 +1,9 @@
 import test_tabs { BrowserTab, css }
-import ../helpers { choose, load, open_page, settle }
 import ../rules/band { Band }
 import ../rules/examples { Example }
 import ../rules/work { Work }
+import ../testing/examples_menu { choose }
+import ../testing/tabs { load, open_page, settle }
 
 with test_tabs
 

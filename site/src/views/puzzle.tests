@@ -1,12 +1,12 @@
 import json
 import test_tabs { BrowserTab, becomes_true, css, role, wait }
-import ../helpers {
-  answer, choose, colors, dashed_lines, draw_line, link_changes, load, open_page, open_puzzle,
-  saved_work, sent_link, strip_color,
-}
 import ../rules/band { Band }
 import ../rules/examples { Example }
 import ../rules/work { Work }
+import ../testing/examples_menu { choose, link_changes }
+import ../testing/flat_strip { dashed_lines, draw_line, strip_color }
+import ../testing/sharing { answer, open_puzzle, sent_link }
+import ../testing/tabs { colors, load, open_page, saved_work }
 
 with test_tabs
 

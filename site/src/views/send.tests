@@ -1,8 +1,10 @@
 import random
 import test_tabs { BrowserTab, becomes_true, css, in_row }
-import ../helpers { draw, load, open_link, open_page, saved_work, scroll_to, sent_link, settle }
 import ../rules/ink { Pen, stroke_through }
 import ../rules/work { Work }
+import ../testing/flat_strip { draw, scroll_to }
+import ../testing/sharing { open_link, sent_link }
+import ../testing/tabs { load, open_page, saved_work, settle }
 
 with test_tabs
 

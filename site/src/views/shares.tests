@@ -1,13 +1,13 @@
 // Compares each loop's share of the ink with the ink that the browser really paints.
 import test_tabs { BrowserTab, css }
-import ../helpers {
-  download_strip, draw, load, open_page, printed_left, printed_top, scroll_to, settle,
-}
 import ../rules/band { Band }
 import ../rules/ink { Pen, stroke_through }
 import ../rules/pieces
 import ../rules/work { Work }
+import ../testing/flat_strip { draw, scroll_to }
 import ../testing/png { Picture }
+import ../testing/printed { download_strip, printed_left, printed_top }
+import ../testing/tabs { load, open_page, settle }
 
 with test_tabs
 

@@ -1,12 +1,14 @@
 // The strip stays under the pointer, however the page changes around it.
 import random
 import test_tabs { BrowserTab, becomes_true, css, wait }
-import ../helpers { answer, begin_stroke, load, open_page, saved_work, settle, strip_pixel }
 import ../rules/band { Band }
 import ../rules/examples { Example }
 import ../rules/paper
 import ../rules/puzzle { Answer }
 import ../rules/work { Work }
+import ../testing/flat_strip { begin_stroke, strip_pixel }
+import ../testing/sharing { answer }
+import ../testing/tabs { load, open_page, saved_work, settle }
 
 with test_tabs
 

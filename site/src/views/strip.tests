@@ -1,7 +1,7 @@
 import test_tabs { css, wait }
-import ../helpers {
-  begin_stroke, cream, draw, navy, open_page, scroll_to, settle, strip_color, strip_pixel,
-}
+import ../testing/flat_strip { begin_stroke, draw, scroll_to, strip_color, strip_pixel }
+import ../testing/palette { cream, navy }
+import ../testing/tabs { open_page, settle }
 
 with test_tabs
 

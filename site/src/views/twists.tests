@@ -1,11 +1,11 @@
 // What becomes of the work when the twists are changed.
 import random
 import test_tabs { BrowserTab }
-import ../helpers {
-  begin_stroke, draw, load, navy, open_page, point_on_strip, saved_work, scroll_to, strip_color,
-}
 import ../rules/band { Band }
 import ../rules/work { Work }
+import ../testing/flat_strip { begin_stroke, draw, point_on_strip, scroll_to, strip_color }
+import ../testing/palette { navy }
+import ../testing/tabs { load, open_page, saved_work }
 
 with test_tabs
 

@@ -1,13 +1,14 @@
 // Reads the loops' unrolled sides, and compares them with what an ant would see on real paper.
 import random
 import test_tabs { BrowserTab, css }
-import ../helpers { hex, load, open_page, settle }
 import ../rules/band { Band }
 import ../rules/ink { Color, Copies, Pen, Stroke, stroke_through }
 import ../rules/paper { Face }
 import ../rules/tints { Tint }
 import ../rules/work { Work }
+import ../testing/palette { hex }
 import ../testing/plain { Spot }
+import ../testing/tabs { load, open_page, settle }
 
 with test_tabs
 

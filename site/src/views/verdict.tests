@@ -1,5 +1,5 @@
 import test_tabs { BrowserTab, css }
-import ../helpers { open_page }
+import ../testing/tabs { open_page }
 
 with test_tabs
 

@@ -1,16 +1,21 @@
 // A puzzle that hasn't been answered yet.
 import json
 import test_tabs { BrowserTab, TestColor, css }
-import ../helpers {
-  begin_stroke, choose, colors, dashed_lines, download_strip, draw, draw_line, file_names,
-  link_changes, links_offered, load, model_colors, open_link, open_page, open_puzzle, saved_work,
-  sent_link, settle, strip_color, printed_color, printed_dashes, printed_rows, red, white,
-}
 import ../rules/band { Band }
 import ../rules/examples { Example }
 import ../rules/ink { Pen, stroke_through }
 import ../rules/work { Work }
+import ../testing/examples_menu { choose, link_changes }
+import ../testing/flat_strip {
+  begin_stroke, dashed_lines, draw, draw_line, model_colors, strip_color,
+}
+import ../testing/palette { red, white }
 import ../testing/png { Picture }
+import ../testing/printed {
+  download_strip, file_names, printed_color, printed_dashes, printed_rows,
+}
+import ../testing/sharing { links_offered, open_link, open_puzzle, sent_link }
+import ../testing/tabs { colors, load, open_page, saved_work, settle }
 
 with test_tabs
 

@@ -1,0 +1,37 @@
+// Downloads the strip to print, and reads its pixels.
+import test_tabs { BrowserTab, becomes_true }
+import ./palette { black, hex }
+import ./png { Picture }
+
+pub fn download_strip(tab: BrowserTab) -> Picture {
+  earlier = tab.downloads().size
+  tab.click("Strip to print")
+  expect becomes_true(10s, () => tab.downloads().size > earlier)
+  png.decode(tab.downloads()[earlier].body)
+}
+
+pub fn file_names(tab: BrowserTab) -> List<Text> { tab.downloads().map(file => copy file.name) }
+
+// The strip to print has three pixels for every four units, and the paper's corner is this far in.
+pub const printed_left = 75
+pub const printed_top = 195
+
+// `down` is measured from the top of the front. The fold is at 480, and the back is below that.
+pub fn printed_color(picture: Picture, along: Int, down: Int) -> Text {
+  hex(picture.color_at(printed_left + along * 3 / 4, printed_top + down * 3 / 4))
+}
+
+// The color of each row, from the top of the front to the bottom of the back.
+pub fn printed_rows(picture: Picture, along: Int = 1000) -> List<Text> {
+  List.filled_by(24, row => printed_color(picture, along, 40 * row + 20))
+}
+
+// How far down each dashed line is. A dash is 24 units of every 40.
+pub fn printed_dashes(picture: Picture) -> List<Int> {
+  List.filled_by(23, i => Int(40 * (i + 1))).filter(down => {
+    [0, 1920, 3800].all(
+      along => printed_color(picture, along + 12, down) == black
+        and printed_color(picture, along + 32, down) != black
+    )
+  })
+}
