@@ -6,12 +6,9 @@ import ../rules/printout
 import ../rules/work { Work }
 import ../testing/examples_menu { choose }
 import ../testing/flat_strip { draw, draw_line, scroll_to }
-import ../testing/palette { black, hex, navy, red, white }
+import ../testing/palette { black, blue, deep_blue, deep_pink, deep_silver, deep_yellow, hex, navy, pink, red, silver, white, yellow }
 import ../testing/png { Picture }
-import ../testing/printed {
-  download_strip, file_names, printed_color, printed_dashes, printed_left, printed_rows,
-  printed_top,
-}
+import ../testing/printed { download_strip, file_names, printed_color, printed_dashes, printed_left, printed_rows, printed_top }
 import ../testing/sharing { open_link, sent_link }
 import ../testing/tabs { load, open_page }
 
@@ -77,14 +74,6 @@ test "the printed instructions change with the twists and the cuts" {
   expect instruction(tab, Band { half_twists: 2, cuts: [6] }) != plain
 }
 
-const pink = "#ffcdd2"
-const deep_pink = "#f7a3b0"
-const blue = "#c4e4ff"
-const deep_blue = "#93c6f5"
-const yellow = "#fff0a0"
-const deep_yellow = "#f2d15c"
-const silver = "#e6e8ea"
-const deep_silver = "#bcc2c8"
 
 // Each stripe is a number of rows, and their color.
 fn rows(stripes: [(Int, Str)]) -> List<Text> {

@@ -3,11 +3,9 @@ import test_tabs { BrowserTab, css, wait }
 import ../rules/ink { Stroke, stroke_through }
 import ../testing/flat_strip { begin_stroke, draw, strip_color }
 import ../testing/palette { cream, navy }
-import ../testing/tabs { load, open_page, saved_work, settle }
+import ../testing/tabs { headline, load, open_page, saved_work, settle }
 
 with test_tabs
-
-fn headline(tab: BrowserTab) -> Text { tab.texts(css(".headline")).join("") }
 
 test "a stroke, a cut, a twist and new paper can each be undone and redone" {
   set_time_limit(120s)

@@ -8,7 +8,7 @@ import ../testing/examples_menu { choose, is_offered, last_drawing, link_changes
 import ../testing/flat_strip { begin_stroke, draw, draw_line, strip_color }
 import ../testing/palette { green }
 import ../testing/sharing { answer }
-import ../testing/tabs { colors, open_page, saved_work }
+import ../testing/tabs { colors, headline, open_page, saved_work }
 
 with test_tabs
 
@@ -44,7 +44,7 @@ test "a dot on a puzzle that had no ink is kept apart from my drawing" {
   choose(tab, last_drawing)
   expect colors(tab) == [:red]
   choose(tab, link_changes)
-  expect colors(tab) == [:navy] and tab.texts(css(".headline")) == ["2 linked loops"]
+  expect colors(tab) == [:navy] and headline(tab) == "2 linked loops"
   expect not tab.is_visible(css(".puzzle"))
   choose(tab, last_drawing)
   expect colors(tab) == [:red]

@@ -1,8 +1,12 @@
 // Sends and opens links, and answers puzzles.
 import test_tabs { BrowserTab, css, role }
+import ../rules/band { Band }
 import ../rules/link { Kind }
 import ../rules/work { Work }
 import ./tabs { load, open_page }
+
+// This makes three loops, of which one has just one side.
+pub const two_cuts = Work { band: Band { half_twists: 1, cuts: [3, 4] } }
 
 pub fn links_offered(tab: BrowserTab) -> List<Text> {
   tab.click("Send")
@@ -19,10 +23,15 @@ pub fn sent_link(tab: BrowserTab, kind: Kind) -> Text {
   shown
 }
 
+// A link without its origin, since the tests give each browser one of its own.
+pub fn address_of(link: Str) -> Text {
+  fragment = link.cut('#').1 else panic("the link carries nothing")
+  "/#{fragment}"
+}
+
 // Opens a link in another browser, which has never seen the page.
 pub fn open_link(link: Str, is_calm: Bool = true) -> BrowserTab {
-  fragment = link.cut('#').1 else panic("the link carries nothing")
-  open_page(is_calm: is_calm, is_blank: false, browser: "friend", address: "/#{fragment}")
+  open_page(is_calm: is_calm, is_blank: false, browser: "friend", address: address_of(link))
 }
 
 // Opens the puzzle that Send makes of some work, in another browser.

@@ -1,6 +1,6 @@
 // Opens the page in a tab, gives it work, and reads back what it has saved and what it says.
 import json
-import test_tabs { BrowserTab, open_blank_tab, wait }
+import test_tabs { BrowserTab, css, open_blank_tab, wait }
 import ../rules/ink { Color }
 import ../rules/work { Work }
 
@@ -42,3 +42,11 @@ pub fn saved_work(tab: BrowserTab) -> Work {
 pub fn colors(tab: BrowserTab) -> List<Color> {
   saved_work(tab).strokes.map(stroke => stroke.pen.color)
 }
+
+pub fn headline(tab: BrowserTab) -> Text {
+  [only] = tab.texts(css(".headline")) else panic("there isn't just one headline")
+  copy only
+}
+
+// What each loop says of its share of the ink.
+pub fn ink_shares(tab: BrowserTab) -> List<Text> { tab.texts(css(".loop .facts li:nth-child(4)")) }

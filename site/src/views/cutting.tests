@@ -4,7 +4,7 @@ import ../rules/ink { Nib, Pen, stroke_through }
 import ../rules/paper { Face }
 import ../rules/work { Work }
 import ../testing/flat_strip { draw, scroll_to, strip_color, strip_pixel }
-import ../testing/palette { cream, hex, navy }
+import ../testing/palette { blue, cream, deep_pink, hex, mat, navy, pink }
 import ../testing/tabs { load, open_page, settle }
 
 with test_tabs
@@ -23,10 +23,10 @@ test "a wobbly stroke a third of the way down cuts a Möbius band along both thi
   expect strip_color(tab, 1200, 160) == slit and strip_color(tab, 1200, 320) == slit
 
   // The outer thirds are the two sides of the pink loop, and the middle is the blue loop.
-  expect [80, 240, 400].map(down => strip_color(tab, 0, down)) == ["#ffcdd2", "#c4e4ff", "#f7a3b0"]
+  expect [80, 240, 400].map(down => strip_color(tab, 0, down)) == [pink, blue, deep_pink]
 
   // The stroke itself leaves no ink.
-  expect strip_color(tab, -100, 180) == "#c4e4ff"
+  expect strip_color(tab, -100, 180) == blue
 }
 
 test "a cut that's made from the back shows at the other edge of the front" {
@@ -53,7 +53,7 @@ fn refused_lines(tab: BrowserTab) -> List<Text> {
 fn guides(tab: BrowserTab) -> List<Int> {
   settle()
   List.filled_by(11, i => Int(40 * (i + 1))).filter(down => {
-    hex(tab.color_at(css("#strip"), 14.0, strip_pixel(tab, 0, down + 8).1)) == "#12302f"
+    hex(tab.color_at(css("#strip"), 14.0, strip_pixel(tab, 0, down + 8).1)) == mat
   })
 }
 
@@ -133,7 +133,7 @@ test "the paper holds together until the scissors have been round twice" {
   wait(2s)
   expect hint(tab).starts_with("One lap done") and strip_color(tab, 600, 40) == cream
   wait(2s)
-  expect hint(tab).starts_with("The cut met") and strip_color(tab, 600, 40) == "#ffcdd2"
+  expect hint(tab).starts_with("The cut met") and strip_color(tab, 600, 40) == pink
 }
 
 test "the scissors leave a gash behind them, whichever way they were sent" {
@@ -146,8 +146,7 @@ test "the scissors leave a gash behind them, whichever way they were sent" {
 
   // The strip follows the scissors, which are now about halfway round.
   wait(1500ms)
-  expect strip_color(tab, -600 * way, 120) == "#12302f"
-    and strip_color(tab, 600 * way, 120) == cream
+  expect strip_color(tab, -600 * way, 120) == mat and strip_color(tab, 600 * way, 120) == cream
   expect strip_color(tab, -600 * way, 360) == cream
 }
 

@@ -1,15 +1,13 @@
 import test_tabs { BrowserTab, becomes_true, css }
 import ../testing/flat_strip { draw, strip_color }
 import ../testing/palette { navy }
-import ../testing/tabs { open_page }
+import ../testing/tabs { headline, ink_shares, open_page }
 
 with test_tabs
 
-fn ink_shares(tab: BrowserTab) -> List<Text> { tab.texts(css(".loop .facts li:nth-child(4)")) }
-
 test "a first visit opens on the sea, and a cut at a third leaves ink on both loops" {
   tab = open_page(is_blank: false)
-  expect tab.texts(css(".headline")) == ["1 loop with 1 side"]
+  expect headline(tab) == "1 loop with 1 side"
 
   // This is the eye of the first fish past the middle of the strip.
   expect strip_color(tab, 612, 230) == navy
@@ -39,7 +37,7 @@ test "an example replaces the work, and Undo brings the work back" {
   tab.click("Hearts and stars, with a full twist")
   expect strip_color(tab, 0, 220) != navy
   tab.click("Cut down the middle")
-  expect tab.texts(css(".headline")) == ["2 linked loops"]
+  expect headline(tab) == "2 linked loops"
   tab.click("Undo")
   tab.click("Undo")
   expect strip_color(tab, 0, 220) == navy

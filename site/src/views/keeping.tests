@@ -12,7 +12,7 @@ import ../testing/examples_menu { choose, is_offered, last_drawing, link_changes
 import ../testing/flat_strip { begin_stroke, draw, draw_line, strip_color }
 import ../testing/palette { cream, green, red }
 import ../testing/sharing { answer }
-import ../testing/tabs { colors, load, open_page, saved_work }
+import ../testing/tabs { colors, headline, load, open_page, saved_work }
 
 with test_tabs
 
@@ -34,7 +34,7 @@ test "my drawing, its twists and its cuts outlast new paper, the examples and a 
   choose(tab, last_drawing)
   expect strip_color(tab, 0, 120) == red and colors(tab) == [:red]
   expect saved_work(tab).band == Band { half_twists: 3, cuts: [6] }
-  expect tab.texts(css(".headline")) == ["1 loop with 2 sides"]
+  expect headline(tab) == "1 loop with 2 sides"
   tab.click("Undo")
   expect strip_color(tab, 0, 120) == cream and colors(tab) == []
 }
@@ -189,7 +189,7 @@ test "work that was saved and kept before there were links still opens, and is m
   }
 
   tab.reload()
-  expect tab.texts(css(".headline")) == ["2 linked loops"] and not tab.is_visible(css(".puzzle"))
+  expect headline(tab) == "2 linked loops" and not tab.is_visible(css(".puzzle"))
   for ink in [green, red, green] {
     expect strip_color(tab, 0, 120) == ink
     choose(tab, last_drawing)

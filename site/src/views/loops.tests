@@ -3,8 +3,8 @@ import ../rules/band { Band }
 import ../rules/ink { Pen, stroke_through }
 import ../rules/work { Work }
 import ../testing/flat_strip { draw, scroll_to }
-import ../testing/palette { hex, ink_in, navy, red }
-import ../testing/tabs { load, open_page, settle }
+import ../testing/palette { blue, deep_blue, deep_pink, hex, ink_in, navy, pink, red }
+import ../testing/tabs { ink_shares, load, open_page, settle }
 
 with test_tabs
 
@@ -36,7 +36,6 @@ test "each mark turns up on one side of one loop, at the place where it belongs"
     == ["1 side", "1 half twist", "same length, 1/3 as wide", "21% of the ink"]
 
   // The pink loop's other side begins on the back of the paper, where the lower red line is.
-  (pink, deep_pink, blue) = ("#ffcdd2", "#f7a3b0", "#c4e4ff")
   expect [1000, 1920, 4840, 5760].map(along => color_on(tab, side("pink", 1), 2, along, 60))
     == [pink, navy, pink, pink]
   expect [1000, 1920, 4840, 5760].map(along => color_on(tab, side("pink", 2), 2, along, 60))
@@ -58,7 +57,7 @@ test "ink that's drawn after a cut goes on its loop too" {
   expect facts(tab, "blue")
     == ["2 sides", "2 half twists", "same length, 2/3 as wide", "100% of the ink"]
   expect color_on(tab, side("blue", 1), 1, 1920, 140) == navy
-  expect color_on(tab, side("blue", 2), 1, 1920, 140) == "#93c6f5"
+  expect color_on(tab, side("blue", 2), 1, 1920, 140) == deep_blue
 }
 
 test "three half twists cut down the middle make a trefoil" {
@@ -81,8 +80,7 @@ test "a loop with one small dot doesn't say that it has no ink" {
   tab.click("Scissors")
   tab.click("Cut at a third")
   tab.click("Cut down the middle")
-  expect tab.texts(css(".loop .facts li:nth-child(4)"))
-    == ["100% of the ink", "no ink", "under 1% of the ink"]
+  expect ink_shares(tab) == ["100% of the ink", "no ink", "under 1% of the ink"]
 }
 
 // The colors in a line down the middle of a loop's portrait.
@@ -111,8 +109,7 @@ test "the loops keep their shares of the ink until the scissors have finished" {
 
   tab.click("Scissors")
   tab.click("Cut at a third")
-  shares = css(".loop .facts li:nth-child(4)")
-  expect tab.texts(shares) == ["no ink", "100% of the ink"]
+  expect ink_shares(tab) == ["no ink", "100% of the ink"]
   tab.click("Skip")
-  expect tab.texts(shares) == ["no ink", "no ink", "100% of the ink"]
+  expect ink_shares(tab) == ["no ink", "no ink", "100% of the ink"]
 }

@@ -5,18 +5,16 @@ import ../rules/examples { Example }
 import ../rules/work { Work }
 import ../testing/examples_menu { choose, link_changes }
 import ../testing/flat_strip { dashed_lines, draw_line, strip_color }
-import ../testing/sharing { answer, open_puzzle, sent_link }
-import ../testing/tabs { colors, load, open_page, saved_work }
+import ../testing/palette { mat }
+import ../testing/sharing { address_of, answer, open_puzzle, sent_link, two_cuts }
+import ../testing/tabs { colors, headline, load, open_page, saved_work }
 
 with test_tabs
 
 const first = "How many loops will there be?"
 const second = "How many will have just one side?"
-const two_cuts = Work { band: Band { half_twists: 1, cuts: [3, 4] } }
 
 fn marks(tab: BrowserTab) -> List<Text> { tab.texts(css(".puzzle [role=status] dd")) }
-
-fn headline(tab: BrowserTab) -> Text { tab.texts(css(".headline")).join("") }
 
 fn is_asking_afresh(tab: BrowserTab) -> Bool {
   tab.value(first) == "" and tab.value(second) == "" and tab.is_disabled("Cut and see")
@@ -107,9 +105,9 @@ test "the marks outlast drawing and a reload, and go when the twists, cuts or wo
 
 test "another link to a puzzle asks its questions afresh" {
   tab = open_puzzle(two_cuts)
-  again = sent_link(tab, :puzzle).cut('#').1 else panic("the link carries nothing")
+  again = address_of(sent_link(tab, :puzzle))
   tab.type(first, "3")
-  tab.visit("/#{again}")
+  tab.visit(again)
   expect is_asking_afresh(tab)
   tab.type(first, "3")
   load(tab, Work { cuts_to_come: [6] })
@@ -142,8 +140,6 @@ test "the questions, the model and the strip are in view together, whatever the 
   }
 }
 
-const gash = "#12302f"
-
 test "the scissors run along each cut in turn, and the loops and marks come after the last" {
   set_time_limit(240s)
   tab = open_puzzle(two_cuts, is_calm: false)
@@ -155,9 +151,9 @@ test "the scissors run along each cut in turn, and the loops and marks come afte
     () => marks(tab) == [] and headline(tab) == "1 loop with 1 side",
     () => {
       wait(1500ms)
-      expect strip_color(tab, -500, 120) == gash and dashed_lines(tab) == [4, 8, 9]
+      expect strip_color(tab, -500, 120) == mat and dashed_lines(tab) == [4, 8, 9]
       wait(5s)
-      expect strip_color(tab, -500, 160) == gash and dashed_lines(tab) == [8]
+      expect strip_color(tab, -500, 160) == mat and dashed_lines(tab) == [8]
       wait(3s)
     },
   )
@@ -174,7 +170,7 @@ test "the scissors follow the dashes from the back too" {
   tab.click("Turn over")
   answer(tab, 3, 0)
   wait(1500ms)
-  expect strip_color(tab, -500, 360) == gash and dashed_lines(tab) == [8]
+  expect strip_color(tab, -500, 360) == mat and dashed_lines(tab) == [8]
 }
 
 test "Skip, Escape or a reload finishes all the cuts at once, and Undo takes them all back" {

@@ -4,7 +4,7 @@ import ../rules/ink { Pen, stroke_through }
 import ../rules/work { Work }
 import ../testing/flat_strip { draw, scroll_to }
 import ../testing/sharing { open_link, sent_link }
-import ../testing/tabs { load, open_page, saved_work, settle }
+import ../testing/tabs { headline, load, open_page, saved_work, settle }
 
 with test_tabs
 
@@ -25,7 +25,7 @@ test "a link opens every stroke, the twists and the cuts in another browser, and
 
   friend = open_link(sent_link(tab, :drawing))
   expect saved_work(tab).strokes.size == 2 and saved_work(friend).strokes == saved_work(tab).strokes
-  expect friend.texts(css(".headline")) == ["2 linked loops"]
+  expect headline(friend) == "2 linked loops"
   expect friend.count(css(".facts li", showing: "of the ink")) == 2
   expect friend.texts(css(".facts li")) == tab.texts(css(".facts li"))
   expect not friend.has_text(css("body"), "How many")

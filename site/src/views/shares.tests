@@ -7,11 +7,9 @@ import ../rules/work { Work }
 import ../testing/flat_strip { draw, scroll_to }
 import ../testing/png { Picture }
 import ../testing/printed { download_strip, printed_left, printed_top }
-import ../testing/tabs { load, open_page, settle }
+import ../testing/tabs { ink_shares, load, open_page, settle }
 
 with test_tabs
-
-fn shares_said(tab: BrowserTab) -> List<Text> { tab.texts(css(".loop .facts li:nth-child(4)")) }
 
 // How much red there is in each row, on both faces. The outline and the fold are gray, and add
 // none.
@@ -35,7 +33,7 @@ test "a short, broad stroke across the middle is shared evenly, whichever way it
   draw(tab, each([(0, 200), (0, 280)], [(0, 280), (0, 200)]))
   tab.click("Scissors")
   tab.click("Cut down the middle")
-  expect shares_said(tab) == ["50% of the ink", "50% of the ink"]
+  expect ink_shares(tab) == ["50% of the ink", "50% of the ink"]
 }
 
 test "each loop's percentage is its part of the painted ink" {
@@ -63,7 +61,7 @@ test "each loop's percentage is its part of the painted ink" {
   load(tab, Work { band: Band { ..band, cuts: [] }, strokes })
   painted = red_by_row(download_strip(tab))
   load(tab, Work { band, strokes })
-  said = shares_said(tab)
+  said = ink_shares(tab)
   loops = pieces.pieces(band)
   expect said.size == loops.size
   for i, piece in loops {
@@ -89,7 +87,7 @@ fn draw_level(tab: BrowserTab, down: Int) { draw(tab, [(-400, down), (400, down)
 fn shares_after(tab: BrowserTab, cut: Str) -> List<Text> {
   tab.click("Scissors")
   tab.click(cut)
-  shares_said(tab)
+  ink_shares(tab)
 }
 
 test "a line that's drawn in three colors has the same share as one that's drawn once" {
@@ -147,13 +145,13 @@ test "the shares follow a drawing of 500 strokes with copies, as it's drawn on, 
     strokes: upper + [stroke_through([(0, 420), (400, 420)], pen: pen)],
   })
 
-  expect shares_said(tab) == ["50% of the ink", "50% of the ink"]
+  expect ink_shares(tab) == ["50% of the ink", "50% of the ink"]
   draw_level(tab, 300)
-  expect shares_said(tab) == ["45% of the ink", "55% of the ink"]
+  expect ink_shares(tab) == ["45% of the ink", "55% of the ink"]
   tab.click("Eraser")
   draw(tab, [(0, 420)])
-  expect shares_said(tab) == ["82% of the ink", "18% of the ink"]
+  expect ink_shares(tab) == ["82% of the ink", "18% of the ink"]
   tab.click("Undo")
   settle()
-  expect shares_said(tab) == ["45% of the ink", "55% of the ink"]
+  expect ink_shares(tab) == ["45% of the ink", "55% of the ink"]
 }

@@ -8,7 +8,7 @@ import ../rules/puzzle { Answer }
 import ../rules/work { Work }
 import ../testing/flat_strip { begin_stroke, strip_pixel }
 import ../testing/sharing { answer }
-import ../testing/tabs { load, open_page, saved_work, settle }
+import ../testing/tabs { headline, load, open_page, saved_work, settle }
 
 with test_tabs
 
@@ -63,7 +63,7 @@ test "a level drag that ends the scissors' run makes the twelfth loop" {
   wait(500ms)
   expect tab.is_visible("Skip")
   drag_level(tab, 320)
-  expect becomes_true(5s, () => tab.texts(css(".headline")) == ["12 linked loops"])
+  expect becomes_true(5s, () => headline(tab) == "12 linked loops")
 }
 
 fn strip_top(tab: BrowserTab) -> F64 { tab.bounding_box(css("#strip")).y }

@@ -1,6 +1,6 @@
 import test_tabs { css, wait }
 import ../testing/flat_strip { begin_stroke, draw, scroll_to, strip_color, strip_pixel }
-import ../testing/palette { cream, navy }
+import ../testing/palette { cream, navy, red }
 import ../testing/tabs { open_page, settle }
 
 with test_tabs
@@ -26,7 +26,7 @@ test "the pen draws in the color and the width that were chosen" {
   tab.click("Red")
   tab.click("Broad")
   draw(tab, [(-200, 100), (200, 100)])
-  expect strip_color(tab, 0, 112) == "#d6293e" and strip_color(tab, 0, 126) == cream
+  expect strip_color(tab, 0, 112) == red and strip_color(tab, 0, 126) == cream
 }
 
 test "a stroke across the tape carries on along the back, until the twist is taken out" {

@@ -8,7 +8,7 @@ import ../rules/tints { Tint }
 import ../rules/work { Work }
 import ../testing/palette { hex }
 import ../testing/plain { Spot }
-import ../testing/tabs { load, open_page, settle }
+import ../testing/tabs { headline, load, open_page, settle }
 
 with test_tabs
 
@@ -111,7 +111,7 @@ test "paper that's cut along every line gives twelve loops, each in its own colo
   set_time_limit(120s)
   tab = open_page()
   load(tab, Work { band: Band { half_twists: 2, cuts: [1, 2, 3, 4, 5, 6, 7, 8, 9, 10, 11] } })
-  expect tab.texts(css(".headline")) == ["12 linked loops"]
+  expect headline(tab) == "12 linked loops"
   expect Set.of(tab.texts(css(".loop h3"))).size == 12
   var colors = Set<Text>()
   for tint in Tint.all[1..] {

@@ -6,20 +6,15 @@ import ../rules/examples { Example }
 import ../rules/ink { Pen, stroke_through }
 import ../rules/work { Work }
 import ../testing/examples_menu { choose, link_changes }
-import ../testing/flat_strip {
-  begin_stroke, dashed_lines, draw, draw_line, model_colors, strip_color,
-}
+import ../testing/flat_strip { begin_stroke, dashed_lines, draw, draw_line, model_colors, strip_color }
 import ../testing/palette { red, white }
 import ../testing/png { Picture }
-import ../testing/printed {
-  download_strip, file_names, printed_color, printed_dashes, printed_rows,
-}
-import ../testing/sharing { links_offered, open_link, open_puzzle, sent_link }
-import ../testing/tabs { colors, load, open_page, saved_work, settle }
+import ../testing/printed { download_strip, file_names, printed_color, printed_dashes, printed_rows }
+import ../testing/sharing { address_of, links_offered, open_link, open_puzzle, sent_link, two_cuts }
+import ../testing/tabs { colors, headline, load, open_page, saved_work, settle }
 
 with test_tabs
 
-const two_cuts = Work { band: Band { half_twists: 1, cuts: [3, 4] } }
 const only_the_puzzle: List<Text> = ["Link to a puzzle"]
 
 test "Send offers a puzzle once there's a cut, and it opens uncut, with dashes" {
@@ -28,12 +23,10 @@ test "Send offers a puzzle once there's a cut, and it opens uncut, with dashes" 
   for button in ["Scissors", "Cut down the middle"] { tab.click(button) }
   expect links_offered(tab) == ["Link to the drawing", "Link to a puzzle"]
   friend = open_link(sent_link(tab, :puzzle))
-  expect friend.texts(css(".headline")) == ["1 loop with 1 side"]
+  expect headline(friend) == "1 loop with 1 side"
   expect friend.texts(css(".loop h3, .facts li")) == ["The whole band", "1 side", "1 half twist"]
   expect dashed_lines(friend) == [6] and links_offered(friend) == only_the_puzzle
-
-  // The tests give each browser an origin of its own.
-  expect sent_link(friend, :puzzle).cut('#').1 == sent_link(tab, :puzzle).cut('#').1
+  expect address_of(sent_link(friend, :puzzle)) == address_of(sent_link(tab, :puzzle))
 }
 
 test "dashes mark every line that will be cut, on either face, and show on dark ink" {
@@ -120,7 +113,7 @@ test "a waiting puzzle can't be twisted or cut, and waits after a reload and onc
   tab.click("New paper")
   expect dashed_lines(tab) == [] and tab.is_enabled("Scissors") and tab.is_enabled("0 half twists")
   choose(tab, link_changes)
-  expect colors(tab) == [:red] and tab.texts(css(".headline")) == ["1 loop with 2 sides"]
+  expect colors(tab) == [:red] and headline(tab) == "1 loop with 2 sides"
   expect links_offered(tab) == only_the_puzzle and dashed_lines(tab) == [3, 4, 9]
 }
 
@@ -153,7 +146,7 @@ test "a tab that missed a puzzle's coming can't twist, cut or mend it" {
     tab.store(:local, "twisted-loop", json.encode(waiting), is_heard: false)
     tab.click(button)
     expect saved_work(tab) == waiting and not tab.is_visible("Skip")
-    expect tab.texts(css(".headline")) == ["1 loop with 1 side"]
+    expect headline(tab) == "1 loop with 1 side"
   }
 }
 
@@ -177,6 +170,6 @@ test "a waiting puzzle looks and reads as its paper does uncut, even in the tab 
   load(tab, Work { band, strokes })
   expect looks(tab) != looks(plain)
   tab.click("Scissors")
-  tab.visit("/#{sent_link(tab, :puzzle).cut('#').1 else panic("the link carries nothing")}")
+  tab.visit(address_of(sent_link(tab, :puzzle)))
   expect looks(tab) == looks(plain) and tab.title() == plain.title()
 }
