@@ -1,15 +1,22 @@
 // These tests download the strip to print, and read its pixels.
 import test_tabs { BrowserTab }
 import ../rules/examples { Example }
-import ../rules/ink { Color, Nib, Pen, stroke_through }
+import ../rules/ink { Color, Nib, Pen }
 import ../rules/printout
 import ../rules/work { Work }
 import ../testing/examples_menu { choose }
 import ../testing/flat_strip { draw, draw_line, scroll_to }
-import ../testing/palette { black, blue, deep_blue, deep_pink, deep_silver, deep_yellow, hex, navy, pink, red, silver, white, yellow }
+import ../testing/palette {
+  black, blue, deep_blue, deep_pink, deep_silver, deep_yellow, hex, navy, pink, red, silver, white,
+  yellow,
+}
 import ../testing/png { Picture }
-import ../testing/printed { download_strip, file_names, printed_color, printed_dashes, printed_left, printed_rows, printed_top }
+import ../testing/printed {
+  download_strip, file_names, printed_color, printed_dashes, printed_left, printed_rows,
+  printed_top,
+}
 import ../testing/sharing { open_link, sent_link }
+import ../testing/strokes { stroke_through }
 import ../testing/tabs { load, open_page }
 
 with test_tabs
@@ -73,7 +80,6 @@ test "the printed instructions change with the twists and the cuts" {
   expect instruction(tab, Band { half_twists: 3 }) != plain
   expect instruction(tab, Band { half_twists: 2, cuts: [6] }) != plain
 }
-
 
 // Each stripe is a number of rows, and their color.
 fn rows(stripes: [(Int, Str)]) -> List<Text> {

@@ -1,6 +1,4 @@
-pub fn stroke_through(places: [(Int, Int)], face: Face = :front, pen: Pen = Pen {}) -> Stroke {
-  Stroke { face, pen, points: places.map(((x, y)) => Point { x, y }) }
-}
+import ../testing/strokes { stroke_through }
 
 fn landed(stroke: Stroke, half_twists: HalfTwists) -> List<(Face, Int)> {
   stroke.placements(half_twists).map(placement => (placement.face, placement.shift))

@@ -1,7 +1,8 @@
 import random
+import ../testing/strokes { stroke_through }
 import ./band { Band }
 import ./examples { Example }
-import ./ink { Color, Copies, Nib, Pen, Stroke, stroke_through }
+import ./ink { Color, Copies, Nib, Pen, Stroke }
 import ./paper { Face }
 
 const page = "https://teachers.example.org/"

@@ -1,4 +1,4 @@
-import ./ink { stroke_through }
+import ../testing/strokes { stroke_through }
 
 const by_hand: List<u8> = [3, 2, 4, 11, 1, 1, 5, 2, 4, 1, 2, 0, 0, 0, 0, 120, 0, 2, 128]
 

@@ -1,6 +1,7 @@
 import ../testing/plain { Spot }
+import ../testing/strokes { stroke_through }
 import ./band { Band }
-import ./ink { Pen, Point, stroke_through }
+import ./ink { Pen, Point }
 import ./paper { Face, HalfTwists }
 
 type Offset = Int where -40 <= it <= 40

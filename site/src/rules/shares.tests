@@ -1,11 +1,8 @@
 import random
 import ../testing/plain
+import ../testing/strokes { stroke_through }
 import ./band { Band }
-import ./ink { Copies, Nib, Pen, Point, stroke_through }
-
-fn level(y: Int, length: Int, face: Face = :front, pen: Pen = Pen {}) -> Stroke {
-  Stroke { face, pen, points: [Point { x: 3000, y }, Point { x: 3000 + length, y }] }
-}
+import ./ink { Copies, Nib, Pen, Point }
 
 fn shares_of(work: Work) -> List<Share> {
   var covered = Coverage(1)
@@ -17,50 +14,43 @@ fn split(half_twists: HalfTwists, cuts: List<paper.Line>, strokes: List<Stroke>)
 }
 
 test "ink is shared by length, and goes with the row that it's in" {
-  expect split(0, [6], [level(100, 3000), level(400, 1000)]) == [75, 25]
-  expect split(1, [4], [level(100, 1000), level(400, 1000), level(240, 3000)]) == [40, 60]
+  upper = stroke_through([(3000, 100), (4000, 100)])
+  lower = stroke_through([(3000, 400), (4000, 400)])
+  expect split(0, [6], [stroke_through([(3000, 100), (6000, 100)]), lower]) == [75, 25]
+  expect split(1, [4], [upper, lower, stroke_through([(3000, 240), (6000, 240)])]) == [40, 60]
 }
 
 test "the top of the back is the bottom of the front" {
-  expect split(2, [6], [level(100, 1000, face: :back)]) == [0, 100]
+  expect split(2, [6], [stroke_through([(3000, 100), (4000, 100)], face: :back)]) == [0, 100]
 }
 
 test "a line that's cut along its length is on both loops" {
-  expect split(0, [6], [level(244, 1000)]) == [25, 75]
+  expect split(0, [6], [stroke_through([(3000, 244), (4000, 244)])]) == [25, 75]
 }
 
 test "copies count, and flipped ones count on the other edge" {
   flipping = Pen { copies: :four, flips_copies: true }
-  expect split(0, [6], [level(100, 1000, pen: flipping), level(140, 1000)]) == [60, 40]
+  copied = stroke_through([(3000, 100), (4000, 100)], pen: flipping)
+  expect split(0, [6], [copied, stroke_through([(3000, 140), (4000, 140)])]) == [60, 40]
 }
 
 test "a line straight across is shared by width, and blank paper has no shares" {
-  across = Stroke {
-    face: :front,
-    pen: Pen {},
-    points: [Point { x: 0, y: -80 }, Point { x: 0, y: 560 }],
-  }
-
+  across = stroke_through([(0, -80), (0, 560)])
   expect split(0, [3, 6], [across]) == [25, 25, 50]
   expect split(0, [6], []) == [0, 0]
 }
 
-fn upright(from: Int, to: Int) -> Stroke {
-  Stroke {
-    face: :front,
-    pen: Pen { nib: :broad },
-    points: [Point { x: 0, y: from }, Point { x: 0, y: to }],
-  }
-}
+const broad = Pen { nib: :broad }
 
 test "a short stroke across a cut is shared evenly, whichever way it was drawn" {
-  expect split(0, [6], [upright(200, 280)]) == [50, 50]
-  expect split(0, [6], [upright(280, 200)]) == [50, 50]
+  expect split(0, [6], [stroke_through([(0, 200), (0, 280)], pen: broad)]) == [50, 50]
+  expect split(0, [6], [stroke_through([(0, 280), (0, 200)], pen: broad)]) == [50, 50]
 }
 
 test "a stroke whose very tip is over a cut leaves ink on the next loop" {
   for (tip, is_over) in [(222, false), (223, true)] {
-    for stroke in [upright(100, tip), upright(tip, 100)] {
+    for ends in [[(0, 100), (0, tip)], [(0, tip), (0, 100)]] {
+      stroke = stroke_through(ends, pen: broad)
       found = shares_of(Work { band: Band { half_twists: 0, cuts: [6] }, strokes: [stroke] })
       expect found[1] == Share { percent: 0, has_ink: is_over }
     }
@@ -77,7 +67,7 @@ test "a dot is counted on the loop where it's painted, however many laps along i
   x: Distance,
   y: Height,
 ) {
-  dot = Stroke { face, pen, points: [Point { x, y }] }
+  dot = stroke_through([(x, y)], face: face, pen: pen)
   var painted_rows = Set<Int>()
   for placement in dot.placements(band.half_twists) {
     for seen in y - pen.nib.radius..y + pen.nib.radius {

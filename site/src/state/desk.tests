@@ -1,8 +1,9 @@
 import json
 import test_tabs { BrowserTab, css, wait }
-import ../rules/ink { Stroke, stroke_through }
+import ../rules/ink { Stroke }
 import ../testing/flat_strip { begin_stroke, draw, strip_color }
 import ../testing/palette { cream, navy }
+import ../testing/strokes { stroke_through }
 import ../testing/tabs { headline, load, open_page, saved_work, settle }
 
 with test_tabs

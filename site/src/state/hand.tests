@@ -1,9 +1,9 @@
 import random
 import test_tabs { BrowserTab, css, wait }
 import ../rules/examples { Example }
-import ../rules/ink { stroke_through }
 import ../rules/work { Work }
 import ../testing/flat_strip { begin_stroke, draw, point_on_strip, strip_pixel }
+import ../testing/strokes { stroke_through }
 import ../testing/tabs { load, open_page, saved_work }
 import ../views/commands
 

@@ -1,13 +1,14 @@
 import test_tabs { BrowserTab, css }
 import ../rules/band { Band }
 import ../rules/examples { Example }
-import ../rules/ink { Color, Pen, Stroke, stroke_through }
+import ../rules/ink { Color, Pen, Stroke }
 import ../rules/link { Parcel }
 import ../rules/packing { Drawing }
 import ../testing/examples_menu { choose, is_offered, last_drawing, link_changes }
 import ../testing/flat_strip { begin_stroke, draw, draw_line, strip_color }
 import ../testing/palette { green }
 import ../testing/sharing { answer }
+import ../testing/strokes { stroke_through }
 import ../testing/tabs { colors, headline, open_page, saved_work }
 
 with test_tabs

@@ -1,7 +1,7 @@
 import test_tabs
-import ../rules/ink { stroke_through }
 import ../testing/flat_strip { draw, strip_color }
 import ../testing/palette { cream, navy }
+import ../testing/strokes { stroke_through }
 import ../testing/tabs { load, open_page }
 
 with test_tabs

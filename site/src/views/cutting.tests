@@ -1,10 +1,11 @@
 import test_tabs { BrowserTab, css, role, wait }
 import ../rules/band { Band }
-import ../rules/ink { Nib, Pen, stroke_through }
+import ../rules/ink { Nib, Pen }
 import ../rules/paper { Face }
 import ../rules/work { Work }
 import ../testing/flat_strip { draw, scroll_to, strip_color, strip_pixel }
 import ../testing/palette { blue, cream, deep_pink, hex, mat, navy, pink }
+import ../testing/strokes { stroke_through }
 import ../testing/tabs { load, open_page, settle }
 
 with test_tabs

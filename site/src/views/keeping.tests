@@ -4,7 +4,7 @@ import random
 import test_tabs { BrowserTab, css }
 import ../rules/band { Band }
 import ../rules/examples { Example }
-import ../rules/ink { Color, Pen, stroke_through }
+import ../rules/ink { Color, Pen }
 import ../rules/link { Kind, Parcel }
 import ../rules/packing { Drawing }
 import ../rules/work { Work }
@@ -12,6 +12,7 @@ import ../testing/examples_menu { choose, is_offered, last_drawing, link_changes
 import ../testing/flat_strip { begin_stroke, draw, draw_line, strip_color }
 import ../testing/palette { cream, green, red }
 import ../testing/sharing { answer }
+import ../testing/strokes { stroke_through }
 import ../testing/tabs { colors, headline, load, open_page, saved_work }
 
 with test_tabs

@@ -1,9 +1,10 @@
 import test_tabs { BrowserTab, TestColor, css, wait }
 import ../rules/band { Band }
-import ../rules/ink { Pen, stroke_through }
+import ../rules/ink { Pen }
 import ../rules/work { Work }
 import ../testing/flat_strip { draw, scroll_to }
 import ../testing/palette { blue, deep_blue, deep_pink, hex, ink_in, navy, pink, red }
+import ../testing/strokes { stroke_through }
 import ../testing/tabs { ink_shares, load, open_page, settle }
 
 with test_tabs

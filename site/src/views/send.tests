@@ -1,9 +1,10 @@
 import random
 import test_tabs { BrowserTab, becomes_true, css, in_row }
-import ../rules/ink { Pen, stroke_through }
+import ../rules/ink { Pen }
 import ../rules/work { Work }
 import ../testing/flat_strip { draw, scroll_to }
 import ../testing/sharing { open_link, sent_link }
+import ../testing/strokes { stroke_through }
 import ../testing/tabs { headline, load, open_page, saved_work, settle }
 
 with test_tabs

@@ -1,12 +1,13 @@
 // Compares each loop's share of the ink with the ink that the browser really paints.
 import test_tabs { BrowserTab, css }
 import ../rules/band { Band }
-import ../rules/ink { Pen, stroke_through }
+import ../rules/ink { Pen }
 import ../rules/pieces
 import ../rules/work { Work }
 import ../testing/flat_strip { draw, scroll_to }
 import ../testing/png { Picture }
 import ../testing/printed { download_strip, printed_left, printed_top }
+import ../testing/strokes { stroke_through }
 import ../testing/tabs { ink_shares, load, open_page, settle }
 
 with test_tabs

@@ -2,12 +2,13 @@
 import random
 import test_tabs { BrowserTab, css }
 import ../rules/band { Band }
-import ../rules/ink { Color, Copies, Pen, Stroke, stroke_through }
+import ../rules/ink { Color, Copies, Pen, Stroke }
 import ../rules/paper { Face }
 import ../rules/tints { Tint }
 import ../rules/work { Work }
 import ../testing/palette { hex }
 import ../testing/plain { Spot }
+import ../testing/strokes { stroke_through }
 import ../testing/tabs { headline, load, open_page, settle }
 
 with test_tabs

@@ -3,14 +3,19 @@ import json
 import test_tabs { BrowserTab, TestColor, css }
 import ../rules/band { Band }
 import ../rules/examples { Example }
-import ../rules/ink { Pen, stroke_through }
+import ../rules/ink { Pen }
 import ../rules/work { Work }
 import ../testing/examples_menu { choose, link_changes }
-import ../testing/flat_strip { begin_stroke, dashed_lines, draw, draw_line, model_colors, strip_color }
+import ../testing/flat_strip {
+  begin_stroke, dashed_lines, draw, draw_line, model_colors, strip_color,
+}
 import ../testing/palette { red, white }
 import ../testing/png { Picture }
-import ../testing/printed { download_strip, file_names, printed_color, printed_dashes, printed_rows }
+import ../testing/printed {
+  download_strip, file_names, printed_color, printed_dashes, printed_rows,
+}
 import ../testing/sharing { address_of, links_offered, open_link, open_puzzle, sent_link, two_cuts }
+import ../testing/strokes { stroke_through }
 import ../testing/tabs { colors, headline, load, open_page, saved_work, settle }
 
 with test_tabs
