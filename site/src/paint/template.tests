@@ -36,6 +36,21 @@ test "the dashes follow each cut, and those on the back meet those on the front 
     == on_front + on_front.reversed().map(down => 960 - down)
 }
 
+test "the dashes are found where they're white on ink, whether that's all of the way or some" {
+  set_time_limit(120s)
+  tab = open_page()
+  load(tab, Work {
+    band: Band { half_twists: 0, cuts: [3, 6] },
+    strokes: [(120, 3840), (240, 2000), (360, 3840)].map(((down, end)) => stroke_through([
+      (0, down),
+      (end, down),
+    ])),
+  })
+
+  // The lowest line of ink isn't cut.
+  expect printed_dashes(download_strip(tab)) == [120, 240, 720, 840]
+}
+
 test "the strip to print is an outline of the paper, with a gray line to fold along" {
   set_time_limit(120s)
   picture = download_strip(open_page())

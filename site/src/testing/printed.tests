@@ -1,6 +1,7 @@
 // Downloads the strip to print, and reads its pixels.
 import test_tabs { BrowserTab, becomes_true }
-import ./palette { black, hex }
+import ../rules/ink { Color }
+import ./palette { black, hex, white }
 import ./png { Picture }
 
 pub fn download_strip(tab: BrowserTab) -> Picture {
@@ -26,12 +27,14 @@ pub fn printed_rows(picture: Picture, along: Int = 1000) -> List<Text> {
   List.filled_by(24, row => printed_color(picture, along, 40 * row + 20))
 }
 
-// How far down each dashed line is. A dash is 24 units of every 40.
+// How far down each dashed line is.
 pub fn printed_dashes(picture: Picture) -> List<Int> {
-  List.filled_by(23, i => Int(40 * (i + 1))).filter(down => {
-    [0, 1920, 3800].all(
-      along => printed_color(picture, along + 12, down) == black
-        and printed_color(picture, along + 32, down) != black
-    )
-  })
+  List.filled_by(23, i => Int(40 * (i + 1)))
+    .filter(down => [0, 1920, 3800].all(along => has_dash(picture, along, down)))
+}
+
+// A dash is 24 units of every 40. It's dark on bare paper, and white on ink.
+fn has_dash(picture: Picture, along: Int, down: Int) -> Bool {
+  (dash, gap) = (printed_color(picture, along + 12, down), printed_color(picture, along + 32, down))
+  if Color.all.any(ink => ink.css == gap) { dash == white } else { dash == black and gap != black }
 }
