@@ -39,6 +39,11 @@ pub fn draw_line(tab: BrowserTab, color: Color) {
   draw(tab, [(-400, 120), (400, 120)])
 }
 
+pub fn add_dot(tab: BrowserTab) {
+  tab.click("Navy")
+  draw(tab, [(0, 300)])
+}
+
 // Scrolls so that the middle of the strip is this far along the front, or past 3840, the back.
 pub fn scroll_to(tab: BrowserTab, position: Int) {
   tab.type("Position along the paper", "{position}")

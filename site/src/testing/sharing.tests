@@ -1,7 +1,9 @@
 // Sends and opens links, and answers puzzles.
 import test_tabs { BrowserTab, css, role }
 import ../rules/band { Band }
-import ../rules/link { Kind }
+import ../rules/ink { Stroke }
+import ../rules/link { Kind, Parcel }
+import ../rules/packing { Drawing }
 import ../rules/work { Work }
 import ./tabs { load, open_page }
 
@@ -27,6 +29,16 @@ pub fn sent_link(tab: BrowserTab, kind: Kind) -> Text {
 pub fn address_of(link: Str) -> Text {
   fragment = link.cut('#').1 else panic("the link carries nothing")
   "/#{fragment}"
+}
+
+// These two make a link without asking Send.
+pub fn link_to(strokes: List<Stroke>) -> Text {
+  "/#{link.write(Parcel { kind: :drawing, drawing: Drawing { band: Band {}, strokes } })}"
+}
+
+pub fn puzzle_with(strokes: List<Stroke>) -> Text {
+  band = Band { half_twists: 1, cuts: [4] }
+  "/#{link.write(Parcel { kind: :puzzle, drawing: Drawing { band, strokes } })}"
 }
 
 // Opens a link in another browser, which has never seen the page.

@@ -9,10 +9,10 @@ import ../rules/link { Kind, Parcel }
 import ../rules/packing { Drawing }
 import ../rules/work { Work }
 import ../testing/examples_menu { choose, is_offered, last_drawing, link_changes }
-import ../testing/flat_strip { begin_stroke, draw, draw_line, strip_color }
+import ../testing/flat_strip { add_dot, begin_stroke, draw, draw_line, strip_color }
 import ../testing/palette { cream, green, red }
-import ../testing/sharing { answer }
-import ../testing/strokes { stroke_through }
+import ../testing/sharing { answer, link_to, puzzle_with }
+import ../testing/strokes { line_in, stroke_through }
 import ../testing/tabs { colors, headline, load, open_page, saved_work }
 
 with test_tabs
@@ -59,6 +59,106 @@ test "my last drawing swaps with one of my own, and an example that I've added t
   tab.click("New paper")
   choose(tab, last_drawing)
   expect saved_work(tab) == with_dot
+}
+
+test "friends' links don't push out my drawing, even if I add to one" {
+  adds_dot = each(false, true)
+  tab = open_page()
+  draw_line(tab, :red)
+  tab.visit(link_to([line_in(:green)]))
+  tab.reload()
+  expect colors(tab) == [:green]
+  tab.visit(link_to([line_in(:blue)]))
+  if adds_dot { add_dot(tab) }
+  tab.click("New paper")
+  choose(tab, last_drawing)
+  expect colors(tab) == [:red] and is_offered(tab, link_changes) == adds_dot
+}
+
+test "a dot on a puzzle that had no ink is kept apart from my drawing" {
+  set_time_limit(120s)
+  tab = open_page()
+  draw_line(tab, :red)
+  tab.visit(puzzle_with([]))
+  add_dot(tab)
+  answer(tab, 2, 1)
+  tab.visit(puzzle_with([line_in(:green)]))
+  tab.reload()
+  choose(tab, last_drawing)
+  expect colors(tab) == [:red]
+  choose(tab, link_changes)
+  expect colors(tab) == [:navy] and headline(tab) == "2 linked loops"
+  expect not tab.is_visible(css(".puzzle"))
+  choose(tab, last_drawing)
+  expect colors(tab) == [:red]
+}
+
+test "opening my changes to a link keeps my drawing, and Undo brings back the one before" {
+  set_time_limit(120s)
+  tab = open_page()
+  draw_line(tab, :red)
+  tab.visit(link_to([line_in(:green)]))
+  tab.visit(puzzle_with([line_in(:blue)]))
+  expect not is_offered(tab, link_changes)
+  add_dot(tab)
+  tab.click("New paper")
+  draw_line(tab, :orange)
+  choose(tab, link_changes)
+  expect colors(tab) == [:blue, :navy] and tab.is_visible("Cut and see")
+  choose(tab, last_drawing)
+  expect colors(tab) == [:orange]
+  for _ in 0..2 { tab.click("Undo") }
+  expect colors(tab) == [:orange]
+  choose(tab, last_drawing)
+  expect colors(tab) == [:red]
+}
+
+test "only my latest changes to a link are kept, and erasing a stroke is one" {
+  set_time_limit(120s)
+  tab = open_page()
+  draw_line(tab, :red)
+  tab.visit(link_to([line_in(:green)]))
+  add_dot(tab)
+  tab.visit(link_to([line_in(:blue), line_in(:purple, down: 400)]))
+  tab.click("Eraser")
+  draw(tab, [(0, 400)])
+  choose(tab, Example.sea.label)
+  choose(tab, last_drawing)
+  expect colors(tab) == [:red]
+  choose(tab, link_changes)
+  expect colors(tab) == [:blue]
+}
+
+test "erasing a link's stroke makes it my own, but twisting, cutting or a dot that's gone doesn't" {
+  set_time_limit(120s)
+  change = each("erase", "cut", "dot")
+  tab = open_page()
+  draw_line(tab, :red)
+  tab.visit(link_to([line_in(:green), line_in(:blue, down: 400)]))
+  if change == "cut" {
+    for button in ["2 half twists", "Scissors", "Cut at a third"] { tab.click(button) }
+  } else {
+    if change == "dot" { add_dot(tab) }
+    tab.click("Eraser")
+    draw(tab, [(0, if change == "dot" { 300 } else { 120 })])
+  }
+
+  tab.click("New paper")
+  choose(tab, last_drawing)
+  expect colors(tab) == [:red] and is_offered(tab, link_changes) == (change == "erase")
+  if change == "erase" {
+    choose(tab, link_changes)
+    expect colors(tab) == [:blue]
+  }
+}
+
+test "a link that's opened in a new tab shows in the old one, and keeps my drawing" {
+  tab = open_page()
+  draw_line(tab, :red)
+  _ = open_page(address: link_to([line_in(:green)]))
+  expect strip_color(tab, 0, 120) == green
+  choose(tab, last_drawing)
+  expect colors(tab) == [:red]
 }
 
 // The work that a reload would leave under an entry of the menu. Another browser is asked, so that
@@ -280,6 +380,16 @@ test "a line that's still being drawn is part of the drawing that's kept" {
   tab.press_in("New paper", "enter")
   tab.pointer_up()
   expect colors_kept(tab) == [:navy]
+}
+
+test "a line that's still being drawn is kept, and isn't added to the link's drawing" {
+  tab = open_page()
+  begin_stroke(tab, [(-200, 100), (200, 100)])
+  tab.visit(link_to([line_in(:green)]))
+  tab.pointer_up()
+  expect colors(tab) == [:green]
+  choose(tab, last_drawing)
+  expect colors(tab) == [:navy]
 }
 
 const no_room = "no room to keep your drawing"
