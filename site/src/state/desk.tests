@@ -42,22 +42,6 @@ test "undoing a cut while the scissors are still going stops them" {
   expect headline(tab) == "1 loop with 1 side"
 }
 
-test "Escape drops the stroke that's being drawn" {
-  tab = open_page()
-  begin_stroke(tab, [(-200, 100), (200, 100)])
-  tab.press("escape")
-  tab.pointer_up()
-  expect strip_color(tab, 0, 100) == cream and tab.is_disabled("Undo")
-}
-
-test "the arrow keys slide the strip, but leave a slider that has the focus to itself" {
-  tab = open_page()
-  tab.press("right")
-  expect tab.value("Position along the paper") == "2160"
-  tab.press_in("Position along the paper", "left")
-  expect tab.value("Position along the paper") == "2120"
-}
-
 test "the work is still there after a reload, even in the middle of a cut" {
   tab = open_page(is_calm: false)
   draw(tab, [(-200, 100), (200, 100)])

@@ -1,9 +1,26 @@
 import test_tabs { BrowserTab, becomes_true, css }
 import ../rules/work { Work }
-import ../testing/flat_strip { begin_stroke, draw, point_on_strip }
+import ../testing/flat_strip { begin_stroke, draw, point_on_strip, strip_color }
+import ../testing/palette { cream }
 import ../testing/tabs { load, open_page, saved_work }
 
 with test_tabs
+
+test "Escape drops the stroke that's being drawn" {
+  tab = open_page()
+  begin_stroke(tab, [(-200, 100), (200, 100)])
+  tab.press("escape")
+  tab.pointer_up()
+  expect strip_color(tab, 0, 100) == cream and tab.is_disabled("Undo")
+}
+
+test "the arrow keys slide the strip, but leave a slider that has the focus to itself" {
+  tab = open_page()
+  tab.press("right")
+  expect tab.value("Position along the paper") == "2160"
+  tab.press_in("Position along the paper", "left")
+  expect tab.value("Position along the paper") == "2120"
+}
 
 test "the arrow keys scroll a loop's sides, when they're too long for the window" {
   tab = open_page()
