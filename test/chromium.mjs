@@ -163,11 +163,11 @@ class Tab {
 
   // `type` is mousePressed, mouseMoved or mouseReleased. The spot is in units of paper, `ahead` of
   // the strip's middle and `down` from the paper's top edge.
-  async mouse(type, ahead, down) {
+  async mouse(type, ahead, down, button = "left") {
     const box = await this.box("#strip")
     const scale = box.height / 560
     await this.send("Input.dispatchMouseEvent", {
-      type, button: "left", clickCount: 1,
+      type, button, clickCount: 1,
       x: box.x + box.width / 2 + ahead * scale, y: box.y + (down + 40) * scale,
     })
   }

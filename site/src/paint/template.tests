@@ -1,5 +1,5 @@
 // These tests download the strip to print, and read its pixels.
-import test_tabs { BrowserTab }
+import test_tabs { BrowserTab, TestColor }
 import ../rules/examples { Example }
 import ../rules/ink { Color, Nib, Pen }
 import ../rules/printout
@@ -227,6 +227,27 @@ test "the printed colors and the key follow a change of twists" {
   // The key is the same until its last line, where "1 side" becomes "2 sides".
   (before, after) = (key_blocks(odd), key_blocks(even))
   expect before[..3] == after[..3] and before[3].right < after[3].right
+}
+
+// The pixels of the key's first line.
+fn printed_headline(tab: BrowserTab, band: Band) -> List<TestColor> {
+  load(tab, Work { band })
+  picture = download_strip(tab)
+  Block { top, bottom, .. } = key_blocks(picture)[0]
+  List.filled_by(
+    picture.width * (bottom - top),
+    i => picture.color_at(i % picture.width, top + i / picture.width),
+  )
+}
+
+test "the key's first line is painted differently for each headline, and alike for the same one" {
+  set_time_limit(120s)
+  tab = open_page()
+  separate = printed_headline(tab, Band { half_twists: 0, cuts: [3] })
+  single = printed_headline(tab, Band { half_twists: 1, cuts: [6] })
+  linked = printed_headline(tab, Band { half_twists: 1, cuts: [4] })
+  expect separate != single and single != linked and linked != separate
+  expect printed_headline(tab, Band { half_twists: 2, cuts: [6] }) == linked
 }
 
 const twelve_loops = Band { half_twists: 2, cuts: [1, 2, 3, 4, 5, 6, 7, 8, 9, 10, 11] }

@@ -29,7 +29,8 @@ pub fn printed_rows(picture: Picture, along: Int = 1000) -> List<Text> {
 
 // How far down each dashed line is.
 pub fn printed_dashes(picture: Picture) -> List<Int> {
-  List.filled_by(23, i => Int(40 * (i + 1)))
+  List
+    .filled_by(23, i => Int(40 * (i + 1)))
     .filter(down => [0, 1920, 3800].all(along => has_dash(picture, along, down)))
 }
 

@@ -32,8 +32,8 @@ pub fn address_of(link: Str) -> Text {
 }
 
 // These two make a link without asking Send.
-pub fn link_to(strokes: List<Stroke>) -> Text {
-  "/#{link.write(Parcel { kind: :drawing, drawing: Drawing { band: Band {}, strokes } })}"
+pub fn link_to(strokes: List<Stroke>, band: Band = Band {}) -> Text {
+  "/#{link.write(Parcel { kind: :drawing, drawing: Drawing { band, strokes } })}"
 }
 
 pub fn puzzle_with(strokes: List<Stroke>) -> Text {

@@ -48,5 +48,7 @@ pub fn headline(tab: BrowserTab) -> Text {
   copy only
 }
 
+pub fn hint(tab: BrowserTab) -> Text { tab.texts(css(".hint [role=status]")).join("") }
+
 // What each loop says of its share of the ink.
 pub fn ink_shares(tab: BrowserTab) -> List<Text> { tab.texts(css(".loop .facts li:nth-child(4)")) }

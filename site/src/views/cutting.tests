@@ -6,14 +6,12 @@ import ../rules/work { Work }
 import ../testing/flat_strip { draw, scroll_to, strip_color, strip_pixel }
 import ../testing/palette { blue, cream, deep_pink, hex, mat, navy, pink }
 import ../testing/strokes { stroke_through }
-import ../testing/tabs { load, open_page, settle }
+import ../testing/tabs { hint, load, open_page, settle }
 
 with test_tabs
 
 // The strip's canvas is clear along a slit.
 const slit = "#000000"
-
-fn hint(tab: BrowserTab) -> Text { tab.texts(css(".hint [role=status]")).join("") }
 
 test "a wobbly stroke a third of the way down cuts a Möbius band along both thirds" {
   tab = open_page()

@@ -152,6 +152,37 @@ test "erasing a link's stroke makes it my own, but twisting, cutting or a dot th
   }
 }
 
+test "a link whose every stroke I've erased isn't kept, and pushes nothing out" {
+  set_time_limit(120s)
+  tab = open_page(is_blank: false, address: link_to([line_in(:green)]))
+  add_dot(tab)
+  tab.visit(link_to([line_in(:blue)]))
+  tab.click("Eraser")
+  draw(tab, [(0, 120)])
+  expect colors(tab) == []
+  tab.click("New paper")
+  choose(tab, link_changes)
+  expect colors(tab) == [:green, :navy] and not is_offered(tab, last_drawing)
+}
+
+test "a link with no ink is still a link after a twist and a reload, and new paper isn't one" {
+  set_time_limit(120s)
+  tab = open_page()
+  draw_line(tab, :red)
+  tab.visit(link_to([], band: Band { half_twists: 2 }))
+  tab.click("3 half twists")
+  tab.reload()
+  for color in [Color.green, Color.blue] {
+    draw_line(tab, color)
+    tab.click("New paper")
+  }
+
+  for (entry, color) in [(last_drawing, Color.blue), (link_changes, Color.green)] {
+    choose(tab, entry)
+    expect colors(tab) == [color] and saved_work(tab).band == Band { half_twists: 3 }
+  }
+}
+
 test "a link that's opened in a new tab shows in the old one, and keeps my drawing" {
   tab = open_page()
   draw_line(tab, :red)

@@ -6,8 +6,8 @@ import ../rules/work { Work }
 import ../testing/examples_menu { choose, link_changes }
 import ../testing/flat_strip { dashed_lines, draw_line, strip_color }
 import ../testing/palette { mat }
-import ../testing/sharing { address_of, answer, open_puzzle, sent_link, two_cuts }
-import ../testing/tabs { colors, headline, load, open_page, saved_work }
+import ../testing/sharing { address_of, answer, open_link, open_puzzle, sent_link, two_cuts }
+import ../testing/tabs { colors, headline, hint, load, open_page, saved_work }
 
 with test_tabs
 
@@ -163,6 +163,31 @@ test "the scissors run along each cut in turn, and the loops and marks come afte
   tab.click("2 half twists")
   expect marks(tab) == [] and headline(tab) == "3 linked loops"
   expect tab.texts(css(".facts li:first-child")) == ["2 sides", "2 sides", "2 sides"]
+}
+
+test "two cuts that a twist has put on one slit are one run, and come apart again without it" {
+  set_time_limit(120s)
+  sender = open_page()
+  for button in ["0 half twists", "Scissors", "Cut at a third", "Cut elsewhere"] {
+    sender.click(button)
+  }
+
+  sender.click("2/3 of the way down")
+  expect headline(sender) == "3 separate loops"
+  sender.click("1 half twist")
+  expect headline(sender) == "2 linked loops"
+  tab = open_link(sent_link(sender, :puzzle), is_calm: false)
+  tab.click("Hold still")
+  answer(tab, 2, 1)
+
+  // One cut of two laps takes 5.4 seconds.
+  wait(2s)
+  expect hint(tab) == "Cutting…"
+  wait(3s)
+  expect hint(tab).starts_with("One lap done") and marks(tab) == []
+  expect becomes_true(1s, () => marks(tab) == ["Right", "Right"])
+  tab.click("0 half twists")
+  expect headline(tab) == "3 separate loops"
 }
 
 test "the scissors follow the dashes from the back too" {

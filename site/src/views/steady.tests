@@ -7,7 +7,7 @@ import ../rules/paper
 import ../rules/puzzle { Answer }
 import ../rules/work { Work }
 import ../testing/flat_strip { begin_stroke, strip_pixel }
-import ../testing/sharing { answer }
+import ../testing/sharing { address_of, answer, sent_link }
 import ../testing/tabs { headline, load, open_page, saved_work, settle }
 
 with test_tabs
@@ -67,6 +67,73 @@ test "a level drag that ends the scissors' run makes the twelfth loop" {
 }
 
 fn strip_top(tab: BrowserTab) -> F64 { tab.bounding_box(css("#strip")).y }
+
+// A press ends this run, and the marks that then appear would move the strip.
+fn with_scissors_running(width: Int, height: Int) -> BrowserTab {
+  sender = open_page(browser: "sender")
+  load(sender, Work { band: Band { half_twists: 2, cuts: [6] } })
+  address = address_of(sent_link(sender, :puzzle))
+  sender.close()
+  tab = open_page(has_touch: width < 400, is_calm: false, address: address)
+  tab.resize(width, height)
+  answer(tab, 2, 0)
+  wait(500ms)
+  expect tab.is_visible("Skip")
+  tab
+}
+
+test "Escape drops the ink, but the strip stays still until the lift" {
+  set_time_limit(120s)
+  tab = with_scissors_running(1280, 720)
+  top = strip_top(tab)
+  always(
+    () => strip_top(tab).is_near(top, 0.1),
+    () => {
+      begin_stroke(tab, [(0, 100)])
+      tab.press("escape")
+      settle()
+    },
+  )
+
+  tab.pointer_up()
+  settle()
+  expect not strip_top(tab).is_near(top, 10.0) and saved_work(tab).strokes == []
+}
+
+test "a second finger leaves no ink, but the strip stays still until it's lifted too" {
+  set_time_limit(120s)
+  tab = with_scissors_running(375, 740)
+  top = strip_top(tab)
+  always(
+    () => strip_top(tab).is_near(top, 0.1),
+    () => {
+      for (finger, down) in [(1, 100), (2, 400)] {
+        (x, y) = strip_pixel(tab, 0, down)
+        tab.finger_down(css("#strip"), x, y, finger: finger)
+      }
+
+      tab.finger_up(finger: 1)
+      settle()
+    },
+  )
+
+  tab.finger_up(finger: 2)
+  settle()
+  strokes = saved_work(tab).strokes
+  expect not strip_top(tab).is_near(top, 10.0) and strokes.size == 1
+  expect strokes[0].points.size == 1 and 97 <= strokes[0].points[0].y <= 103
+}
+
+test "leaving the window counts as a lift, for both the ink and the strip" {
+  set_time_limit(120s)
+  tab = with_scissors_running(1280, 720)
+  top = strip_top(tab)
+  begin_stroke(tab, [(0, 100)])
+  tab.hide()
+  tab.show()
+  settle()
+  expect not strip_top(tab).is_near(top, 10.0) and saved_work(tab).strokes.size == 1
+}
 
 // Blank paper, cut paper, or a puzzle that's waiting or marked, each of which has its own words.
 fn any_work(edit chance: random.Rng) -> Work {

@@ -1,7 +1,7 @@
 import test_tabs { css, wait }
 import ../testing/flat_strip { begin_stroke, draw, scroll_to, strip_color, strip_pixel }
 import ../testing/palette { cream, navy, red }
-import ../testing/tabs { open_page, settle }
+import ../testing/tabs { colors, open_page, settle }
 
 with test_tabs
 
@@ -27,6 +27,14 @@ test "the pen draws in the color and the width that were chosen" {
   tab.click("Broad")
   draw(tab, [(-200, 100), (200, 100)])
   expect strip_color(tab, 0, 112) == red and strip_color(tab, 0, 126) == cream
+}
+
+test "choosing an ink takes up the pen" {
+  tab = open_page()
+  for button in ["Eraser", "Red"] { tab.click(button) }
+  expect tab.attribute("Pen", "aria-pressed") == "true"
+  draw(tab, [(-200, 100), (200, 100)])
+  expect colors(tab) == [:red]
 }
 
 test "a stroke across the tape carries on along the back, until the twist is taken out" {
