@@ -5,9 +5,10 @@ import ./tints { Tint }
 import ./words
 import ./work { Work }
 
-pub data Key { headline: Text, entries: List<Entry> }
+pub data Key { headline: Text, labels: List<Label> }
 
-pub data Entry { tint: Tint, caption: Text }
+// What the key says of one loop.
+pub data Label { tint: Tint, caption: Text }
 
 // The paper is only colored when it has a key.
 pub fn key(work: Work) -> Key? {
@@ -16,25 +17,25 @@ pub fn key(work: Work) -> Key? {
   spec loops = pieces.pieces(work.band)
   claim if result is some(found) {
     found.headline == "You should get {words.headline(work.band)}."
-      and found.entries.size == loops.size
-      and every index, entry in found.entries {
-        entry.tint == tints.tint_of(work.band, index) and describes(entry, loops[index])
+      and found.labels.size == loops.size
+      and every index, label in found.labels {
+        label.tint == tints.tint_of(work.band, index) and describes(label, loops[index])
       }
   }
 
   if work.band.cuts.is_empty() { return none }
-  var entries = List<Entry>()
+  var labels = List<Label>()
   for index, piece in pieces.pieces(work.band) {
     tint = tints.tint_of(work.band, index)
-    entries.push(Entry { tint, caption: "{words.loop_name(tint)}: {words.sides(piece)}" })
+    labels.push(Label { tint, caption: "{words.loop_name(tint)}: {words.sides(piece)}" })
   }
 
-  Key { headline: "You should get {words.headline(work.band)}.", entries }
+  Key { headline: "You should get {words.headline(work.band)}.", labels }
 }
 
-spec fn describes(entry: Entry, piece: pieces.Piece) -> Bool {
-  entry.caption
-    == "{entry.tint.label} loop: {if piece.sides().size == 1 { "1 side" } else { "2 sides" }}"
+spec fn describes(label: Label, piece: pieces.Piece) -> Bool {
+  label.caption
+    == "{label.tint.label} loop: {if piece.sides().size == 1 { "1 side" } else { "2 sides" }}"
 }
 
 pub fn file_name(work: Work) -> Text {

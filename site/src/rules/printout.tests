@@ -3,7 +3,7 @@ import ./paper { HalfTwists, Line }
 
 fn key_lines(half_twists: HalfTwists, cuts: List<Line>) -> List<Text> {
   found = key(Work { band: Band { half_twists, cuts } }) else return []
-  [found.headline] + found.entries.map(entry => copy entry.caption)
+  [found.headline] + found.labels.map(label => copy label.caption)
 }
 
 test "the key has the headline, and then each loop's name and sides" {

@@ -3,10 +3,10 @@ import browser
 import icons { Icon }
 import widgets/menus
 import widgets/toasts
-import ../paint/template
+import ../paint/printout
 import ../rules/examples { Example }
 import ../rules/keeping { Entry }
-import ../rules/printout
+import ../rules/printout as wording
 import ../state/desk
 import ../state/hand
 import ../state/picture
@@ -32,7 +32,7 @@ pub view Extras() {
         <Icon name={icons.send}/>"Send"
       </button>
     </div>
-    <button class="ghost small" on.click={await download_template()}>
+    <button class="ghost small" on.click={await download_printout()}>
       <Icon name={icons.printer}/>"Strip to print"
     </button>
     <button class="ghost small" on.click={@shows_help = true}>
@@ -55,13 +55,13 @@ fn open_kept(entry: Entry) {
   desk.open_kept(entry)
 }
 
-fn download_template() {
+fn download_printout() {
   loop {
     await until not picture.is_ink_gone
 
     // The work may change while the picture is being made, and the ink may turn out to have gone.
-    name = printout.file_name(desk.work)
-    made = await template.paint(desk.work, picture.ink_only).blob("image/png")
+    name = wording.file_name(desk.work)
+    made = await printout.paint(desk.work, picture.ink_only).blob("image/png")
     if picture.is_ink_gone { continue }
     if made is some(image) {
       Files.download(File([image], name))

@@ -152,7 +152,7 @@ fn blocks(picture: Picture, top: Int, bottom: Int, from: Int = 0) -> List<Block>
 // The first line of pixels that the rectangle's outline doesn't touch.
 const below_rectangle = printed_top + 722
 
-// The words of each entry begin to the right of this.
+// The words of each label begin to the right of this.
 const past_patches = printed_left + 80
 
 fn key_blocks(picture: Picture, from: Int = 0) -> List<Block> {
@@ -461,6 +461,6 @@ test "folded, taped and cut, the strip gives the loops in its key, with one shad
     expect patch_colors(picture) == loops.map(((shade, _)) => copy shade)
     key = printout.key(Work { band }) else panic("there's no key")
     expect key.headline.starts_with("You should get {loops.size} ")
-    for i, (_, sides) in loops { expect key.entries[i].caption.contains(": {sides} side") }
+    for i, (_, sides) in loops { expect key.labels[i].caption.contains(": {sides} side") }
   }
 }

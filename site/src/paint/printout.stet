@@ -1,4 +1,4 @@
-// Paints a picture to print and fold, so that the page's answer can be checked with real scissors.
+// Paints the strip to print, so that the page's answer can be checked with real scissors.
 import browser
 import ../rules/band { Band }
 import ../rules/paper { Face }
@@ -12,10 +12,23 @@ const margin = 100
 const heading = 260
 const line_height = 64
 
+// The instructions' first baseline is this far above the rectangle, and the key's this far below.
+const steps_rise = 120
+const key_drop = 92
+
+// Each loop's patch of color rises above the baseline of its caption, and has a gap before that.
+const patch_width = 96
+const patch_height = 48
+const patch_rise = 40
+const patch_gap = 24
+
+const print_color = "#222"
+const font = "44px system-ui, sans-serif"
+
 pub fn paint(work: Work, ink_only: HTMLCanvasElement) -> HTMLCanvasElement {
   planned = work.planned_band()
   key = printout.key(work)
-  key_lines = if key is some(shown) { 1 + shown.entries.size } else { 0 }
+  key_lines = if key is some(shown) { 1 + shown.labels.size } else { 0 }
   width = paper.length + 2 * margin
   height = heading + 2 * paper.width + line_height * key_lines + margin
   page = canvas.hidden(F64(width) * sheet.scale, F64(height) * sheet.scale)
@@ -23,10 +36,7 @@ pub fn paint(work: Work, ink_only: HTMLCanvasElement) -> HTMLCanvasElement {
   brush.fill_style = "white"
   brush.fill_rect(0, 0, width, height)
   brush.translate(margin, heading)
-
-  brush.fill_style = "#222"
-  brush.font = "44px system-ui, sans-serif"
-  for i, step in steps(planned) { brush.fill_text(step, 0, line_height * i - 120) }
+  for i, step in steps(planned) { write(brush, step, 0, line_height * i - steps_rise) }
 
   // A waiting puzzle gets its dashes, but no key and no colors.
   if key is some(shown) {
@@ -35,7 +45,7 @@ pub fn paint(work: Work, ink_only: HTMLCanvasElement) -> HTMLCanvasElement {
   }
 
   // The dashes are dark on bare paper. Ink covers those, and has white ones of its own.
-  paint_dashes(brush, planned, "#222")
+  paint_dashes(brush, planned, print_color)
   dashed_ink = with_white_dashes(ink_only, planned)
 
   // Folding the back up behind the front turns it over its long edge, which is how the sheet has
@@ -45,7 +55,8 @@ pub fn paint(work: Work, ink_only: HTMLCanvasElement) -> HTMLCanvasElement {
     sheet.show(brush, dashed_ink, area, area.x, area.y)
   }
 
-  paint_lines(brush)
+  paint_fold(brush)
+  paint_outline(brush)
   page
 }
 
@@ -68,20 +79,28 @@ fn steps(band: Band) -> List<Text> {
   ]
 }
 
-// This goes on in the instructions' letters.
+fn write(brush: Brush, text: Str, left: Int, baseline: Int) {
+  brush.fill_style = print_color
+  brush.font = font
+  brush.fill_text(text, left, baseline)
+}
+
 fn paint_key(brush: Brush, key: Key) {
-  var baseline = 2 * paper.width + 92
-  brush.fill_text(key.headline, 0, baseline)
-  brush.stroke_style = "#222"
-  brush.line_width = 2
-  for entry in key.entries {
+  var baseline = 2 * paper.width + key_drop
+  write(brush, key.headline, 0, baseline)
+  for label in key.labels {
     baseline += line_height
-    brush.fill_style = entry.tint.first_side
-    brush.fill_rect(0, baseline - 40, 96, 48)
-    brush.stroke_rect(0, baseline - 40, 96, 48)
-    brush.fill_style = "#222"
-    brush.fill_text(entry.caption, 120, baseline)
+    paint_patch(brush, label.tint.first_side, baseline - patch_rise)
+    write(brush, label.caption, patch_width + patch_gap, baseline)
   }
+}
+
+fn paint_patch(brush: Brush, color: Str, top: Int) {
+  brush.fill_style = color
+  brush.fill_rect(0, top, patch_width, patch_height)
+  brush.stroke_style = print_color
+  brush.line_width = 2
+  brush.stroke_rect(0, top, patch_width, patch_height)
 }
 
 fn paint_colors(brush: Brush, band: Band) {
@@ -92,13 +111,16 @@ fn paint_colors(brush: Brush, band: Band) {
   brush.fill_rect(0, paper.width - 6, paper.length, 12)
 }
 
-fn paint_lines(brush: Brush) {
-  length = F64(paper.length)
-  brush.line_width = 4
+fn paint_fold(brush: Brush) {
   brush.stroke_style = "#bbb"
-  canvas.line(brush, 0.0, F64(paper.width), length, F64(paper.width))
-  brush.stroke_style = "#222"
-  brush.stroke_rect(0, 0, length, 2 * paper.width)
+  brush.line_width = 4
+  canvas.line(brush, 0.0, F64(paper.width), F64(paper.length), F64(paper.width))
+}
+
+fn paint_outline(brush: Brush) {
+  brush.stroke_style = print_color
+  brush.line_width = 4
+  brush.stroke_rect(0, 0, paper.length, 2 * paper.width)
 }
 
 // A dash is half as wide as the finest line, which so shows on both sides of it.
