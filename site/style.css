@@ -2,7 +2,8 @@
 
 @palette { color: #f2b84b; gray: neutral }
 
-/* The page is a cutting mat, so it's dark whatever the device prefers. */
+/* The page is a cutting mat, so it's dark whatever the device prefers. The canvases have its
+   color too, as mat_color in src/paint/canvas.stet. */
 :root { color-scheme: dark; background: #12302f }
 
 .page {

@@ -4,6 +4,9 @@ import math { tau }
 
 pub type Brush = CanvasRenderingContext2D
 
+// The cutting mat that the paper lies on, which is `--mat` in style.css.
+pub const mat_color = "#12302f"
+
 // A canvas's size in CSS pixels, and how many of the screen's pixels there are to each of those.
 pub data Extent { width: F64 = 0.0, height: F64 = 0.0, density: F64 = 1.0 }
 

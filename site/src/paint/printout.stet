@@ -45,7 +45,7 @@ pub fn paint(work: Work, ink_only: HTMLCanvasElement) -> HTMLCanvasElement {
   }
 
   // The dashes are dark on bare paper. Ink covers those, and has white ones of its own.
-  paint_dashes(brush, planned, print_color)
+  paint_fine_dashes(brush, planned, print_color)
   dashed_ink = with_white_dashes(ink_only, planned)
 
   // Folding the back up behind the front turns it over its long edge, which is how the sheet has
@@ -124,7 +124,7 @@ fn paint_outline(brush: Brush) {
 }
 
 // A dash is half as wide as the finest line, which so shows on both sides of it.
-fn paint_dashes(brush: Brush, band: Band, color: Str) {
+fn paint_fine_dashes(brush: Brush, band: Band, color: Str) {
   brush.save()
   brush.stroke_style = color
   brush.line_width = 4
@@ -138,7 +138,7 @@ fn with_white_dashes(ink_only: HTMLCanvasElement, band: Band) -> HTMLCanvasEleme
   brush = sheet.begin(dashed)
   brush.draw_image(ink_only, 0, 0, paper.length, 2 * paper.width)
   brush.global_composite_operation = :source_atop
-  paint_dashes(brush, band, "white")
+  paint_fine_dashes(brush, band, "white")
   dashed
 }
 

@@ -5,15 +5,14 @@ import math
 import ../rules/paper { Line }
 import ../rules/place { Tip }
 import ../rules/snip { Snip }
-import ./canvas { Brush }
+import ./canvas { Brush, mat_color }
 
-const guide_color = "#12302f"
 pub const handle_color: Literal = "#e8502c"
 
 // Marks each of the lines, and more boldly, the one that a stroke is about to take.
 pub fn paint_guides(brush: Brush, reach: F64, marked: [Line], aimed: Line?) {
   brush.save()
-  brush.stroke_style = guide_color
+  brush.stroke_style = mat_color
   for line in 1..paper.row_count {
     is_aimed = aimed == line
     if not is_aimed and not marked.has(line) { continue }
@@ -30,7 +29,7 @@ pub fn paint_guides(brush: Brush, reach: F64, marked: [Line], aimed: Line?) {
 
 fn paint_label(brush: Brush, text: Str, x: F64, y: F64, is_aimed: Bool) {
   brush.global_alpha = 1
-  brush.fill_style = if is_aimed { handle_color } else { guide_color }
+  brush.fill_style = if is_aimed { handle_color } else { mat_color }
   brush.begin_path()
   brush.round_rect(x - 52.0, y - 20.0, 104, 40, 20)
   brush.fill()
@@ -71,7 +70,7 @@ pub fn paint_snip(brush: Brush, snip: Snip, tip: Tip, scrolled: F64) {
   }
 
   canvas.circle(brush, 0.0, 0.0, 7.0)
-  brush.fill_style = guide_color
+  brush.fill_style = mat_color
   brush.fill()
   brush.restore()
 }
@@ -80,7 +79,7 @@ pub fn paint_snip(brush: Brush, snip: Snip, tip: Tip, scrolled: F64) {
 fn paint_blade(brush: Brush) {
   blade = Path2D("M -70 8 L -10 -14 Q 90 -24 170 0 L 0 10 L -66 22 Z")
   brush.fill_style = "#dfe6ea"
-  brush.stroke_style = guide_color
+  brush.stroke_style = mat_color
   brush.line_width = 4
   brush.fill(blade)
   brush.stroke(blade)

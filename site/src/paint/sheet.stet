@@ -86,7 +86,7 @@ pub fn trace_slits(brush: Brush, band: Band) {
 }
 
 // Marks where the band will be cut. A pale edge makes the dashes show on dark ink too.
-pub fn paint_dashes(brush: Brush, planned: Band) {
+pub fn paint_edged_dashes(brush: Brush, planned: Band) {
   brush.save()
   brush.line_cap = :butt
   brush.set_line_dash([36, 24])
@@ -99,16 +99,9 @@ pub fn paint_dashes(brush: Brush, planned: Band) {
   brush.restore()
 }
 
-const gash_color = "#12302f"
-
-pub fn paint_finished_gashes(brush: Brush, band: Band) {
-  brush.stroke_style = gash_color
-  brush.line_width = 8
-  trace_slits(brush, band)
-}
-
+// A gash is a slit in paper that still holds together, and the mat shows through it.
 pub fn paint_gashes(brush: Brush, gashes: [Gash]) {
-  brush.fill_style = gash_color
+  brush.fill_style = canvas.mat_color
   for gash in gashes {
     y = face_area(gash.face).y + F64(gash.line * paper.row_height)
     brush.fill_rect(gash.left, y - 4.0, gash.right - gash.left, 8)

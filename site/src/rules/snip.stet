@@ -76,3 +76,17 @@ pub fn Snip.gashes(self) -> List<Gash> {
 
   gashes
 }
+
+// The gashes that are left once the scissors have been along all of the band's cuts.
+pub fn whole_gashes(cut: Band) -> List<Gash> {
+  var gashes = List<Gash>()
+  for face in Face.all {
+    for line in 1..paper.row_count {
+      if cut.is_slit(face.sees_line(line)) {
+        gashes.push(Gash { face, line, left: 0.0, right: lap })
+      }
+    }
+  }
+
+  gashes
+}

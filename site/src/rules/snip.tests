@@ -36,3 +36,10 @@ test "one lap isn't enough for a cut that's off the middle of a Möbius band" {
   expect snip.laps_done() == 1.0 and not snip.is_over()
   expect Snip { ..snip, line: 6 }.is_over()
 }
+
+test "a finished cut leaves a whole gash on each face" {
+  expect whole_gashes(Band { half_twists: 2, cuts: [3] }) == [
+    Gash { face: :front, line: 3, left: 0.0, right: 3840.0 },
+    Gash { face: :back, line: 9, left: 0.0, right: 3840.0 },
+  ]
+}
