@@ -8,47 +8,54 @@ import ../rules/picking { Hit }
 import ../rules/place { Tip }
 import ../rules/puzzle { Answer }
 import ../rules/scissors { Refusal }
-import ../rules/snip { Snip }
+import ../rules/snip { Gash, Snip, whole_gashes }
 import ./desk
 import ./motion
 import ./scroll
 
-pub var snip: Snip? = none
+// One run of the scissors, which plays out one cut, or each of a puzzle's in turn.
+data Run {
+  // The band that's in the work, which the page shows once the run is over.
+  makes: Band,
+  snip: Snip,
+  // Where the strip had been scrolled to when the snip began.
+  travelled_at_start: F64,
+  // The run's cuts before the snip, and after it.
+  done: List<Line> = [],
+  to_come: List<Line> = [],
+  follows_dashes: Bool = false,
+}
 
-// A puzzle's cuts are played out one after another, and the paper holds together until the last.
-// `done` has those before the snip, and `to_come` those after it.
-data Series { done: Band, to_come: List<Line> }
+fn Run.gashes(self) -> List<Gash> { whole_gashes(Band { ..@makes, cuts: @done }) + @snip.gashes() }
 
-var series: Series? = none
+var run: Run? = none
 
-// The band whose slits show as dashes, and the one whose slits the scissors have already finished.
-pub live dashed: Band? = if desk.is_waiting or @series is not none {
+pub live snip: Snip? = @run?.snip
+pub live gashes: List<Gash> = @run?.gashes() else []
+
+// The band as the page shows it, which holds together until the run is over.
+pub live band = @snip?.before else desk.work.band
+
+// The band whose slits show as dashes.
+pub live dashed: Band? = if desk.is_waiting or @run?.follows_dashes == true {
   desk.work.planned_band()
 } else {
   none
 }
 
-pub live finished: Band? = @series?.done
+// The hint says how many laps the latest cut took, for as long as the band is as that left it.
+data LatestCut { band: Band, laps: Int }
 
-// Where the strip had been scrolled to when the snip began.
-var travelled_at_start = 0.0
+var latest_cut: LatestCut? = none
 
-// The band that the latest cut left, and how many laps that took.
-data Outcome { band: Band, laps: Int }
-
-var outcome: Outcome? = none
-
-// The band as the page shows it, which only falls apart once the scissors have been all the way
-// round.
-pub live band = @snip?.before else desk.work.band
-
-pub live latest_laps: Int? = if @outcome is some(latest) and latest.band == @band {
+pub live latest_laps: Int? = if @latest_cut is some(latest) and latest.band == @band {
   latest.laps
 } else {
   none
 }
 
-pub live scrolled = scroll.travelled - @travelled_at_start
+// How far the strip has moved since the snip began.
+pub live scrolled = if @run is some(run) { scroll.travelled - run.travelled_at_start } else { 0.0 }
 
 pub live tip: Tip? =
   @snip.map(snip => Tip { ahead: snip.ahead + snip.distance() - @scrolled, down: snip.down() })
@@ -71,43 +78,38 @@ pub fn cut(face: Face, line: Line, ahead: F64 = 0.0, sketch: List<Tip> = []) {
     sketch,
   }
 
-  if not desk.cut(face.sees_line(line)) {
-    toasts.show("The paper is already cut along that line.")
-    return
+  match desk.cut(face.sees_line(line)) {
+    :made => begin(Run { makes: desk.work.band, snip: planned, travelled_at_start: scroll.travelled })
+    :already_slit => toasts.show("The paper is already cut along that line.")
+    :puzzle_is_waiting => {}
   }
-
-  // A tab that has been asleep may only now have found that there's a puzzle.
-  if desk.is_waiting { return }
-  @series = none
-  begin(planned)
-}
-
-fn begin(planned: Snip) {
-  @outcome = Outcome { band: desk.work.band, laps: planned.laps() }
-  @travelled_at_start = scroll.travelled
-  scroll.stop_rolling()
-  if motion.is_calm { skip() } else { @snip = planned }
 }
 
 pub fn cut_and_see(guess: Answer) {
-  if not desk.cut_and_see(guess) { return }
-  uncut = Band { half_twists: desk.half_twists }
-  @series = Series { done: uncut, to_come: desk.work.band.distinct_cuts() }
-  next_cut()
+  if desk.cut_and_see(guess) { follow_dashes([], desk.work.band.distinct_cuts()) }
 }
 
-// Sets off along the puzzle's next cut, or stops if there's none.
-fn next_cut() {
-  edit under_way = @series else return skip()
-  if under_way.to_come.is_empty() { return skip() }
-  if @snip is some(last) { _ = under_way.done.cut(last.first_line()) }
-  line = scroll.place.face.sees_line(under_way.to_come.remove(0))
-  begin(Snip {
-    before: Band { half_twists: desk.half_twists },
-    place: scroll.place,
-    ahead: 0.0,
-    line,
+// Sets off along the first of the puzzle's cuts that are `left`.
+fn follow_dashes(done: List<Line>, left: List<Line>) {
+  begin(Run {
+    makes: desk.work.band,
+    snip: Snip {
+      before: Band { half_twists: desk.half_twists },
+      place: scroll.place,
+      ahead: 0.0,
+      line: scroll.place.face.sees_line(left[0]),
+    },
+    travelled_at_start: scroll.travelled,
+    done,
+    to_come: left[1..].list(),
+    follows_dashes: true,
   })
+}
+
+fn begin(planned: Run) {
+  @latest_cut = LatestCut { band: planned.makes, laps: planned.snip.laps() }
+  scroll.stop_rolling()
+  @run = if motion.is_calm { none } else { planned }
 }
 
 // `sketch` is where those points are on the screen.
@@ -141,26 +143,33 @@ table advice(refusal: Refusal) -> Str {
   :off_the_paper => "That missed the paper."
 }
 
-pub fn skip() {
-  @snip = none
-  @series = none
-}
+// Ends the run early, which shows all of its cuts at once.
+pub fn skip() { @run = none }
 
 task run_scissors {
-  run while @snip is not none
+  run while @run is not none
 
   var last: F64? = none
   loop {
     seconds = await motion.next_frame(edit last)
-    earlier = @snip else return
-    later = Snip { ..earlier, seconds: earlier.seconds + seconds }
-    scroll.move(later.distance() - earlier.distance())
-    if later.is_over() { next_cut() } else { @snip = later }
+    advance(@run else return, seconds)
   }
 }
 
-task stop_if_the_band_changes {
+fn advance(earlier: Run, seconds: F64) {
+  later = Snip { ..earlier.snip, seconds: earlier.snip.seconds + seconds }
+  scroll.move(later.distance() - earlier.snip.distance())
+  if not later.is_over() {
+    @run = Run { ..earlier, snip: later }
+  } else if earlier.to_come.is_empty() {
+    @run = none
+  } else {
+    follow_dashes(earlier.done + [later.first_line()], earlier.to_come)
+  }
+}
+
+task skip_if_the_band_changes {
   restart on desk.work.band
 
-  if @outcome?.band != desk.work.band { skip() }
+  if @run?.makes != desk.work.band { skip() }
 }

@@ -143,11 +143,14 @@ pub fn erase(index: Int, joins_last_step: Bool) {
   change(it => it.erase(stroke), joins_last_step: joins_last_step)
 }
 
-// Returns false if the paper is already cut there.
-pub fn cut(line: Line) -> Bool {
-  if @work.band.is_slit(line) { return false }
+pub type CutOutcome = made | already_slit | puzzle_is_waiting
+
+pub fn cut(line: Line) -> CutOutcome {
+  if @work.band.is_slit(line) { return :already_slit }
   change_band(it => { _ = it.cut(line) })
-  true
+
+  // A tab that has been asleep may only now have found that there's a puzzle.
+  if @is_waiting { :puzzle_is_waiting } else { :made }
 }
 
 pub fn mend() { change_band(it => it.cuts.clear()) }

@@ -2,7 +2,6 @@
 import browser
 import ../paint/canvas
 import ../paint/sheet
-import ../rules/snip { whole_gashes }
 import ../rules/work { Work }
 import ./cutting
 import ./desk
@@ -60,8 +59,7 @@ fn paint() {
   )
   if hand.wet_ink is some(stroke) { sheet.paint_stroke(brush, stroke, desk.half_twists) }
   if cutting.dashed is some(band) { sheet.paint_edged_dashes(brush, band) }
-  if cutting.finished is some(band) { sheet.paint_gashes(brush, whole_gashes(band)) }
-  if cutting.snip is some(snip) { sheet.paint_gashes(brush, snip.gashes()) }
+  sheet.paint_gashes(brush, cutting.gashes)
   @edition += 1
   if hand.wet_ink is none and cutting.snip is none { @settled_edition = @edition }
 }
