@@ -1,4 +1,4 @@
-// What the pointer is doing on the flat strip.
+// The tool in hand, and what it's doing on the flat strip.
 import ../rules/ink { Pen, Point, Stroke }
 import ../rules/paper { Line }
 import ../rules/picking { Hit }
@@ -35,6 +35,9 @@ data Grip {
 fn Grip.tip(self) -> Tip { Tip { ahead: @frame.ahead(@x), down: @frame.across(@y) } }
 
 var grip: Grip? = none
+
+// The pointer that has the tool, if that's on the paper.
+pub live pointer: Int? = @grip?.pointer
 
 // All that the eraser takes before it's lifted is one step for Undo.
 var has_erased = false
@@ -90,26 +93,25 @@ pub fn set_pen(changed: Pen) {
   @pen = changed
 }
 
-pub fn press(event: PointerEvent) {
-  if event.button != 0 or @grip is not none { return }
+// Puts the tool on the paper.
+pub fn start(event: PointerEvent) {
   cutting.skip()
   frame = Frame { width: event.width, height: event.height }
 
   // A stroke belongs to the face where it begins, and the tape may be between that and the middle.
   landed = Tip { ahead: frame.ahead(event.x), down: frame.across(event.y) }
-  start = scroll.place.moved(desk.half_twists, landed.ahead)
-  origin = start.along - landed.ahead - scroll.travelled
+  spot = scroll.place.moved(desk.half_twists, landed.ahead)
+  origin = spot.along - landed.ahead - scroll.travelled
   held = Grip { pointer: event.id, frame, x: event.x, y: event.y, origin, landed }
   @grip = held
   if @tool == :eraser { rub(landed, landed) }
   if @tool is :pen | :scissors {
-    @draft = Stroke { face: start.face, pen: @pen, points: [point_under(held)] }
+    @draft = Stroke { face: spot.face, pen: @pen, points: [point_under(held)] }
   }
 }
 
 pub fn move(event: PointerEvent) {
   held = @grip else return
-  if event.id != held.pointer { return }
   var moved = Grip { ..held, x: event.x, y: event.y }
   if moved.tip().distance_to(held.landed) > F64(picking.reach) { moved.is_drag = true }
   @grip = moved
@@ -120,18 +122,14 @@ pub fn move(event: PointerEvent) {
   }
 }
 
-pub fn lift(event: PointerEvent) {
-  if @grip?.pointer != event.id { return }
+// Ends the gesture as it was meant to end, which is when the scissors make their cut.
+pub fn finish() {
   follow()
   if @tool == :scissors and @draft is some(stroke) and @grip is some(held) {
     use_scissors(stroke, held)
   }
 
   let_go()
-}
-
-pub fn lose(event: PointerEvent) {
-  if @grip?.pointer == event.id { cancel() }
 }
 
 // Drops whatever the pointer was in the middle of, including the ink that it has just drawn.
@@ -148,7 +146,7 @@ pub fn interrupt() {
 }
 
 // Takes the tool off the paper, and keeps any ink that it has drawn.
-fn let_go() {
+pub fn let_go() {
   if @wet_ink is some(stroke) and stroke.marks_the_paper() { desk.add_stroke(stroke) }
   cancel()
 }
@@ -228,12 +226,4 @@ fn pull_paper(held: Grip, seconds: F64) {
   past_left = max(pulling_zone - held.x, 0.0)
   pull = ((past_right - past_left) / pulling_zone).clamp(-1.0, 1.0)
   if pull != 0.0 { scroll.move(pull * pulling_speed * seconds) }
-}
-
-// A button that's let go in another window may never be reported.
-task let_go_on_leaving {
-  loop {
-    await Window.wait_for(["blur"])
-    let_go()
-  }
 }

@@ -12,7 +12,7 @@ import ../state/hand
 import ../state/picture
 import ../state/scroll
 import ./commands
-import ./steady
+import ./pointers
 import ./surface { Surface }
 
 const halves_and_thirds: List<paper.Line> = [4, 6, 8]
@@ -27,19 +27,10 @@ pub view Strip() {
     aria-label="The flat strip, showing the {scroll.place.face.name} of the paper"
     shows={(picture.edition, scroll.place, hand.tool, hand.sketch)}
     on.paint={paint_strip(value.brush, value.extent)}
-    on.pointerdown={
-      steady.press(event)
-      hand.press(event)
-    }
-    on.pointermove={hand.move(event)}
-    on.pointerup={
-      steady.lift(event)
-      hand.lift(event)
-    }
-    on.pointercancel={
-      steady.lift(event)
-      hand.lose(event)
-    }
+    on.pointerdown={pointers.press(event)}
+    on.pointermove={pointers.move(event)}
+    on.pointerup={pointers.lift(event)}
+    on.pointercancel={pointers.lose(event)}
     on.wheel={turn_wheel(event)}
   />
   <p class="face" role="status">
