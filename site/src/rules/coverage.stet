@@ -1,46 +1,46 @@
 // Which spots of the paper have ink, however many strokes, copies or laps have put it there.
 import ./band { Band }
+import ./drawing { Drawing }
 import ./ink { Stroke }
 import ./nib { spots_a_unit }
 import ./paper { Face, HalfTwists, Row, row_count, row_height, turns_over }
 import ./track { Run, Track }
-import ./work { Work }
 
 // Each track goes right round its side of the band. The front's come first, and then the back's.
 // On a one-sided band, the front's carry on along the back, and the rest stay bare.
-pub type Coverage { pub readonly work: Work, tracks: List<Track> }
+pub type Coverage { pub readonly drawing: Drawing, tracks: List<Track> }
   claim @tracks.size == 2 * paper.width
   claim every number, track in @tracks {
     track.runs.is_empty()
-      != @work.strokes.any(stroke => marks(stroke, @work.band.half_twists, number))
+      != @drawing.strokes.any(stroke => marks(stroke, @drawing.band.half_twists, number))
   }
 
 pub fn Coverage.new(half_twists: HalfTwists) -> Coverage {
   Coverage {
-    work: Work { band: Band { half_twists } },
+    drawing: Drawing { band: Band { half_twists } },
     tracks: List.filled(2 * paper.width, Track()),
   }
 }
 
-pub spec fn Coverage.is_of(self, work: Work) -> Bool {
-  @work.strokes == work.strokes and @work.band.half_twists == work.band.half_twists
+pub spec fn Coverage.is_of(self, drawing: Drawing) -> Bool {
+  @drawing.strokes == drawing.strokes and @drawing.band.half_twists == drawing.band.half_twists
 }
 
-// Adds up to `most` of the work's strokes, and returns whether it now has them all. It starts again
-// from bare paper, unless strokes have only been added since the last time.
-pub fn Coverage.catch_up(edit self, work: Work, most: Size) -> Bool {
-  claim result == @is_of(work)
-  claim if most >= work.strokes.size { result }
+// Adds up to `most` of the drawing's strokes, and returns whether it now has them all. It starts
+// again from bare paper, unless strokes have only been added since the last time.
+pub fn Coverage.catch_up(edit self, drawing: Drawing, most: Size) -> Bool {
+  claim result == @is_of(drawing)
+  claim if most >= drawing.strokes.size { result }
 
-  kept = work.strokes_kept_from(@work)
-  if kept == 0 { self = Coverage(work.band.half_twists) }
-  for stroke in work.strokes[kept..].first_items(most) { @add(stroke) }
-  @work.strokes.size == work.strokes.size
+  reused = drawing.reusable_strokes(@drawing)
+  if reused == 0 { self = Coverage(drawing.band.half_twists) }
+  for stroke in drawing.strokes[reused..].first_items(most) { @add(stroke) }
+  @drawing.strokes.size == drawing.strokes.size
 }
 
 fn Coverage.add(edit self, stroke: Stroke) {
-  add_stroke(edit @tracks, stroke, @work.band.half_twists)
-  @work.strokes.push(stroke)
+  add_stroke(edit @tracks, stroke, @drawing.band.half_twists)
+  @drawing.strokes.push(stroke)
 }
 
 // The number of the top track that a stroke on `face` can be on.
@@ -112,18 +112,18 @@ pub fn Coverage.by_row(self) -> List<Size> {
   claim result.size == row_count
   claim every row: Row {
     (result[row] > 0)
-      == @work.strokes.any(stroke => is_counted_in(stroke, @work.band.half_twists, row))
+      == @drawing.strokes.any(stroke => is_counted_in(stroke, @drawing.band.half_twists, row))
   }
 
   List.filled_by(row_count, row => @in_row(row))
 }
 
 fn Coverage.in_row(self, row: Row) -> Size {
-  spec half_twists = @work.band.half_twists
-  claim (result > 0) == @work.strokes.any(stroke => is_counted_in(stroke, half_twists, row))
+  spec half_twists = @drawing.band.half_twists
+  claim (result > 0) == @drawing.strokes.any(stroke => is_counted_in(stroke, half_twists, row))
 
   (front, back) = (row * row_height, 2 * paper.width - (row + 1) * row_height)
-  prove every stroke in @work.strokes {
+  prove every stroke in @drawing.strokes {
     is_counted_in(stroke, half_twists, row)
       == (marks_row(stroke, half_twists, front) or marks_row(stroke, half_twists, back))
   } by {
@@ -137,7 +137,7 @@ fn Coverage.in_row(self, row: Row) -> Size {
 fn Coverage.inked_from(self, first: Int) -> Size {
   proved require 0 <= first <= 2 * paper.width - row_height
   claim (result > 0)
-    == @work.strokes.any(stroke => marks_row(stroke, @work.band.half_twists, first))
+    == @drawing.strokes.any(stroke => marks_row(stroke, @drawing.band.half_twists, first))
 
   var total: Size = 0
   for number in first..first + row_height {

@@ -2,7 +2,8 @@
 // checksum of all that's before the dot. So changing a puzzle's kind doesn't reveal its cuts.
 import codec
 import crc
-import ./packing { Drawing }
+import ./drawing { Drawing }
+import ./packing
 
 // The most characters in a link, counting the page's own address.
 pub const longest = 60_000

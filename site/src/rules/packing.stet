@@ -7,10 +7,9 @@
 import cursor { Cursor }
 import leb128
 import ./band { Band }
+import ./drawing { Drawing }
 import ./ink { Across, Along, Color, Copies, Nib, Pen, Point, Points, Stroke }
 import ./paper { Face, HalfTwists, Line }
-
-pub data Drawing { band: Band, strokes: List<Stroke> }
 
 data Malformed {}
 

@@ -1,6 +1,7 @@
 // Which links Send offers for the work.
+import ./drawing { Drawing }
 import ./link { Kind, Parcel }
-import ./packing { Drawing }
+import ./packing
 import ./work { Work }
 
 pub data Offer { kind: Kind, link: Text }

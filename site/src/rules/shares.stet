@@ -1,23 +1,23 @@
 // Measures how much of the drawing each loop carries.
 import ./coverage { Coverage, inks, row_under }
+import ./drawing { Drawing }
 import ./ink { Stroke }
 import ./paper { Face, HalfTwists, Row, row_count }
 import ./pieces { Piece }
-import ./work { Work }
 
 // A loop that has ink may still have too little to make one percent.
 pub data Share { percent: Int, has_ink: Bool }
 
 // One share for each of the band's pieces, in the same order. `covered` may be that of any earlier
-// work, and is brought up to date.
-pub fn shares(work: Work, edit covered: Coverage) -> List<Share> {
-  spec loops = pieces.pieces(work.band)
-  claim result.size == loops.size and covered.is_of(work)
+// drawing, and is brought up to date.
+pub fn shares(drawing: Drawing, edit covered: Coverage) -> List<Share> {
+  spec loops = pieces.pieces(drawing.band)
+  claim result.size == loops.size and covered.is_of(drawing)
 
   // A loop is said to have no ink just when no stroke or copy touches it.
   claim every i, piece in loops {
     result[i].has_ink == any row: Row {
-      piece.has(row) and is_inked(work.strokes, work.band.half_twists, row)
+      piece.has(row) and is_inked(drawing.strokes, drawing.band.half_twists, row)
     }
   }
 
@@ -30,17 +30,17 @@ pub fn shares(work: Work, edit covered: Coverage) -> List<Share> {
 
   claim result.sum(share => share.percent) == if covered.by_row().sum() == 0 { 0 } else { 100 }
 
-  _ = covered.catch_up(work, work.strokes.size)
+  _ = covered.catch_up(drawing, drawing.strokes.size)
   by_row = covered.by_row()
   prove every piece in loops {
     (any row: Row { piece.has(row) and by_row[row] > 0 }) == any row: Row {
-      piece.has(row) and is_inked(work.strokes, work.band.half_twists, row)
+      piece.has(row) and is_inked(drawing.strokes, drawing.band.half_twists, row)
     }
   } by {
-    ink_is_counted_on_its_loop(piece, work.strokes, by_row)
+    ink_is_counted_on_its_loop(piece, drawing.strokes, by_row)
   }
 
-  amounts = ink_by_loop(pieces.pieces(work.band), by_row)
+  amounts = ink_by_loop(pieces.pieces(drawing.band), by_row)
   rounded = percents(amounts)
   List.filled_by(amounts.size, i => Share { percent: rounded[i], has_ink: amounts[i] > 0 })
 }

@@ -4,13 +4,13 @@ import ../testing/strokes { stroke_through }
 import ./band { Band }
 import ./ink { Copies, Nib, Pen, Point }
 
-fn shares_of(work: Work) -> List<Share> {
+fn shares_of(drawing: Drawing) -> List<Share> {
   var covered = Coverage(1)
-  shares(work, edit covered)
+  shares(drawing, edit covered)
 }
 
 fn split(half_twists: HalfTwists, cuts: List<paper.Line>, strokes: List<Stroke>) -> List<Int> {
-  shares_of(Work { band: Band { half_twists, cuts }, strokes }).map(share => share.percent)
+  shares_of(Drawing { band: Band { half_twists, cuts }, strokes }).map(share => share.percent)
 }
 
 test "ink is shared by length, and goes with the row that it's in" {
@@ -51,7 +51,7 @@ test "a stroke whose very tip is over a cut leaves ink on the next loop" {
   for (tip, is_over) in [(222, false), (223, true)] {
     for ends in [[(0, 100), (0, tip)], [(0, tip), (0, 100)]] {
       stroke = stroke_through(ends, pen: broad)
-      found = shares_of(Work { band: Band { half_twists: 0, cuts: [6] }, strokes: [stroke] })
+      found = shares_of(Drawing { band: Band { half_twists: 0, cuts: [6] }, strokes: [stroke] })
       expect found[1] == Share { percent: 0, has_ink: is_over }
     }
   }
@@ -77,7 +77,7 @@ test "a dot is counted on the loop where it's painted, however many laps along i
   }
 
   painted = pieces.pieces(band).map(piece => painted_rows.any(row => piece.has(row)))
-  expect shares_of(Work { band, strokes: [dot] }).map(share => share.has_ink) == painted
+  expect shares_of(Drawing { band, strokes: [dot] }).map(share => share.has_ink) == painted
 }
 
 // A few small strokes that crowd round the tape, where they and their copies run over each other,
@@ -156,15 +156,15 @@ test "the shares don't depend on what was measured before" (
   kept: u8,
 ) {
   var chance = random.new(seed)
-  earlier = Work { band: bands.0, strokes: huddle(edit chance) }
-  later = Work {
+  earlier = Drawing { band: bands.0, strokes: huddle(edit chance) }
+  later = Drawing {
     band: bands.1,
     strokes: earlier.strokes.first_items(kept).list() + huddle(edit chance),
   }
 
   var covered = Coverage(1)
-  for work in [earlier, later, Work { ..earlier, band: later.band }, later, Work {}] {
-    expect shares(work, edit covered) == shares_of(work)
+  for drawing in [earlier, later, Drawing { ..earlier, band: later.band }, later, Drawing {}] {
+    expect shares(drawing, edit covered) == shares_of(drawing)
   }
 }
 

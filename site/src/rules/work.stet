@@ -1,8 +1,8 @@
 import json { Json }
 import ./band { Band }
+import ./drawing { Drawing }
 import ./ink { Stroke }
 import ./link { Parcel }
-import ./packing { Drawing }
 import ./paper { Line }
 import ./puzzle { Answer }
 
@@ -102,26 +102,4 @@ pub fn Work.erase(edit self, stroke: Stroke) {
   }
 
   if @strokes.find_last_where(other => other == stroke) is some(at) { _ = @strokes.remove(at) }
-}
-
-// How many of the strokes needn't be painted again, given a picture of some earlier work. At 0,
-// that picture has to be wiped.
-pub fn Work.strokes_kept_from(self, earlier: Work) -> Int {
-  // The picture is only kept if painting the rest of the strokes on it would give this work.
-  claim 0 <= result <= @strokes.size
-  claim if result > 0 {
-    earlier.strokes + @strokes[result..] == @strokes
-      and earlier.band.half_twists == @band.half_twists
-  }
-
-  // It's always kept when strokes have only been added, which is the usual change.
-  claim if @band.half_twists == earlier.band.half_twists and @strokes.starts_with(earlier.strokes) {
-    result == earlier.strokes.size
-  }
-
-  done = earlier.strokes.size
-  can_keep = earlier.band.half_twists == @band.half_twists
-    and done <= @strokes.size
-    and @strokes[..done] == earlier.strokes
-  if can_keep { done } else { 0 }
 }

@@ -26,7 +26,9 @@ data Run {
   follows_dashes: Bool = false,
 }
 
-fn Run.gashes(self) -> List<Gash> { whole_gashes(Band { ..@makes, cuts: @done }) + @snip.gashes() }
+fn Run.gashes(self) -> List<Gash> {
+  whole_gashes(Band { ..@makes, cuts: @done }) + @snip.gashes()
+}
 
 var run: Run? = none
 
@@ -79,7 +81,8 @@ pub fn cut(face: Face, line: Line, ahead: F64 = 0.0, sketch: List<Tip> = []) {
   }
 
   match desk.cut(face.sees_line(line)) {
-    :made => begin(Run { makes: desk.work.band, snip: planned, travelled_at_start: scroll.travelled })
+    :made =>
+      begin(Run { makes: desk.work.band, snip: planned, travelled_at_start: scroll.travelled })
     :already_slit => toasts.show("The paper is already cut along that line.")
     :puzzle_is_waiting => {}
   }

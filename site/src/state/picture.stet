@@ -2,14 +2,16 @@
 import browser
 import ../paint/canvas
 import ../paint/sheet
-import ../rules/work { Work }
+import ../rules/drawing { Drawing }
 import ./cutting
 import ./desk
 import ./hand
 
-// The finished strokes on a clear background, and the work that they were painted from.
+live finished = Drawing { band: desk.work.band, strokes: desk.work.strokes }
+
+// The finished strokes on a clear background, and the drawing that they were painted from.
 pub var ink_only = sheet.blank()
-var inked = Work {}
+var inked = Drawing {}
 
 pub var whole = sheet.blank()
 
@@ -32,7 +34,7 @@ task recover {
   @ink_only.on_contextlost(_ => @is_ink_gone = true)
   @ink_only.on_contextrestored(_ => {
     @is_ink_gone = false
-    @inked = Work {}
+    @inked = Drawing {}
     paint_every_picture()
   })
 
@@ -46,7 +48,7 @@ fn paint_every_picture() {
 }
 
 fn paint() {
-  if @inked != desk.work { bring_ink_up_to_date() }
+  if @inked != @finished { bring_ink_up_to_date() }
   brush = sheet.begin(@whole)
   sheet.paint_paper(brush, cutting.band)
   sheet.paint_tape(brush)
@@ -65,8 +67,8 @@ fn paint() {
 }
 
 fn bring_ink_up_to_date() {
-  kept = desk.work.strokes_kept_from(@inked)
-  brush = if kept > 0 { canvas.brush_of(@ink_only) } else { sheet.begin(@ink_only) }
-  for stroke in desk.work.strokes[kept..] { sheet.paint_stroke(brush, stroke, desk.half_twists) }
-  @inked = desk.work
+  reused = @finished.reusable_strokes(@inked)
+  brush = if reused > 0 { canvas.brush_of(@ink_only) } else { sheet.begin(@ink_only) }
+  for stroke in @finished.strokes[reused..] { sheet.paint_stroke(brush, stroke, desk.half_twists) }
+  @inked = @finished
 }

@@ -1,4 +1,5 @@
 import test_tabs
+import ../rules/work { Work }
 import ../testing/flat_strip { draw, strip_color }
 import ../testing/palette { cream, navy }
 import ../testing/strokes { stroke_through }

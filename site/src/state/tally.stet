@@ -1,7 +1,7 @@
 // Keeps each loop's share of the ink up to date with the work.
 import ../rules/coverage { Coverage }
+import ../rules/drawing { Drawing }
 import ../rules/shares { Share }
-import ../rules/work { Work }
 import ./cutting
 import ./desk
 
@@ -19,7 +19,7 @@ task measure {
 
   @ink = []
   if cutting.band.cuts.is_empty() { return }
-  work = Work { band: cutting.band, strokes: desk.work.strokes }
-  while not @covered.catch_up(work, strokes_at_once) { await sleep(1ms) }
-  @ink = shares.shares(work, edit @covered)
+  shown = Drawing { band: cutting.band, strokes: desk.work.strokes }
+  while not @covered.catch_up(shown, strokes_at_once) { await sleep(1ms) }
+  @ink = shares.shares(shown, edit @covered)
 }

@@ -1,9 +1,9 @@
 // Sends and opens links, and answers puzzles.
 import test_tabs { BrowserTab, css, role }
 import ../rules/band { Band }
+import ../rules/drawing { Drawing }
 import ../rules/ink { Stroke }
 import ../rules/link { Kind, Parcel }
-import ../rules/packing { Drawing }
 import ../rules/work { Work }
 import ./tabs { load, open_page }
 

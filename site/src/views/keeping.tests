@@ -3,10 +3,10 @@ import json
 import random
 import test_tabs { BrowserTab, css }
 import ../rules/band { Band }
+import ../rules/drawing { Drawing }
 import ../rules/examples { Example }
 import ../rules/ink { Color, Pen }
 import ../rules/link { Kind, Parcel }
-import ../rules/packing { Drawing }
 import ../rules/work { Work }
 import ../testing/examples_menu { choose, is_offered, last_drawing, link_changes }
 import ../testing/flat_strip { add_dot, begin_stroke, draw, draw_line, strip_color }
