@@ -15,14 +15,14 @@ pub table Entry | label: Str {
 // link, doesn't make it so, but changing its strokes does.
 pub fn entry_for(work: Work) -> Entry? {
   claim (result == :link_changes)
-    == (work.began_as_link() and not work.strokes.is_empty() and work.strokes != work.received)
+    == (work.is_from_link and not work.strokes.is_empty() and work.strokes != work.received)
   claim (result == :last_drawing)
-    == (not work.began_as_link()
+    == (not work.is_from_link
       and not work.strokes.is_empty()
       and every example: Example { work.strokes != example.work().strokes })
 
   if work.strokes.is_empty() or work.strokes == work.received { return none }
-  if work.began_as_link() { return :link_changes }
+  if work.is_from_link { return :link_changes }
   if Example.all.all(example => work.strokes != example.work().strokes) {
     :last_drawing
   } else {

@@ -10,9 +10,8 @@ import ./puzzle { Answer }
 pub data Work {
   band: Band = Band {},
   strokes: List<Stroke> = [],
-  // Work that was saved before this was added doesn't have it, so ask `began_as_link`.
+  // Whether the work began as a link, and the strokes that came in that.
   is_from_link: Bool = false,
-  // The strokes that came in a link, if the work began as one.
   received: List<Stroke> = [],
   // A waiting puzzle's cuts are held back here, in the order that the sender made them. Its band is
   // uncut, so nothing that's worked out from that can give the answer away.
@@ -25,11 +24,6 @@ pub Work is Json
 
 pub fn Work.is_waiting(self) -> Bool { not @cuts_to_come.is_empty() }
 
-// Older work shows it by a link's ink, or by being a puzzle.
-pub fn Work.began_as_link(self) -> Bool {
-  @is_from_link or not @received.is_empty() or @is_waiting() or @guess is not none
-}
-
 // The band with any cuts that a puzzle is holding back.
 pub fn Work.planned_band(self) -> Band {
   if @is_waiting() { Band { ..@band, cuts: @cuts_to_come } } else { @band }
@@ -38,7 +32,7 @@ pub fn Work.planned_band(self) -> Band {
 // The work that a link opens.
 pub fn Work.received_in(parcel: Parcel) -> Work {
   claim result.strokes == parcel.drawing.strokes and result.planned_band() == parcel.drawing.band
-  claim result.guess is none and result.began_as_link()
+  claim result.guess is none and result.is_from_link
   claim if parcel.kind == :puzzle { result.band.cuts.is_empty() } else { not result.is_waiting() }
 
   Drawing { band, strokes } = parcel.drawing
@@ -57,7 +51,7 @@ pub fn Work.received_in(parcel: Parcel) -> Work {
 // Twisting, cutting and mending all go through here, and do nothing to a waiting puzzle.
 pub fn Work.set_band(edit self, band: Band) {
   claim @strokes == old @strokes and @received == old @received
-  claim @cuts_to_come == old @cuts_to_come and @began_as_link() == old @began_as_link()
+  claim @cuts_to_come == old @cuts_to_come and @is_from_link == old @is_from_link
   claim @band == if @is_waiting() { old @band } else { band }
 
   // The marks go just when the twists or the cuts change.
@@ -68,12 +62,9 @@ pub fn Work.set_band(edit self, band: Band) {
   @drop_marks()
 }
 
-// In older work, the marks may be all that shows where it began.
 pub fn Work.drop_marks(edit self) {
-  claim self == Work { ..old self, is_from_link: @is_from_link, guess: none }
-  claim @began_as_link() == old @began_as_link()
+  claim self == Work { ..old self, guess: none }
 
-  @is_from_link = @began_as_link()
   @guess = none
 }
 
@@ -81,7 +72,7 @@ pub fn Work.cut_and_see(edit self, guess: Answer) {
   claim @strokes == old @strokes and @received == old @received
   claim @band == (old self).planned_band() and not @is_waiting()
   claim @guess == if (old self).is_waiting() { guess } else { old @guess }
-  claim @began_as_link() == old @began_as_link()
+  claim @is_from_link == old @is_from_link
 
   if @is_waiting() {
     self = Work { ..self, band: @planned_band(), cuts_to_come: [], guess }

@@ -10,6 +10,7 @@ import ../rules/keeping { Entry }
 import ../rules/link { Parcel }
 import ../rules/paper { HalfTwists, Line }
 import ../rules/puzzle { Answer }
+import ../rules/saves
 import ../rules/work { Work }
 
 data Kept { last_drawing: Frozen<Work>?, link_changes: Frozen<Work>? }
@@ -45,28 +46,34 @@ live link_shelf = storage.slot<Work?>(
 )
 
 live kept = Kept {
-  last_drawing: @drawing_shelf.value.map(drawing => Frozen.of(drawing)),
-  link_changes: @link_shelf.value.map(drawing => Frozen.of(drawing)),
+  last_drawing: @drawing_shelf.value.map(drawing => Frozen.of(saves.up_to_date(drawing))),
+  link_changes: @link_shelf.value.map(drawing => Frozen.of(saves.up_to_date(drawing))),
 }
 
 // How often something has replaced the work in this tab.
 pub var times_replaced = 0
 
 pub live kept_entries = Entry.all.filter(entry => @kept.under(entry) is not none)
-pub live work = @saved.value
+pub live work = saves.up_to_date(@saved.value)
 pub live half_twists = @work.band.half_twists
 pub live is_waiting = @work.is_waiting()
 pub live can_undo = @history.can_undo()
 pub live can_redo = @history.can_redo()
 
 // Changes the newest work that's saved, and returns it as it was. A tab that has been asleep may
-// not be showing that yet.
-fn change(make_change: pure fn(edit Work), joins_last_step: Bool = false) -> ignorable Work {
-  before = @saved.change(newest => {
-    found = copy newest
-    make_change(edit newest)
+// not be showing that yet. An older save is only written again if it's changed.
+fn save(make_change: pure fn(edit Work)) -> ignorable Work {
+  @saved.change(newest => {
+    found = saves.up_to_date(newest)
+    var changed = copy found
+    make_change(edit changed)
+    if changed != found { newest = changed }
     found
   })
+}
+
+fn change(make_change: pure fn(edit Work), joins_last_step: Bool = false) -> ignorable Work {
+  before = save(make_change)
 
   // There's no step to join if another tab's change has just cleared the history.
   is_new_step = not (joins_last_step and @history.can_undo())
@@ -185,7 +192,7 @@ fn showing() -> Version {
 // The history only leads on from the work that's showing, so this leaves any newer work alone.
 fn go_to(version: Version) {
   shown = copy @work
-  @saved.change(newest => if newest == shown { newest = version.work })
+  save(newest => if newest == shown { newest = version.work })
   if @work != version.work { return }
   for entry in Entry.all {
     if version.kept.under(entry) is some(drawing) and @kept.under(entry) != drawing {

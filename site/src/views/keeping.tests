@@ -369,8 +369,9 @@ test "a changed link that was already my last drawing stays there, and Undo puts
 
   // The second time replaces nothing, so there would be no step for Undo.
   for _ in 0..2 { choose(tab, last_drawing) }
-  expect kept_under(last_drawing, tab, other) == json.decode<Work>(older)
-  expect kept_under(link_changes, tab, other) == json.decode<Work>(newer)
+  for (entry, text) in [(last_drawing, older), (link_changes, newer)] {
+    expect kept_under(entry, tab, other) == Work { ..json.decode<Work>(text), is_from_link: true }
+  }
 }
 
 // Leaves a red line kept, and a green one on the desk.
