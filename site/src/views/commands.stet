@@ -2,6 +2,7 @@
 import widgets/shortcuts { Command }
 import ../state/desk
 import ../state/hand { Tool }
+import ../state/history
 import ../state/scroll
 
 // How far an arrow key slides the strip, in units of paper.
@@ -39,8 +40,8 @@ pub fn run(chosen: Action) {
     :slide(distance) => scroll.move(distance)
     :roll => scroll.toggle_rolling()
     :turn_over => scroll.turn_over()
-    :undo => desk.step_back()
-    :redo => desk.step_forward()
+    :undo => history.step_back()
+    :redo => history.step_forward()
     :new_paper => desk.start_afresh()
     :stop => {}
   }

@@ -10,6 +10,7 @@ import ../rules/printout as wording
 import ../state/desk
 import ../state/hand
 import ../state/picture
+import ../state/shelves
 import ./help { Help }
 import ./send { Send }
 
@@ -24,7 +25,7 @@ pub view Extras() {
         for example in Example.all {
           <menus.MenuItem on.click={open(example)}>{example.label}</menus.MenuItem>
         }
-        for entry in desk.kept_entries {
+        for entry in shelves.kept.keys() {
           <menus.MenuItem on.click={open_kept(entry)}>{entry.label}</menus.MenuItem>
         }
       </menus.Menu>

@@ -6,6 +6,7 @@ import ../rules/paper { Line }
 import ../state/cutting
 import ../state/desk
 import ../state/hand { Tool }
+import ../state/history
 import ../state/scroll
 import ./commands
 
@@ -28,7 +29,7 @@ view History() {
       class="ghost icon"
       aria-label="Undo"
       data-tip="Undo"
-      disabled={not desk.can_undo}
+      disabled={not history.can_undo}
       on.click={commands.run(:undo)}
     >
       <Icon name={icons.undo_2}/>
@@ -37,7 +38,7 @@ view History() {
       class="ghost icon"
       aria-label="Redo"
       data-tip="Redo"
-      disabled={not desk.can_redo}
+      disabled={not history.can_redo}
       on.click={commands.run(:redo)}
     >
       <Icon name={icons.redo_2}/>
