@@ -39,6 +39,8 @@ pub fn saved_work(tab: BrowserTab) -> Work {
   json.decode<Work>(tab.stored(:local, "twisted-loop") else panic("nothing is saved"))
 }
 
+pub fn strokes_saved(tab: BrowserTab) -> Int { saved_work(tab).strokes.size }
+
 pub fn colors(tab: BrowserTab) -> List<Color> {
   saved_work(tab).strokes.map(stroke => stroke.pen.color)
 }

@@ -7,7 +7,6 @@ import ../rules/drawing { Drawing }
 import ../rules/examples { Example }
 import ../rules/ink { Color, Pen }
 import ../rules/link { Kind, Parcel }
-import ../rules/work { Work }
 import ../testing/examples_menu { choose, is_offered, last_drawing, link_changes }
 import ../testing/flat_strip { add_dot, begin_stroke, draw, draw_line, strip_color }
 import ../testing/palette { cream, green, red }
@@ -254,7 +253,7 @@ test "whatever I do with links, each entry has the last work of its own kind tha
   set_time_limit(360s)
   var chance = random.new(each(1, 2, 3))
   (tab, other) = (open_page(), open_page(browser: "other"))
-  var account = Account {}, history = List<Account>()
+  var account = Account {}, undo_steps = List<Account>()
   for number in 0..24 {
     step = match number % 6 {
       0 | 2 => LinkStep.dot
@@ -295,15 +294,15 @@ test "whatever I do with links, each entry has the last work of its own kind tha
     }
 
     if step == :dot { account.has_dot = true }
-    if step == :reload { history.clear() }
-    if step == :undo and history.pop() is some(back) {
+    if step == :reload { undo_steps.clear() }
+    if step == :undo and undo_steps.pop() is some(back) {
       account = Account {
         ..back,
         last: if back.last is none { earlier.last } else { back.last },
         changes: if back.changes is none { earlier.changes } else { back.changes },
       }
     } else if saved_work(tab) != before {
-      history.push(earlier)
+      undo_steps.push(earlier)
     }
 
     if step != :dot {
