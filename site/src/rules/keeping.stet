@@ -21,8 +21,11 @@ pub fn entry_for(work: Work) -> Entry? {
       and not work.strokes.is_empty()
       and every example: Example { work.strokes != example.work().strokes })
 
-  if work.strokes.is_empty() or work.strokes == work.received { return none }
-  if work.is_from_link { return :link_changes }
+  if work.strokes.is_empty() { return none }
+  if work.is_from_link {
+    return if work.strokes != work.received { :link_changes } else { none }
+  }
+
   if Example.all.all(example => work.strokes != example.work().strokes) {
     :last_drawing
   } else {

@@ -8,8 +8,8 @@ import ../rules/work { Work }
 import ./history
 import ./saving
 
-// These two aren't made by one helper, since `stet check` only guards a key that's written where its
-// slot is made. A key that changed would lose everyone's kept drawing.
+// One helper could make both slots, but `stet check` would then no longer guard their keys, and a
+// changed key would lose everyone's kept drawing.
 live drawing_shelf = storage.slot<Work?>(
   "twisted-loop-kept",
   none,
