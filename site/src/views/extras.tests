@@ -13,7 +13,12 @@ test "a first visit opens on the sea, and a cut at a third leaves ink on both lo
   expect strip_color(tab, 612, 230) == navy
   tab.click("Scissors")
   tab.click("Cut at a third")
-  expect ink_shares(tab).size == 2 and not ink_shares(tab).has("no ink")
+
+  // README.md gives this as its example.
+  expect headline(tab) == "2 linked loops"
+  expect tab.texts(css(".loop h3, .facts li:first-child"))
+    == ["Pink loop", "2 sides", "Blue loop", "1 side"]
+  expect ink_shares(tab) == ["69% of the ink", "31% of the ink"]
 }
 
 test "each example has the twist that it names, and leaves ink on every loop" {
