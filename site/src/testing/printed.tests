@@ -1,15 +1,20 @@
 // Downloads the strip to print, and reads its pixels.
-import test_tabs { BrowserTab, becomes_true }
+import test_tabs { BrowserTab, TestFile, wait }
 import ../rules/ink { Color }
 import ./palette { black, hex, white }
 import ./png { Picture }
 
-pub fn download_strip(tab: BrowserTab) -> Picture {
+pub fn download_file(tab: BrowserTab) -> TestFile {
   earlier = tab.downloads().size
   tab.click("Strip to print")
-  expect becomes_true(10s, () => tab.downloads().size > earlier)
-  png.decode(tab.downloads()[earlier].body)
+
+  // The browser makes the picture in real time, in which the page's clock could run past any
+  // deadline. So this hardly moves that clock, and leaves the deadline to the test's time limit.
+  while tab.downloads().size == earlier { wait(1ms) }
+  copy tab.downloads()[earlier]
 }
+
+pub fn download_strip(tab: BrowserTab) -> Picture { png.decode(download_file(tab).body) }
 
 pub fn file_names(tab: BrowserTab) -> List<Text> { tab.downloads().map(file => copy file.name) }
 

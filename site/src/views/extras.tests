@@ -1,6 +1,7 @@
-import test_tabs { BrowserTab, becomes_true, css }
+import test_tabs { css }
 import ../testing/flat_strip { draw, strip_color }
 import ../testing/palette { navy }
+import ../testing/printed { download_file }
 import ../testing/tabs { headline, ink_shares, open_page }
 
 with test_tabs
@@ -50,9 +51,8 @@ test "an example replaces the work, and Undo brings the work back" {
 
 test "the strip to print is downloaded as a picture" {
   tab = open_page()
-  tab.click("Strip to print")
-  expect becomes_true(10s, () => tab.downloads().size == 1)
-  file = tab.downloads()[0]
+  file = download_file(tab)
+  expect tab.downloads().size == 1
   expect file.name == "twisted-loop.png" and file.body[1..4] == "PNG".bytes
 }
 
